@@ -1,0 +1,16 @@
+# Notes
+
+## Open questions about the spec
+- **Which functions?** The spec says "a floating-point function". We take one F64 in and one F64 out, over a closed interval. A function of several arguments is searched one argument at a time, and F32 isn't supported.
+- **What does "between" count?** We count steps, so equal floats are 0 apart and neighbors are 1 apart. The two zeros are the same result.
+- **What if the reference isn't finite?** The spec doesn't say. An infinity is one step past the largest float. A NaN result where the reference is infinite ranks above any number of steps, and below a non-finite result where the reference is finite. Where the reference is NaN, the input is counted as unjudged, and never as right or wrong.
+- **Which zeros?** "Near zeros" could mean the input 0, or the inputs where the function is 0. We try both.
+
+## Rules that must always hold
+1. An error is the exact number of steps from my result to the rounded reference, and it's 0 only if they're equal.
+2. A NaN or an infinity where the answer is finite outranks every other error.
+3. If I run a reported input again, I get the reported error. The same search gives the same report.
+4. The worst error that the search saw is never hidden, and it's only ever called a lower bound.
+5. My function is never called outside the domain that I gave.
+6. The table covers my whole domain, with no gap or overlap, and each row shows the worst that was seen in it.
+7. The pair arithmetic doesn't blame my function for its own errors, at any magnitude.
