@@ -3,6 +3,8 @@
 
 pub module
 
+import ./arithmetic/pair
 import ./search/steps
 
 pub type Error = steps.Error
+pub type Pair = pair.Pair

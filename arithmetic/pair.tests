@@ -1,0 +1,92 @@
+import random
+import ./exact { agree, is_same_float, is_well_formed, unit_bits, units }
+
+const edges = [
+  0.0,
+  5e-324,
+  1.5e-323,
+  F64.smallest_normal(),
+  1e-160,
+  0.5,
+  0.9999999999999999,
+  1.0,
+  1.0000000000000002,
+  3.0,
+  1e160,
+  F64.max_value(),
+  F64.infinity(),
+  F64.nan(),
+]
+
+fn expect_rounds_to(found: Pair, expected: F64) {
+  expect is_same_float(found.rounded(), expected) and is_well_formed(found)
+}
+
+// The processor rounds each of these correctly, so a pair that disagreed would blame it unfairly.
+fn expect_rounds_as_floats_do(a: F64, b: F64) {
+  expect_rounds_to(Pair(a).add(Pair(b)), a + b)
+  expect_rounds_to(Pair(a).sub(Pair(b)), a - b)
+  expect_rounds_to(Pair(a).mul(Pair(b)), a * b)
+  expect_rounds_to(Pair(a).div(Pair(b)), a / b)
+  expect_rounds_to(Pair(a).sqrt(), a.sqrt())
+  expect_rounds_to(Pair(a).abs(), a.abs())
+}
+
+test "one operation rounds as a float does, on zeros, infinities and the ends of the range" {
+  for a in edges {
+    for b in edges {
+      for (a_sign, b_sign) in [(1.0, 1.0), (1.0, -1.0), (-1.0, 1.0), (-1.0, -1.0)] {
+        expect_rounds_as_floats_do(a * a_sign, b * b_sign)
+      }
+    }
+  }
+}
+
+test "one operation rounds as a float does, at any magnitude" {
+  var rng = random.new(1)
+  for _ in 0..20_000 {
+    expect_rounds_as_floats_do(F64.from_bits(rng.next()), F64.from_bits(rng.next()))
+
+    // These give results on either side of the smallest normal float.
+    small = (1.0 + rng.float()).ldexp(rng.between(-530, -505))
+    expect_rounds_as_floats_do(small, (1.0 + rng.float()).ldexp(-512))
+    expect_rounds_as_floats_do(small, (1.0 + rng.float()).ldexp(512))
+  }
+}
+
+fn random_pair(edit rng: random.Rng) -> Pair {
+  high = rng.normal().ldexp(rng.between(-60, 60))
+  exact_sum(high, (high * rng.normal()).ldexp(-53))
+}
+
+test "each operation is right to 103 bits" {
+  var rng = random.new(2)
+  for _ in 0..2_000 {
+    a = random_pair(edit rng)
+    b = random_pair(edit rng)
+    near_a = exact_sum(a.high, a.low * rng.normal())
+    root = units(a.abs().sqrt())
+    expect agree(units(a.add(b)), units(a).add(units(b)), 103)
+    expect agree(units(a.sub(near_a)), units(a).sub(units(near_a)), 103)
+    expect agree(units(a.mul(b)).shl(unit_bits), units(a).mul(units(b)), 103)
+    expect agree(units(a.div(b)).mul(units(b)), units(a).shl(unit_bits), 103)
+    expect agree(root.mul(root), units(a).abs().shl(unit_bits), 102)  // Squaring costs a bit.
+    expect (a < near_a) == (units(a).compare(units(near_a)) < 0)
+  }
+}
+
+test "a sum whose high halves overflow may still be finite" {
+  almost_max = Pair(F64.max_value()).sub(Pair(1.0.ldexp(968)))
+  expect almost_max.add(Pair(1.0.ldexp(970))).rounded() == F64.max_value()
+}
+
+test "whole powers" {
+  expect agree(units(Pair(3.0).powi(60)), units(Pair(3.0)).pow(60).shr(59 * unit_bits), 106)
+  expect Pair(-2.0).powi(-3) == Pair(-0.125)
+  expect Pair(2.0).powi(-1_074) == Pair(5e-324)
+  expect Pair(1e200).powi(1) == Pair(1e200)
+  expect Pair(0.0).powi(0) == one
+  expect Pair(-1.0).powi(i32.min_value()) == one
+}
+
+expect "{one.add(Pair(1e-30))}, {one.sub(Pair(1e-30))}" == "1 + 1e-30, 1 - 1e-30"
