@@ -24,3 +24,13 @@ pub fn is_same_float(a: F64, b: F64) -> Bool { a.bits() == b.bits() or (a.is_nan
 pub fn is_well_formed(x: Pair) -> Bool {
   if x.high.is_finite() { x.high + x.low == x.high } else { x.low == 0.0 }
 }
+
+// The expected halves that the tests give this were worked out to 3,000 bits by Python's mpmath.
+pub fn expect_near(found: Pair, high: F64, low: F64, bits: Size = 102) {
+  expect is_well_formed(found)
+  expect agree(units(found), float_units(high).add(float_units(low)), bits)
+}
+
+pub fn expect_rounds_to(found: Pair, expected: F64) {
+  expect is_same_float(found.rounded(), expected) and is_well_formed(found)
+}

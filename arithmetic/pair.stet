@@ -3,6 +3,8 @@
 // A pair has the range of an F64, and treats infinities, NaNs and the sign of zero as an F64 does.
 // Below about 1e-292 the low half runs out of room, and the extra digits fade away.
 
+part exponential
+
 must only panic explicitly
 
 // The number high + low, where high is that sum rounded to the nearest F64. If high isn't finite,

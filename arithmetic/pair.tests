@@ -1,5 +1,5 @@
 import random
-import ./exact { agree, is_same_float, is_well_formed, unit_bits, units }
+import ./exact { agree, expect_rounds_to, unit_bits, units }
 
 const edges = [
   0.0,
@@ -17,10 +17,6 @@ const edges = [
   F64.infinity(),
   F64.nan(),
 ]
-
-fn expect_rounds_to(found: Pair, expected: F64) {
-  expect is_same_float(found.rounded(), expected) and is_well_formed(found)
-}
 
 // The processor rounds each of these correctly, so a pair that disagreed would blame it unfairly.
 fn expect_rounds_as_floats_do(a: F64, b: F64) {
