@@ -3,7 +3,9 @@
 // A pair has the range of an F64, and treats infinities, NaNs and the sign of zero as an F64 does.
 // Below about 1e-292 the low half runs out of room, and the extra digits fade away.
 
-part exponential
+import big { Integer }
+
+part exponential, trigonometry
 
 must only panic explicitly
 
