@@ -4,7 +4,23 @@
 pub module
 
 import ./arithmetic/pair
+import ./search/domain
+import ./search/sample
 import ./search/steps
 
+must only panic explicitly
+
+pub type BadDomain = domain.BadDomain
+pub type Domain = domain.Domain
 pub type Error = steps.Error
 pub type Pair = pair.Pair
+pub type Sample = sample.Sample
+
+// Runs both functions at one input, as a search does. Use it to reproduce what a search found.
+pub fn measure(
+  function: pure fn(F64) -> F64 uses nothing,
+  reference: pure fn(Pair) -> Pair uses nothing,
+  input: F64,
+) -> Sample {
+  sample.measure(function, reference, input)
+}

@@ -1,0 +1,68 @@
+// The inputs that a search may try.
+//
+// A search works on places and not on floats. The floats are numbered in order, with 0.0 at place 0
+// and -0.0 at place -1, so even spacing in places gives every magnitude the same attention.
+
+must only panic explicitly
+
+// The place of the largest finite float.
+const last_place = 0x7fef_ffff_ffff_ffff
+
+pub type Place = Int where -last_place - 1 <= it <= last_place
+
+// All the floats from one finite float to another, including both.
+pub type Domain { internal readonly first: Place, internal readonly last: Place }
+  where first <= last
+
+pub type BadDomain = not_finite | reversed
+
+pub BadDomain is Shown {
+  fn text(self) -> Text {
+    match self {
+      :not_finite => "a domain's ends must be finite (the largest is F64.max_value())"
+      :reversed => "a domain's low end can't be above its high end"
+    }
+  }
+}
+
+// Here -0.0 comes just before 0.0, so a domain that starts at 0.0 leaves it out.
+pub fn Domain.new(low: F64, high: F64) -> Domain fails BadDomain {
+  claim succeeds == (low.is_finite() and high.is_finite() and low <= high)
+  claim if succeeds { result.low() == low and result.high() == high }
+
+  low_place = Place.of(place_of(low)) else fail :not_finite
+  high_place = Place.of(place_of(high)) else fail :not_finite
+  if low > high { fail :reversed }
+
+  // The places can still be reversed if the ends are 0.0 and -0.0.
+  Domain { first: min(low_place, high_place), last: max(low_place, high_place) }
+}
+
+// Every finite float.
+pub fn Domain.all() -> Domain { Domain { first: -last_place - 1, last: last_place } }
+
+pub fn Domain.low(self) -> F64 { float_at(@first) }
+
+pub fn Domain.high(self) -> F64 { float_at(@last) }
+
+pub fn Domain.has(self, x: F64) -> Bool {
+  claim if result { @low() <= x <= @high() }
+  claim if @low() < x < @high() { result }
+
+  @first <= place_of(x) <= @last
+}
+
+// Returns the place itself, or the domain's nearer end if it's outside.
+internal fn Domain.nearest(self, place: i128) -> Place {
+  claim @first <= result <= @last
+
+  if place < @first { @first } else if place > @last { @last } else { Place(place) }
+}
+
+internal fn place_of(x: F64) -> Int { Int(i128(x.ordered_bits()) - (1 << 63)) }
+
+internal fn float_at(place: Place) -> F64 {
+  claim place_of(result) == place
+
+  F64.from_ordered_bits(u64(i128(place) + (1 << 63)))
+}

@@ -1,0 +1,44 @@
+// Runs a function and its reference at one input.
+
+import ../arithmetic/pair { Pair }
+import ./domain { place_of }
+import ./steps { Error, error_between }
+
+must only panic explicitly
+
+// What the function gave for one input, beside the rounded reference.
+pub type Sample { pub readonly input: F64, pub readonly actual: F64, pub readonly expected: F64 }
+
+pub Sample is Shown {
+  fn text(self) -> Text {
+    verdict = if @error() is some(error) { "{error}" } else { "unjudged" }
+    "at {exact_text(@input)}, got {exact_text(@actual)} for {exact_text(@expected)} ({verdict})"
+  }
+}
+
+// Both functions have to be pure, so that the same input always gives the same sample.
+pub fn measure(
+  function: pure fn(F64) -> F64 uses nothing,
+  reference: pure fn(Pair) -> Pair uses nothing,
+  input: F64,
+) -> Sample {
+  claim identical(result.input, input) and identical(result.actual, function(input))
+  claim identical(result.expected, reference(Pair(input)).high)
+
+  Sample { input, actual: function(input), expected: reference(Pair(input)).rounded() }
+}
+
+// Returns none if the reference was NaN.
+pub fn Sample.error(self) -> Error? { error_between(@actual, @expected) }
+
+// Orders samples by their errors. One that's unjudged ranks below all others.
+pub fn Sample.rank(self) -> i128 {
+  if @error() is some(error) { error.rank() } else { -1 }
+}
+
+internal fn Sample.place(self) -> Int { place_of(@input) }
+
+// Returns text that reads back as the same float. Plain interpolation drops the sign of -0.0.
+internal fn exact_text(x: F64) -> Text {
+  if place_of(x) == -1 { "-0" } else { "{x}" }
+}
