@@ -1,0 +1,30 @@
+// Runs the phases of a search, each of which builds on the samples of those before it.
+
+import random
+import ../arithmetic/pair { Pair }
+import ./domain { Domain }
+import ./report { NothingJudged, Report }
+import ./survey { survey }
+import ./trail { Trail }
+
+must only panic explicitly
+
+pub data Options {
+  // How many inputs to spread over the domain at first. A domain with no more is tried in full.
+  samples: Size = 30_000,
+  // How many of the worst inputs to list.
+  worst_count: Size = 5,
+  // The same seed always gives the same report.
+  seed: Int = 0,
+}
+
+pub fn search(
+  function: pure fn(F64) -> F64 uses nothing,
+  reference: pure fn(Pair) -> Pair uses nothing,
+  domain: Domain,
+  options: Options,
+) -> Report fails NothingJudged {
+  var trail = Trail(domain), rng = random.new(options.seed)
+  for place in survey(domain, options.samples, edit rng) { trail.visit(function, reference, place) }
+  Report(trail.in_order(), options.worst_count)
+}

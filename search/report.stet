@@ -1,0 +1,49 @@
+// What a search found.
+
+import ./sample { Sample }
+import ./steps { Error }
+
+must only panic explicitly
+
+pub type Report {
+  // The worst error that was found. An input that wasn't tried may have a larger one.
+  pub readonly lower_bound: Error,
+  // The sample that had that error. If several did, it's the one with the lowest input.
+  pub readonly worst_found: Sample,
+  // The worst few samples, beginning with that one.
+  pub readonly worst_inputs: List<Sample>,
+  // The number of different inputs that were tried, and of those whose reference was NaN.
+  pub readonly tried: Size,
+  pub readonly unjudged: Size,
+}
+  claim @worst_found.error() == @lower_bound
+
+// The reference was NaN at every input, so there's no error to report, not even 0.
+pub data NothingJudged {}
+
+pub NothingJudged is Shown {
+  fn text(self) -> Text { "the reference gave NaN for every input that was tried" }
+}
+
+internal fn Report.new(samples: [Sample], worst_count: Size) -> Report fails NothingJudged {
+  claim fails == samples.all(sample => sample.error() is none)
+  claim if succeeds {
+    every sample in samples { sample.rank() <= result.lower_bound.rank() }
+  }
+
+  claim if succeeds {
+    any sample in samples { identical(sample, result.worst_found) }
+  }
+
+  worst_found = samples.max_by(sample => sample.rank()) else fail NothingJudged {}
+  lower_bound = worst_found.error() else fail NothingJudged {}
+  var judged = samples.filter(sample => sample.error() is not none)
+  judged.sort_by(sample => -sample.rank())
+  Report {
+    lower_bound,
+    worst_found,
+    worst_inputs: copy judged.first_items(worst_count),
+    tried: samples.size,
+    unjudged: samples.count(sample => sample.error() is none),
+  }
+}
