@@ -66,3 +66,18 @@ internal fn float_at(place: Place) -> F64 {
 
   F64.from_ordered_bits(u64(i128(place) + (1 << 63)))
 }
+
+// Finds a place where `is_like_low` turns false, given that it's true at low and false at high.
+internal fn bisect(low: Int, high: Int, is_like_low: fn(Int) -> Bool) -> Int {
+  claim if low < high { low < result <= high }
+
+  var like = low, unlike = high
+  while i128(unlike) - like > 1 {
+    decreases i128(unlike) - like
+
+    middle = Int((i128(like) + unlike) >> 1)
+    if is_like_low(middle) { like = middle } else { unlike = middle }
+  }
+
+  unlike
+}

@@ -13,3 +13,8 @@ test "the two zeros are different inputs" {
   expect not Domain(0.0, 1.0).has(-0.0)
   expect Domain(0.0, -0.0).has(each(0.0, -0.0))
 }
+
+test "bisect finds the first place that's different" {
+  edge = each(Int.min_value() + 1, -1, 0, 12_345, Int.max_value())
+  expect bisect(Int.min_value(), Int.max_value(), place => place < edge) == edge
+}

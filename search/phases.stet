@@ -6,12 +6,15 @@ import ./domain { Domain }
 import ./report { NothingJudged, Report }
 import ./survey { survey }
 import ./trail { Trail }
+import ./zeros { follow_zeros }
 
 must only panic explicitly
 
 pub data Options {
   // How many inputs to spread over the domain at first. A domain with no more is tried in full.
   samples: Size = 30_000,
+  // The most zeros of the reference to find and look around. Each takes up to 300 more inputs.
+  zeros: Size = 200,
   // How many of the worst inputs to list.
   worst_count: Size = 5,
   // The same seed always gives the same report.
@@ -26,5 +29,11 @@ pub fn search(
 ) -> Report fails NothingJudged {
   var trail = Trail(domain), rng = random.new(options.seed)
   for place in survey(domain, options.samples, edit rng) { trail.visit(function, reference, place) }
+  follow_zeros(
+    trail.in_order(),
+    options.zeros,
+    edit rng,
+    place => trail.visit(function, reference, place),
+  )
   Report(trail.in_order(), options.worst_count)
 }

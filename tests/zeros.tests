@@ -1,0 +1,38 @@
+import lostdigits { Domain, Options, Pair, Report, search }
+import math { pi }
+
+// Each fault here is three floats wide and gives no hint of itself, so only finding the zero finds
+// it.
+fn spoiled_at(spot: F64, x: F64, right: Pair) -> F64 {
+  if x.nextafter(spot) == spot { F64.nan() } else { right.rounded() }
+}
+
+fn finds(
+  spot: F64,
+  domain: Domain,
+  reference: pure fn(Pair) -> Pair uses nothing,
+  zeros: Size = 200,
+) -> Bool {
+  options = Options { samples: 3_000, zeros }
+  report = search(x => spoiled_at(spot, x, reference(Pair(x))), reference, domain, options)
+  report.lower_bound == :non_finite
+}
+
+test "the inputs beside a zero crossing are tried, at any magnitude" {
+  spot = each(-1.3e-200, 0.7, 5.1e250)
+  expect finds(spot, Domain.all(), x => x.sub(Pair(spot)))
+  expect not finds(spot, Domain.all(), x => x.sub(Pair(spot)), zeros: 0)
+}
+
+test "so are those beside a zero that's only touched" {
+  expect finds(2.0 * pi, Domain(1.0, 10.0), x => Pair(1.0).sub(x.cos()))
+  expect finds(-1.3, Domain.all(), x => x.add(Pair(1.3)).abs().neg())
+}
+
+test "and those beside a pole where the sign changes" {
+  expect finds(pi / 2.0, Domain(1.0, 2.0), x => x.tan())
+}
+
+test "when there are too many zeros, the ones of an everyday size are kept" {
+  expect finds(-2.0 * pi, Domain.all(), x => x.sin(), zeros: 20)
+}
