@@ -2,6 +2,7 @@
 
 import random
 import ../arithmetic/pair { Pair }
+import ./closing_in { close_in }
 import ./domain { Domain }
 import ./report { NothingJudged, Report }
 import ./survey { survey }
@@ -15,6 +16,8 @@ pub data Options {
   samples: Size = 30_000,
   // The most zeros of the reference to find and look around. Each takes up to 300 more inputs.
   zeros: Size = 200,
+  // The most bad neighborhoods to close in on. Each takes up to 900 more inputs.
+  neighborhoods: Size = 100,
   // How many of the worst inputs to list.
   worst_count: Size = 5,
   // The same seed always gives the same report.
@@ -32,6 +35,12 @@ pub fn search(
   follow_zeros(
     trail.in_order(),
     options.zeros,
+    edit rng,
+    place => trail.visit(function, reference, place),
+  )
+  close_in(
+    trail.in_order(),
+    options.neighborhoods,
     edit rng,
     place => trail.visit(function, reference, place),
   )

@@ -38,6 +38,11 @@ pub fn Sample.rank(self) -> i128 {
 
 internal fn Sample.place(self) -> Int { place_of(@input) }
 
+// How many places apart the two inputs are.
+internal fn Sample.distance_to(self, other: Sample) -> u64 {
+  u64((i128(@place()) - other.place()).abs())
+}
+
 // Returns text that reads back as the same float. Plain interpolation drops the sign of -0.0.
 internal fn exact_text(x: F64) -> Text {
   if place_of(x) == -1 { "-0" } else { "{x}" }

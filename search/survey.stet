@@ -41,9 +41,11 @@ internal fn survey(domain: Domain, count: Size, edit rng: Rng) -> List<i128> {
 
 // Returns one random place from each of `count` equal parts of a range. A regular grid would only
 // hit round numbers, on which arithmetic tends to be exact.
-internal fn spread(first: Int, last: Int, count: Size, edit rng: Rng) -> List<i128> {
+internal fn spread(first: i128, last: i128, count: Size, edit rng: Rng) -> List<i128> {
+  require -(1 << 66) <= first <= 1 << 66, -(1 << 66) <= last <= 1 << 66
+
   var places = List<i128>()
-  width = i128(last) - first + 1
+  width = last - first + 1
   for index in 0..count {
     start = width * index / count
     end = width * (index + 1) / count

@@ -1,0 +1,73 @@
+// Closes in on the neighborhoods whose samples look worst.
+
+import random { Rng }
+import ./sample { Sample }
+import ./survey { spread }
+
+must only panic explicitly
+
+const neighborhood_size = 32
+const samples_per_round = 8
+
+// A run of consecutive samples.
+data Neighborhood {
+  worst: Sample,
+  // How far the run reaches from that sample, in places.
+  radius: u64,
+  // The worst error as a multiple of the median one.
+  prominence: F64,
+}
+
+// Climbs from up to `limit` neighborhoods of the samples, which must be in order of input.
+internal fn close_in(samples: [Sample], limit: Size, edit rng: Rng, visit: fn(i128) -> Sample) {
+  for start in chosen(neighborhoods(samples), limit) { climb(start, edit rng, visit) }
+}
+
+// Leaves out the runs that have no error to follow, or one that can't get any worse.
+fn neighborhoods(samples: [Sample]) -> List<Neighborhood> {
+  var found = List<Neighborhood>()
+  for start in 0..samples.size by neighborhood_size {
+    run = samples[start..min(start + neighborhood_size, samples.size)]
+    worst = run.max_by(sample => sample.rank()) else panic("a run isn't empty")
+    if worst.rank() <= 0 or worst.error() == :non_finite { continue }
+    median = run.map(sample => sample.rank()).sorted()[run.size / 2]
+
+    // The peak may lie just outside the run, so the radius takes in one more sample on each side.
+    below = worst.distance_to(samples[max(start - 1, 0)])
+    above = worst.distance_to(samples[min(start + run.size, samples.size - 1)])
+    found.push(Neighborhood {
+      worst,
+      radius: max(below, above),
+      prominence: F64(worst.rank()) / (F64(median) + 2.0),
+    })
+  }
+
+  found
+}
+
+// Half of the limit goes to the largest errors. The rest goes to those that stand out most from
+// their surroundings, or one wide collapse would draw all the effort away from a narrow one.
+fn chosen(take candidates: List<Neighborhood>, limit: Size) -> List<Neighborhood> {
+  if candidates.size <= limit { return candidates }
+  candidates.sort_by(candidate => -candidate.worst.rank())
+  candidates[limit.ceil_div(2)..].sort_by(candidate => -candidate.prominence)
+  candidates.truncate(limit)
+  candidates
+}
+
+// Samples a window around the worst input so far, again and again, as the window shrinks to
+// nothing. Rounding errors are noisy, so there's no slope to follow from one float to the next.
+fn climb(start: Neighborhood, edit rng: Rng, visit: fn(i128) -> Sample) {
+  var worst = start.worst, radius = start.radius
+  while radius > 0 and worst.error() != :non_finite {
+    decreases radius
+
+    center = i128(worst.place())
+    for place in spread(center - radius, center + radius, samples_per_round, edit rng) {
+      sample = visit(place)
+      if sample.rank() > worst.rank() { worst = sample }
+    }
+
+    radius = u64(i128(radius) * 2 / 3)
+  }
+}
