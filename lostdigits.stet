@@ -4,8 +4,10 @@
 pub module
 
 import ./arithmetic/pair
+import ./search/borders
 import ./search/domain
 import ./search/phases
+import ./search/regions
 import ./search/report
 import ./search/sample
 import ./search/steps
@@ -15,9 +17,12 @@ must only panic explicitly
 pub type BadDomain = domain.BadDomain
 pub type Domain = domain.Domain
 pub type Error = steps.Error
+pub type Grade = borders.Grade
 pub type NothingJudged = report.NothingJudged
 pub type Options = phases.Options
 pub type Pair = pair.Pair
+pub type Region = regions.Region
+pub type RegionLimit = borders.RegionLimit
 pub type Report = report.Report
 pub type Sample = sample.Sample
 

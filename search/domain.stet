@@ -59,6 +59,29 @@ internal fn Domain.nearest(self, place: i128) -> Place {
   if place < @first { @first } else if place > @last { @last } else { Place(place) }
 }
 
+// Cuts the domain just before each border. Those must be inside it, and in rising order.
+internal fn Domain.split(self, borders: [Int]) -> List<Domain> {
+  claim result.size == borders.size + 1 and is_tiled(self, result)
+
+  var parts = List<Domain>(), rest = self
+  for border in borders {
+    if not (rest.first < border <= rest.last) { panic("the borders rise within the domain") }
+    parts.push(Domain { first: rest.first, last: Place(border - 1) })
+    rest = Domain { first: Place(border), last: rest.last }
+  }
+
+  parts.push(rest)
+  parts
+}
+
+// Says that the parts make up the whole domain, in order and with no gap or overlap.
+internal spec fn is_tiled(whole: Domain, parts: [Domain]) -> Bool {
+  parts.size > 0
+    and parts[0].first == whole.first
+    and parts[parts.size - 1].last == whole.last
+    and every at in 1..parts.size { parts[at].first == parts[at - 1].last + 1 }
+}
+
 internal fn place_of(x: F64) -> Int { Int(i128(x.ordered_bits()) - (1 << 63)) }
 
 internal fn float_at(place: Place) -> F64 {

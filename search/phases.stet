@@ -2,6 +2,7 @@
 
 import random
 import ../arithmetic/pair { Pair }
+import ./borders { RegionLimit, find_borders }
 import ./closing_in { close_in }
 import ./domain { Domain }
 import ./report { NothingJudged, Report }
@@ -20,6 +21,8 @@ pub data Options {
   neighborhoods: Size = 100,
   // How many of the worst inputs to list.
   worst_count: Size = 5,
+  // The most rows in the table. Bad regions that are close together are joined to make it fit.
+  regions: RegionLimit = 40,
   // The same seed always gives the same report.
   seed: Int = 0,
 }
@@ -44,5 +47,10 @@ pub fn search(
     edit rng,
     place => trail.visit(function, reference, place),
   )
-  Report(trail.in_order(), options.worst_count)
+  borders = find_borders(
+    trail.in_order(),
+    options.regions,
+    place => trail.visit(function, reference, place),
+  )
+  Report(trail.in_order(), domain.split(borders), options.worst_count)
 }

@@ -1,5 +1,7 @@
 // What a search found.
 
+import ./domain { Domain }
+import ./regions { Region, tabulate }
 import ./sample { Sample }
 import ./steps { Error }
 
@@ -12,6 +14,8 @@ pub type Report {
   pub readonly worst_found: Sample,
   // The worst few samples, beginning with that one.
   pub readonly worst_inputs: List<Sample>,
+  // The table of errors, which covers the domain from its low end to its high end.
+  pub readonly regions: List<Region>,
   // The number of different inputs that were tried, and of those whose reference was NaN.
   pub readonly tried: Size,
   pub readonly unjudged: Size,
@@ -25,7 +29,8 @@ pub NothingJudged is Shown {
   fn text(self) -> Text { "the reference gave NaN for every input that was tried" }
 }
 
-internal fn Report.new(samples: [Sample], worst_count: Size) -> Report fails NothingJudged {
+internal fn Report.new(samples: [Sample], parts: [Domain], worst_count: Size) -> Report
+    fails NothingJudged {
   claim fails == samples.all(sample => sample.error() is none)
   claim if succeeds {
     every sample in samples { sample.rank() <= result.lower_bound.rank() }
@@ -43,6 +48,7 @@ internal fn Report.new(samples: [Sample], worst_count: Size) -> Report fails Not
     lower_bound,
     worst_found,
     worst_inputs: copy judged.first_items(worst_count),
+    regions: tabulate(samples, parts),
     tried: samples.size,
     unjudged: samples.count(sample => sample.error() is none),
   }

@@ -1,0 +1,33 @@
+import ../arithmetic/pair { Pair }
+import ./sample { measure }
+
+fn grade_at(steps: u64) -> Grade {
+  grade_of(measure(x => x, _ => Pair(0.0), F64.from_bits(steps)))
+}
+
+expect [0, 9, 10].map(steps => grade_at(u64(steps))) == [:slight, :slight, :some_lost]
+expect grade_at(99_999_999) == :some_lost and grade_at(100_000_000) == :half_lost
+expect grade_at(999_999_999_999_999) == :half_lost and grade_at(1_000_000_000_000_000) == :all_lost
+
+fn from_runs(runs: [(Grade, u8)]) -> List<Grade> {
+  runs.flat_map(((grade, size)) => List.filled(size, grade))
+}
+
+test "a short valley is filled to its lower rim, and a long one is kept" {
+  short = from_runs([(:all_lost, 1), (:slight, 32), (:some_lost, 1), (:slight, 5)])
+  expect smoothed(short, 11) == from_runs([(:all_lost, 1), (:some_lost, 33), (:slight, 5)])
+  long = from_runs([(:all_lost, 1), (:slight, 33), (:some_lost, 1)])
+  expect smoothed(long, 11) == long
+}
+
+test "smoothing meets the limit, and never makes anything look better" (runs: [(Grade, u8)]) {
+  grades = from_runs(runs + runs + runs)
+  smooth = smoothed(grades, 11)
+  expect run_count(smooth) <= 11
+  for at, grade in grades { expect Int(smooth[at]) >= Int(grade) }
+}
+
+test "one peak with every grade on both sides fits in the smallest limit" {
+  rising = Grade.all.flat_map(grade => List.filled(100, grade))
+  expect run_count(smoothed(rising + rising.reversed(), 11)) == 11
+}

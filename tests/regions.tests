@@ -1,0 +1,72 @@
+import lostdigits { Domain, Grade, Options, Pair, Report, search }
+import math { pi }
+
+fn rows(report: Report) -> List<(F64, F64, Grade)> {
+  report.regions.map(region => (region.domain.low(), region.domain.high(), region.grade()))
+}
+
+test "an accurate function has one region" {
+  expect rows(search(x => x.exp(), x => x.exp(), Domain(-5.0, 5.0))) == [(-5.0, 5.0, :slight)]
+}
+
+test "a sharp border is found to the exact float" {
+  report = search(x => x * x / x, x => x.sqrt().mul(x.sqrt()), Domain(1.0, 1e300))
+  expect rows(report)
+    == [(1.0, 1.3407807929942596e154, :slight), (1.3407807929942597e154, 1e300, :non_finite)]
+}
+
+test "one bad input gets a region of its own" {
+  report = search(x => if x == 2.0 { 2.001 } else { x }, x => x, Domain(1.0, 3.0))
+  expect rows(report) == [
+    (1.0, 1.9999999999999998, :slight),
+    (2.0, 2.0, :half_lost),
+    (2.0000000000000004, 3.0, :slight),
+  ]
+}
+
+test "a stretch with no reference isn't shown as accurate" {
+  report = search(x => (x - 3.0).sqrt(), x => x.sub(Pair(3.0)).sqrt(), Domain(1.0, 5.0))
+  expect rows(report) == [(1.0, 2.9999999999999996, :unjudged), (3.0, 5.0, :slight)]
+  expect report.regions[0].unjudged == report.regions[0].tried
+}
+
+test "a collapse is mapped at finer and finer scales" {
+  report = search(x => 1.0 - x.cos(), x => Pair(1.0).sub(x.cos()), Domain(5.0, 7.0))
+  expect report.regions.map(region => region.grade())
+    == [:slight, :some_lost, :half_lost, :all_lost, :half_lost, :some_lost, :slight]
+
+  core = report.regions[3].domain
+  expect core.has(2.0 * pi) and 2e-8 < core.high() - core.low() < 1e-7
+}
+
+test "the table accounts for the whole domain and every sample" (a: F64, b: F64, seed: Int) {
+  domain = Domain(min(a, b), max(a, b)) catch _ { return }
+  options = Options { samples: 300, zeros: 10, neighborhoods: 4, regions: 11, seed }
+  report = search(x => 1.0 - x.cos(), x => Pair(1.0).sub(x.cos()), domain, options)
+  regions = report.regions
+  expect 1 <= regions.size <= 11 and regions.sum(region => Int(region.tried)) == report.tried
+  expect regions[0].domain.low() == domain.low() and regions.last()?.domain.high() == domain.high()
+  for at in 1..regions.size {
+    expect regions[at].domain.low().ordered_bits()
+      == regions[at - 1].domain.high().ordered_bits() + 1
+  }
+
+  expect regions.all(region => region.domain.has(region.worst_found.input))
+  expect regions.map(region => region.worst_found.rank()).max() == report.lower_bound.rank()
+}
+
+test "in a domain that's tried in full, each row has its true worst" (errors: [u8], gap: u8) {
+  // The input is a count of steps from zero, and the reference is 0, so the result is its own
+  // error.
+  spaced = errors.flat_map(error => List.filled(gap / 4, u64(0)) + [u64(error).pow(7)]) + [0]
+  domain = Domain(0.0, F64.from_bits(u64(spaced.size - 1)))
+  report = search(x => F64.from_bits(spaced[Int(x.bits())]), _ => Pair(0.0), domain, Options {
+    samples: spaced.size,
+  })
+
+  for region in report.regions {
+    inside = spaced[Int(region.domain.low().bits())..=Int(region.domain.high().bits())]
+    expect region.tried == inside.size
+    expect inside.max() is some(worst) and region.worst_found.error() == :steps(worst)
+  }
+}
