@@ -22,6 +22,10 @@ pub type RegionLimit = Int where it >= 11
 // Rounding errors are noisy, so this many better samples in a row may be no more than luck.
 const lucky_streak = 32
 
+// A sample's grade, and how many of the survey's samples come before it. Widths are measured in
+// those, because later phases crowd many samples into slivers that say little about the wider area.
+data Mark { grade: Grade, position: Size }
+
 internal fn grade_of(sample: Sample) -> Grade {
   error = sample.error() else return :unjudged
   match error {
@@ -33,16 +37,17 @@ internal fn grade_of(sample: Sample) -> Grade {
   }
 }
 
-// Returns the place where each region but the first begins. The samples must be in order of input.
+// Returns the place where each region but the first begins. Both lists must be in order of input.
 internal fn find_borders(
   samples: [Sample],
+  surveyed: [Sample],
   limit: RegionLimit,
   visit: fn(i128) -> Sample,
 ) -> List<Int> {
-  grades = smoothed(samples.map(grade_of), limit)
+  marks = smoothed(samples.map(sample => mark_of(sample, surveyed)), limit)
   var borders = List<Int>()
   for at in 1..samples.size {
-    (before, after) = (grades[at - 1], grades[at])
+    (before, after) = (marks[at - 1].grade, marks[at].grade)
     if before == after { continue }
 
     // An input between the two samples goes to the worse side, unless it's as good as the better.
@@ -55,39 +60,45 @@ internal fn find_borders(
   borders
 }
 
+fn mark_of(sample: Sample, surveyed: [Sample]) -> Mark {
+  position = surveyed.partition_point(other => other.place() < sample.place())
+  Mark { grade: grade_of(sample), position }
+}
+
 // Fills wider and wider valleys until few enough regions are left. No grade is ever lowered, so a
 // single bad input keeps its region however narrow that is.
-fn smoothed(take grades: List<Grade>, limit: RegionLimit) -> List<Grade> {
-  claim result.size == old grades.size
+fn smoothed(take marks: List<Mark>, limit: RegionLimit) -> List<Mark> {
+  claim result.size == old marks.size
 
+  full_width = marks.last()?.position else return marks
   var width = lucky_streak
   loop {
-    decreases grades.size - width
+    decreases full_width - width
 
-    for level in Grade.all { fill_valleys(edit grades, level, width) }
-    if width >= grades.size or run_count(grades) <= limit { return grades }
+    for level in Grade.all { fill_valleys(edit marks, level, width) }
+    if width >= full_width or run_count(marks) <= limit { return marks }
     width += width / 2
   }
 }
 
-// Raises each run of up to `width` grades that are below a level, and have that level or worse on
-// both sides.
-fn fill_valleys(edit grades: [Grade], level: Grade, width: Int) {
+// Raises each run of grades that are below a level, if it lies between two that aren't, and those
+// are at most `width` apart.
+fn fill_valleys(edit marks: [Mark], level: Grade, width: Int) {
   var last_high: Size? = none
-  for at in 0..grades.size {
-    if Int(grades[at]) < Int(level) { continue }
-    if last_high is some(rim) and at - rim - 1 <= width {
-      for between in rim + 1..at { grades[between] = level }
+  for at in 0..marks.size {
+    if Int(marks[at].grade) < Int(level) { continue }
+    if last_high is some(rim) and marks[at].position - marks[rim].position <= width {
+      for between in rim + 1..at { marks[between].grade = level }
     }
 
     last_high = at
   }
 }
 
-fn run_count(grades: [Grade]) -> Int {
+fn run_count(marks: [Mark]) -> Int {
   var count = 0
-  for at, grade in grades {
-    if at == 0 or grade != grades[at - 1] { count += 1 }
+  for at, mark in marks {
+    if at == 0 or mark.grade != marks[at - 1].grade { count += 1 }
   }
 
   count

@@ -35,12 +35,8 @@ pub fn search(
 ) -> Report fails NothingJudged {
   var trail = Trail(domain), rng = random.new(options.seed)
   for place in survey(domain, options.samples, edit rng) { trail.visit(function, reference, place) }
-  follow_zeros(
-    trail.in_order(),
-    options.zeros,
-    edit rng,
-    place => trail.visit(function, reference, place),
-  )
+  surveyed = trail.in_order()
+  follow_zeros(surveyed, options.zeros, edit rng, place => trail.visit(function, reference, place))
   close_in(
     trail.in_order(),
     options.neighborhoods,
@@ -49,6 +45,7 @@ pub fn search(
   )
   borders = find_borders(
     trail.in_order(),
+    surveyed,
     options.regions,
     place => trail.visit(function, reference, place),
   )

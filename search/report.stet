@@ -1,8 +1,9 @@
 // What a search found.
 
+import unicode
 import ./domain { Domain }
 import ./regions { Region, tabulate }
-import ./sample { Sample }
+import ./sample { Sample, exact_text }
 import ./steps { Error }
 
 must only panic explicitly
@@ -21,6 +22,50 @@ pub type Report {
   pub readonly unjudged: Size,
 }
   claim @worst_found.error() == @lower_bound
+
+pub Report is Shown {
+  fn text(self) -> Text {
+    var text = "Worst error: at least {as_bound(@lower_bound)}\n"
+    text.add("That's only a lower bound, from {@tried.with_commas()} of the inputs.\n")
+    if @unjudged > 0 {
+      text.add(
+        "The reference was NaN for {@unjudged.with_commas()} of those, which are unjudged.\n"
+      )
+    }
+
+    text.add("\nWorst inputs found:\n")
+    for sample in @worst_inputs { text.add("  {sample}\n") }
+    text + "\n" + table_text(@regions)
+  }
+}
+
+fn as_bound(error: Error) -> Text {
+  match error {
+    :steps(_) => "{error}"
+    :nan_for_infinity => "a NaN where the reference is infinite"
+    :non_finite => "a non-finite result where the reference is finite"
+  }
+}
+
+fn table_text(regions: [Region]) -> Text {
+  var rows: List<List<Text>> = [
+    ["from", "to", "worst found", "error at least", "at", "tried", "unjudged"],
+  ]
+  for region in regions {
+    error = region.worst_found.error()
+    rows.push([
+      exact_text(region.domain.low()),
+      exact_text(region.domain.high()),
+      region.grade().label,
+      if error is some(known) { "{known}" } else { "-" },
+      if error is none { "-" } else { exact_text(region.worst_found.input) },
+      region.tried.with_commas(),
+      region.unjudged.with_commas(),
+    ])
+  }
+
+  unicode.format_table(rows, [:left, :left, :left, :right, :left, :right, :right]).trim_end()
+}
 
 // The reference was NaN at every input, so there's no error to report, not even 0.
 pub data NothingJudged {}

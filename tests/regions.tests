@@ -70,3 +70,16 @@ test "in a domain that's tried in full, each row has its true worst" (errors: [u
     expect inside.max() is some(worst) and region.worst_found.error() == :steps(worst)
   }
 }
+
+test "noisy errors don't break the table into slivers" {
+  report = search(
+    x => ((x - 3.9) * x + 5.07) * x - 2.197,
+    x => x.sub(Pair(3.9)).mul(x).add(Pair(5.07)).mul(x).sub(Pair(2.197)),
+    Domain(-10.0, 10.0),
+  )
+
+  // The peak takes seven rows. Errors of 12 steps near 2 add one more, and the gap before it.
+  expect report.regions.size == 9
+  accurate = report.regions.filter(region => region.grade() == :slight)
+  expect accurate.all(region => region.domain.high() - region.domain.low() > 0.05)
+}
