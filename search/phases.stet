@@ -36,7 +36,12 @@ pub fn search(
   var trail = Trail(domain), rng = random.new(options.seed)
   for place in survey(domain, options.samples, edit rng) { trail.visit(function, reference, place) }
   surveyed = trail.in_order()
-  follow_zeros(surveyed, options.zeros, edit rng, place => trail.visit(function, reference, place))
+  zeros_skipped = follow_zeros(
+    surveyed,
+    options.zeros,
+    edit rng,
+    place => trail.visit(function, reference, place),
+  )
   close_in(
     trail.in_order(),
     options.neighborhoods,
@@ -49,5 +54,5 @@ pub fn search(
     options.regions,
     place => trail.visit(function, reference, place),
   )
-  Report(trail.in_order(), domain.split(borders), options.worst_count)
+  Report(trail.in_order(), domain.split(borders), options.worst_count, zeros_skipped)
 }

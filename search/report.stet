@@ -20,6 +20,8 @@ pub type Report {
   // The number of different inputs that were tried, and of those whose reference was NaN.
   pub readonly tried: Size,
   pub readonly unjudged: Size,
+  // How many likely zeros of the reference were seen but not followed, because of `Options.zeros`.
+  pub readonly zeros_skipped: Size,
 }
   claim @worst_found.error() == @lower_bound
 
@@ -31,6 +33,10 @@ pub Report is Shown {
       text.add(
         "The reference was NaN for {@unjudged.with_commas()} of those, which are unjudged.\n"
       )
+    }
+
+    if @zeros_skipped > 0 {
+      text.add("The limit on zeros left {@zeros_skipped.with_commas()} of them unexplored.\n")
     }
 
     text.add("\nWorst inputs found:\n")
@@ -74,8 +80,12 @@ pub NothingJudged is Shown {
   fn text(self) -> Text { "the reference gave NaN for every input that was tried" }
 }
 
-internal fn Report.new(samples: [Sample], parts: [Domain], worst_count: Size) -> Report
-    fails NothingJudged {
+internal fn Report.new(
+  samples: [Sample],
+  parts: [Domain],
+  worst_count: Size,
+  zeros_skipped: Size,
+) -> Report fails NothingJudged {
   claim fails == samples.all(sample => sample.error() is none)
   claim if succeeds {
     every sample in samples { sample.rank() <= result.lower_bound.rank() }
@@ -96,5 +106,6 @@ internal fn Report.new(samples: [Sample], parts: [Domain], worst_count: Size) ->
     regions: tabulate(samples, parts),
     tried: samples.size,
     unjudged: samples.count(sample => sample.error() is none),
+    zeros_skipped,
   }
 }

@@ -13,8 +13,16 @@ must only panic explicitly
 data Bracket { low: Sample, high: Sample }
 
 // Follows up to `limit` of the zeros that the samples hint at. They must be in order of input.
-internal fn follow_zeros(samples: [Sample], limit: Size, edit rng: Rng, visit: fn(i128) -> Sample) {
-  for bracket in chosen(brackets(samples), limit, edit rng) {
+// Returns how many it had to skip.
+internal fn follow_zeros(
+  samples: [Sample],
+  limit: Size,
+  edit rng: Rng,
+  visit: fn(i128) -> Sample,
+) -> Size {
+  found = brackets(samples)
+  skipped = Size(max(found.size - limit, 0))
+  for bracket in chosen(found, limit, edit rng) {
     center = if is_crossing(bracket.low, bracket.high) {
       crossing(bracket, visit)
     } else {
@@ -23,6 +31,8 @@ internal fn follow_zeros(samples: [Sample], limit: Size, edit rng: Rng, visit: f
 
     for place in ladder(center, edit rng) { _ = visit(place) }
   }
+
+  skipped
 }
 
 fn is_crossing(a: Sample, b: Sample) -> Bool { a.expected.sign() * b.expected.sign() < 0.0 }

@@ -36,3 +36,11 @@ test "and those beside a pole where the sign changes" {
 test "when there are too many zeros, the ones of an everyday size are kept" {
   expect finds(-2.0 * pi, Domain.all(), x => x.sin(), zeros: 20)
 }
+
+test "a report says how many zeros it skipped" {
+  domain = Domain(1.0, 32.0)  // The sine has ten zeros here.
+  expect search(x => x.sin(), x => x.sin(), domain, Options { zeros: 10 }).zeros_skipped == 0
+  report = search(x => x.sin(), x => x.sin(), domain, Options { zeros: 4 })
+  expect report.zeros_skipped == 6
+  expect "{report}".contains("The limit on zeros left 6 of them unexplored.\n")
+}
