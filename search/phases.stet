@@ -4,8 +4,9 @@ import random
 import ../arithmetic/pair { Pair }
 import ./borders { RegionLimit, find_borders }
 import ./closing_in { close_in }
-import ./domain { Domain }
+import ./domain { Domain, is_tiled }
 import ./report { NothingJudged, Report }
+import ./sample { measure }
 import ./survey { survey }
 import ./trail { Trail }
 import ./zeros { follow_zeros }
@@ -33,26 +34,49 @@ pub fn search(
   domain: Domain,
   options: Options,
 ) -> Report fails NothingJudged {
+  claim before measure(_, _, input) { domain.has(input) }
+  claim if succeeds {
+    domain.has(result.worst_found.input)
+      and result.worst_found.is_reproduced_by(function, reference)
+  }
+
+  claim if succeeds {
+    every sample in result.worst_inputs { sample.is_reproduced_by(function, reference) }
+  }
+
+  claim if succeeds {
+    every region in result.regions { region.worst_found.is_reproduced_by(function, reference) }
+  }
+
+  claim if succeeds {
+    is_tiled(domain, result.regions.map(region => region.domain))
+  }
+
   var trail = Trail(domain), rng = random.new(options.seed)
-  for place in survey(domain, options.samples, edit rng) { trail.visit(function, reference, place) }
+  for place in survey(domain, options.samples, edit rng) {
+    invariant trail.is_faithful(domain, function, reference)
+
+    trail.visit(function, reference, place)
+  }
+
   surveyed = trail.in_order()
-  zeros_skipped = follow_zeros(
-    surveyed,
-    options.zeros,
-    edit rng,
-    place => trail.visit(function, reference, place),
-  )
-  close_in(
-    trail.in_order(),
-    options.neighborhoods,
-    edit rng,
-    place => trail.visit(function, reference, place),
-  )
-  borders = find_borders(
-    trail.in_order(),
-    surveyed,
-    options.regions,
-    place => trail.visit(function, reference, place),
-  )
+  zeros_skipped = follow_zeros(surveyed, options.zeros, edit rng, place => {
+    invariant trail.is_faithful(domain, function, reference)
+
+    trail.visit(function, reference, place)
+  })
+
+  close_in(trail.in_order(), options.neighborhoods, edit rng, place => {
+    invariant trail.is_faithful(domain, function, reference)
+
+    trail.visit(function, reference, place)
+  })
+
+  borders = find_borders(trail.in_order(), surveyed, options.regions, place => {
+    invariant trail.is_faithful(domain, function, reference)
+
+    trail.visit(function, reference, place)
+  })
+
   Report(trail.in_order(), domain.split(borders), options.worst_count, zeros_skipped)
 }

@@ -25,6 +25,8 @@ internal fn tabulate(samples: [Sample], parts: [Domain]) -> List<Region> {
 }
 
 fn region_of(samples: [Sample], domain: Domain) -> Region {
+  claim result.domain == domain and result.worst_found.is_among(samples)
+
   onward = samples[samples.partition_point(sample => sample.place() < domain.first)..]
   inside = onward[..onward.partition_point(sample => sample.place() <= domain.last)]
   Region {

@@ -88,12 +88,21 @@ internal fn Report.new(
 ) -> Report fails NothingJudged {
   claim fails == samples.all(sample => sample.error() is none)
   claim if succeeds {
-    every sample in samples { sample.rank() <= result.lower_bound.rank() }
+    every sample in samples {
+      if sample.error() is some(error) { error.rank() <= result.lower_bound.rank() }
+    }
+  }
+
+  claim if succeeds { result.worst_found.is_among(samples) }
+  claim if succeeds {
+    every sample in result.worst_inputs { sample.is_among(samples) }
   }
 
   claim if succeeds {
-    any sample in samples { identical(sample, result.worst_found) }
+    every region in result.regions { region.worst_found.is_among(samples) }
   }
+
+  claim if succeeds { result.regions.map(region => region.domain) == parts }
 
   worst_found = samples.max_by(sample => sample.rank()) else fail NothingJudged {}
   lower_bound = worst_found.error() else fail NothingJudged {}

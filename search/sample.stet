@@ -28,6 +28,19 @@ pub fn measure(
   Sample { input, actual: function(input), expected: reference(Pair(input)).rounded() }
 }
 
+// Says that running both functions at the sample's input gives its two floats again, bit for bit.
+pub spec fn Sample.is_reproduced_by(
+  self,
+  function: pure fn(F64) -> F64 uses nothing,
+  reference: pure fn(Pair) -> Pair uses nothing,
+) -> Bool {
+  identical(@actual, function(@input)) and identical(@expected, reference(Pair(@input)).high)
+}
+
+internal spec fn Sample.is_among(self, samples: [Sample]) -> Bool {
+  any sample in samples { identical(sample, self) }
+}
+
 // Returns none if the reference was NaN.
 pub fn Sample.error(self) -> Error? { error_between(@actual, @expected) }
 

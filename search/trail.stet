@@ -11,6 +11,18 @@ internal type Trail {
   internal readonly by_place: Map<Int, Sample>,
 }
 
+// Says that every sample is a true one, from inside the domain.
+internal spec fn Trail.is_faithful(
+  self,
+  domain: Domain,
+  function: pure fn(F64) -> F64 uses nothing,
+  reference: pure fn(Pair) -> Pair uses nothing,
+) -> Bool {
+  @domain == domain and every _, sample in @by_place {
+    domain.has(sample.input) and sample.is_reproduced_by(function, reference)
+  }
+}
+
 internal fn Trail.new(domain: Domain) -> Trail { Trail { domain, by_place: Map() } }
 
 // Samples the domain's nearest input to a place. A search runs the user's code only through this,
@@ -21,6 +33,13 @@ internal fn Trail.visit(
   reference: pure fn(Pair) -> Pair uses nothing,
   place: i128,
 ) -> ignorable Sample {
+  claim before measure(_, _, input) { (old @domain).has(input) }
+  claim any _, kept in @by_place { identical(kept, result) }
+  claim every key, kept in old @by_place { identical(@by_place.get(key), some(kept)) }
+  claim if (old self).is_faithful(old @domain, function, reference) {
+    @is_faithful(old @domain, function, reference)
+  }
+
   inside = @domain.nearest(place)
   if @by_place.get(inside) is some(known) { return known }
   sample = measure(function, reference, float_at(inside))
@@ -30,6 +49,11 @@ internal fn Trail.visit(
 
 // Returns the samples in order of their inputs.
 internal fn Trail.in_order(self) -> List<Sample> {
+  claim is_permutation(result, @by_place.values())
+  claim every sample in result {
+    any _, kept in @by_place { identical(sample, kept) }
+  }
+
   var samples = @by_place.values()
   samples.sort_by_int(sample => sample.place())
   samples
