@@ -14,3 +14,12 @@
 5. My function is never called outside the domain that I gave.
 6. The table covers my whole domain, with no gap or overlap, and each row shows the worst that was seen in it.
 7. The pair arithmetic doesn't blame my function for its own errors, at any magnitude.
+
+## Other rules
+- -0.0 and 0.0 are different inputs, so a domain that starts at 0.0 leaves out -0.0. A report prints that as `-0`.
+- A search calls each function once for each input that it tries.
+- Of equal errors, the one with the lowest input comes first.
+- `worst_inputs` leaves out unjudged inputs. Its entries are often neighboring floats, so the table is the place to see separate trouble spots.
+- A row's grade is that of its worst error: under 10 steps, from 10, from 10^8, from 10^15 (which takes in a NaN for an infinity), or non-finite.
+- A short stretch of better or unjudged inputs between two bad ones is shown as part of the bad row. Longer ones are too, if the table wouldn't fit otherwise. A bad input is never shown in a better row.
+- If there are more zeros than the limit, half of those followed are the nearest in size to 1, and the rest are chosen at random.
