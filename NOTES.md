@@ -13,7 +13,7 @@
 4. The worst error that the search saw is never hidden, and it's only ever called a lower bound.
 5. My function is never called outside the domain that I gave.
 6. The table covers my whole domain, with no gap or overlap, and each row shows the worst that was seen in it.
-7. The pair arithmetic doesn't blame my function for its own errors, at any magnitude.
+7. The pair functions are right to the last digit of a float, at any magnitude, apart from the near ties that README.md describes.
 
 ## Other rules
 - -0.0 and 0.0 are different inputs, so a domain that starts at 0.0 leaves out -0.0. A report prints that as `-0`.

@@ -85,7 +85,7 @@ The search trusts the reference, so take care with these:
 - Each sample in a report is what the two functions give at its input, bit for bit, and `lower_bound` is the error of `worst_found`.
 - No sample that a report is built from has an error above `lower_bound`. That it's built from all the samples taken is only tested.
 - The table's rows cover the domain in order, with no gap or overlap.
-- No index or sum in the package goes out of range, apart from one counter that would need 2^63 steps.
+- No index or integer sum in the package goes out of range. Running out of memory isn't ruled out.
 
 The claims about a search are checked with the functions that the demo passes to it, and assume that those return. Nine assumptions, such as that each row has a sample, are checked at run time.
 
