@@ -27,6 +27,16 @@ const lucky_streak = 32
 data Mark { grade: Grade, position: Size }
 
 internal fn grade_of(sample: Sample) -> Grade {
+  claim (result == :unjudged) == sample.expected.is_nan()
+  claim (result == :non_finite) == (sample.expected.is_finite() and not sample.actual.is_finite())
+  claim if sample.error() == :nan_for_infinity { result == :all_lost }
+  claim if sample.error() is some(:steps(count)) {
+    (result == :slight) == (count < 10)
+      and (result == :some_lost) == (10 <= count < 10.power(8))
+      and (result == :half_lost) == (10.power(8) <= count < 10.power(15))
+      and (result == :all_lost) == (10.power(15) <= count)
+  }
+
   error = sample.error() else return :unjudged
   match error {
     :steps(count) if count < 10 => :slight
@@ -35,6 +45,11 @@ internal fn grade_of(sample: Sample) -> Grade {
     :steps(_) | :nan_for_infinity => :all_lost
     :non_finite => :non_finite
   }
+}
+
+// A row takes the grade of its worst sample, so this keeps a bad input out of a better row.
+pub proof fn worse_errors_never_grade_better(a: Sample, b: Sample) {
+  claim if a.rank() <= b.rank() { Int(grade_of(a)) <= Int(grade_of(b)) }
 }
 
 // Returns the place where each region but the first begins. Both lists must be in order of input.

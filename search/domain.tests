@@ -18,3 +18,6 @@ test "bisect finds the first place that's different" {
   edge = each(Int.min_value() + 1, -1, 0, 12_345, Int.max_value())
   expect bisect(Int.min_value(), Int.max_value(), place => place < edge) == edge
 }
+
+expect "{BadDomain.reversed}" == "a domain's low end can't be above its high end"
+expect "{BadDomain.not_finite}" == "a domain's ends must be finite (the largest is F64.max_value())"

@@ -42,10 +42,16 @@ internal spec fn Sample.is_among(self, samples: [Sample]) -> Bool {
 }
 
 // Returns none if the reference was NaN.
-pub fn Sample.error(self) -> Error? { error_between(@actual, @expected) }
+pub fn Sample.error(self) -> Error? {
+  claim result == error_between(@actual, @expected)
+
+  error_between(@actual, @expected)
+}
 
 // Orders samples by their errors. One that's unjudged ranks below all others.
 pub fn Sample.rank(self) -> i128 {
+  claim if @error() is some(error) { result == error.rank() } else { result < 0 }
+
   if @error() is some(error) { error.rank() } else { -1 }
 }
 

@@ -25,8 +25,17 @@ pub Error is Shown {
 pub fn error_between(actual: F64, reference: F64) -> Error? {
   claim (result is none) == reference.is_nan()
   claim (result == :non_finite) == (reference.is_finite() and not actual.is_finite())
+  claim (result == :nan_for_infinity)
+    == (actual.is_nan() and not reference.is_finite() and not reference.is_nan())
+
   claim (result == :steps(0)) == (actual == reference)
   claim if actual.is_finite() and reference.is_finite() {
+    result is some(:steps(count))
+      and count == (steps_from_zero(actual) - steps_from_zero(reference)).abs()
+  }
+
+  // An infinite reference is one step past the largest float.
+  claim if not reference.is_finite() and not reference.is_nan() and not actual.is_nan() {
     result is some(:steps(count))
       and count == (steps_from_zero(actual) - steps_from_zero(reference)).abs()
   }
@@ -67,6 +76,10 @@ pub fn Error.rank(self) -> i128 {
 
 pub proof fn non_finite_outranks_all(other: Error) {
   claim other == :non_finite or Error.non_finite.rank() > other.rank()
+}
+
+pub proof fn nan_for_infinity_outranks_steps(count: u64) {
+  claim Error.nan_for_infinity.rank() > Error.steps(count).rank()
 }
 
 pub proof fn more_steps_rank_higher(a: u64, b: u64) {

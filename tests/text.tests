@@ -1,4 +1,4 @@
-import lostdigits { Domain, Pair, search }
+import lostdigits { Domain, NothingJudged, Options, Pair, search }
 
 test "a printed report calls its errors lower bounds, and owns up to what it couldn't judge" {
   report = search(x => x * 1_000.0, x => x.sqrt().mul(x.sqrt()), Domain(-5e-324, 1e-323))
@@ -31,3 +31,43 @@ test "a non-finite result is named as one" {
     "Worst error: at least a non-finite result where the reference is finite\n"
   )
 }
+
+// Each count of steps from zero gives the next kind of error: the largest of each grade of steps, a
+// NaN for an infinity, and an infinity for a finite answer.
+fn each_kind_of_error(x: F64) -> F64 {
+  [4.4e-323, 4.9406564e-316, 4.94065645841246e-309, 1.0, F64.nan(), F64.infinity()][Int(x.bits())]
+}
+
+test "every kind of error is printed with its own grade, and none is made to look mild" {
+  report = search(
+    each_kind_of_error,
+    x => Pair(if x.rounded().bits() == 4 { F64.infinity() } else { 0.0 }),
+    Domain(0.0, 2.5e-323),
+    Options { worst_count: 2 },
+  )
+
+  expect "{report}" == """
+    Worst error: at least a non-finite result where the reference is finite
+    That's only a lower bound, from 6 of the inputs.
+
+    Worst inputs found:
+      at 2.5e-323, got Infinity for 0 (non-finite)
+      at 2e-323, got NaN for Infinity (NaN for infinity)
+
+    from      to        worst found                 error at least  at        tried  unjudged
+    0         0         under 10 steps                     9 steps  0             1         0
+    5e-324    5e-324    1+ digits lost            99,999,999 steps  5e-324        1         0
+    1e-323    1e-323    8+ digits lost   999,999,999,999,999 steps  1e-323        1         0
+    1.5e-323  2e-323    15+ digits lost           NaN for infinity  2e-323        2         0
+    2.5e-323  2.5e-323  non-finite                      non-finite  2.5e-323      1         0
+    """
+}
+
+test "a NaN where the reference is infinite is named as one, and graded as all digits lost" {
+  infinity = each(F64.infinity(), -F64.infinity())
+  report = search(_ => F64.nan(), _ => Pair(infinity), Domain(1.0, 2.0))
+  expect "{report}".starts_with("Worst error: at least a NaN where the reference is infinite\n")
+  expect report.regions.map(region => region.grade()) == [:all_lost]
+}
+
+expect "{NothingJudged {}}" == "the reference gave NaN for every input that was tried"
