@@ -3,7 +3,7 @@
 import unicode
 import ./domain { Domain }
 import ./regions { Region, tabulate }
-import ./sample { Sample, exact_text }
+import ./sample { Sample, exact_text, is_in_order }
 import ./steps { Error }
 
 must only panic explicitly
@@ -86,6 +86,8 @@ internal fn Report.new(
   worst_count: Size,
   zeros_skipped: Size,
 ) -> Report fails NothingJudged {
+  proved require is_in_order(samples)
+
   claim fails == samples.all(sample => sample.error() is none)
   claim if succeeds {
     every sample in samples {
@@ -99,7 +101,9 @@ internal fn Report.new(
   }
 
   claim if succeeds {
-    every region in result.regions { region.worst_found.is_among(samples) }
+    every region in result.regions {
+      region.worst_found.is_among(samples) and region.sums_up(samples)
+    }
   }
 
   claim if succeeds { result.regions.map(region => region.domain) == parts }

@@ -41,6 +41,13 @@ internal spec fn Sample.is_among(self, samples: [Sample]) -> Bool {
   any sample in samples { identical(sample, self) }
 }
 
+// Says that the samples are in order of their inputs, and that no two have the same one.
+internal spec fn is_in_order(samples: [Sample]) -> Bool {
+  every later in 0..samples.size {
+    every earlier in 0..later { samples[earlier].place() < samples[later].place() }
+  }
+}
+
 // Returns none if the reference was NaN.
 pub fn Sample.error(self) -> Error? {
   claim result == error_between(@actual, @expected)

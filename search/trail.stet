@@ -2,7 +2,7 @@
 
 import ../arithmetic/pair { Pair }
 import ./domain { Domain, float_at }
-import ./sample { Sample, measure }
+import ./sample { Sample, is_in_order, measure }
 
 must only panic explicitly
 
@@ -10,6 +10,7 @@ internal type Trail {
   internal readonly domain: Domain,
   internal readonly by_place: Map<Int, Sample>,
 }
+  claim every place, sample in @by_place { sample.place() == place }
 
 // Says that every sample is a true one, from inside the domain.
 internal spec fn Trail.is_faithful(
@@ -50,6 +51,8 @@ internal fn Trail.visit(
 // Returns the samples in order of their inputs.
 internal fn Trail.in_order(self) -> List<Sample> {
   claim is_permutation(result, @by_place.values())
+  claim is_in_order(result)
+  claim every _, kept in @by_place { kept.is_among(result) }
   claim every sample in result {
     any _, kept in @by_place { identical(sample, kept) }
   }
