@@ -80,6 +80,22 @@ pub NothingJudged is Shown {
   fn text(self) -> Text { "the reference gave NaN for every input that was tried" }
 }
 
+// Says that the first sample has the larger error, or the same error and the lower input.
+spec fn is_listed_before(a: Sample, b: Sample) -> Bool {
+  a.rank() > b.rank() or (a.rank() == b.rank() and a.place() < b.place())
+}
+
+// Says that the list has the worst `count` of the samples that could be judged, from the worst
+// down.
+spec fn lists_worst(list: [Sample], samples: [Sample], count: Size) -> Bool {
+  list.size == min(count, samples.count(sample => not sample.expected.is_nan()))
+    and (every listed in list { not listed.expected.is_nan() })
+    and (every at in 1..list.size { is_listed_before(list[at - 1], list[at]) })
+    and every sample in samples {
+      sample.is_among(list) or every listed in list { is_listed_before(listed, sample) }
+    }
+}
+
 internal fn Report.new(
   samples: [Sample],
   parts: [Domain],
@@ -107,6 +123,19 @@ internal fn Report.new(
   }
 
   claim if succeeds { result.regions.map(region => region.domain) == parts }
+  claim if succeeds { lists_worst(result.worst_inputs, samples, worst_count) }
+  claim if succeeds and worst_count > 0 {
+    result.worst_inputs.size > 0 and identical(result.worst_inputs[0], result.worst_found)
+  }
+
+  claim if succeeds {
+    every sample in samples { not is_listed_before(sample, result.worst_found) }
+  }
+
+  claim if succeeds {
+    result.tried == samples.size
+      and result.unjudged == samples.count(sample => sample.expected.is_nan())
+  }
 
   worst_found = samples.max_by(sample => sample.rank()) else fail NothingJudged {}
   lower_bound = worst_found.error() else fail NothingJudged {}
