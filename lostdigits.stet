@@ -5,8 +5,8 @@ pub module
 
 import ./arithmetic/pair
 import ./search/borders
-import ./search/domain
-import ./search/phases
+import ./search/domain { is_tiled }
+import ./search/phases { hides_nothing, judged_nothing }
 import ./search/regions
 import ./search/report
 import ./search/sample
@@ -34,6 +34,37 @@ pub fn search(
   domain: Domain,
   options: Options = Options {},
 ) -> Report fails NothingJudged {
+  // It only takes samples in one call of `explore`, which keeps them all and repeats no input.
+  claim never uses sample.measure except [phases.explore]
+  claim phases.explore.calls.size == 1
+  claim before sample.measure(_, _, input) { domain.has(input) }
+
+  // Whatever it reports can be run again.
+  claim if succeeds {
+    domain.has(result.worst_found.input)
+      and result.worst_found.is_reproduced_by(function, reference)
+  }
+
+  claim if succeeds {
+    every listed in result.worst_inputs {
+      domain.has(listed.input) and listed.is_reproduced_by(function, reference)
+    }
+  }
+
+  claim if succeeds {
+    every region in result.regions {
+      region.domain.has(region.worst_found.input)
+        and region.worst_found.is_reproduced_by(function, reference)
+    }
+  }
+
+  // No error that it saw is hidden, whether by the bound, the list, the table or a failure.
+  claim if succeeds { hides_nothing(result, options.worst_count) } else { judged_nothing() }
+
+  claim if succeeds {
+    is_tiled(domain, result.regions.map(region => region.domain))
+  }
+
   phases.search(function, reference, domain, options)
 }
 
@@ -43,5 +74,7 @@ pub fn measure(
   reference: pure fn(Pair) -> Pair uses nothing,
   input: F64,
 ) -> Sample {
+  claim identical(result.input, input) and result.is_reproduced_by(function, reference)
+
   sample.measure(function, reference, input)
 }

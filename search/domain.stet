@@ -75,7 +75,7 @@ internal fn Domain.split(self, borders: [Int]) -> List<Domain> {
 }
 
 // Says that the parts make up the whole domain, in order and with no gap or overlap.
-internal spec fn is_tiled(whole: Domain, parts: [Domain]) -> Bool {
+pub spec fn is_tiled(whole: Domain, parts: [Domain]) -> Bool {
   parts.size > 0
     and parts[0].first == whole.first
     and parts[parts.size - 1].last == whole.last

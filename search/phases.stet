@@ -4,7 +4,7 @@ import random
 import ../arithmetic/pair { Pair }
 import ./borders { RegionLimit, find_borders }
 import ./closing_in { close_in }
-import ./domain { Domain, is_tiled }
+import ./domain { Domain }
 import ./report { NothingJudged, Report }
 import ./sample { measure }
 import ./survey { survey }
@@ -28,31 +28,46 @@ pub data Options {
   seed: Int = 0,
 }
 
+// Says that the report accounts for every sample that the search took.
+pub spec fn hides_nothing(report: Report, worst_count: Size) -> Bool {
+  any explore(trail, _, _, _, _) returned _ { report.sums_up(trail.in_order(), worst_count) }
+}
+
+// Says that the reference was NaN for every sample that the search took.
+pub spec fn judged_nothing() -> Bool {
+  any explore(trail, _, _, _, _) returned _ {
+    every _, sample in trail.by_place { sample.expected.is_nan() }
+  }
+}
+
 pub fn search(
   function: pure fn(F64) -> F64 uses nothing,
   reference: pure fn(Pair) -> Pair uses nothing,
   domain: Domain,
   options: Options,
 ) -> Report fails NothingJudged {
+  var trail = Trail(domain)
+  (borders, zeros_skipped) = explore(edit trail, function, reference, domain, options)
+  Report(trail.in_order(), domain.split(borders), options.worst_count, zeros_skipped)
+}
+
+// Takes all of a search's samples. Returns the borders of the table, and how many zeros it skipped.
+fn explore(
+  edit trail: Trail,
+  function: pure fn(F64) -> F64 uses nothing,
+  reference: pure fn(Pair) -> Pair uses nothing,
+  domain: Domain,
+  options: Options,
+) -> (List<Int>, Size) {
+  proved require trail.is_faithful(domain, function, reference)
+
+  claim trail.is_faithful(domain, function, reference)
   claim before measure(_, _, input) { domain.has(input) }
-  claim if succeeds {
-    domain.has(result.worst_found.input)
-      and result.worst_found.is_reproduced_by(function, reference)
-  }
 
-  claim if succeeds {
-    every sample in result.worst_inputs { sample.is_reproduced_by(function, reference) }
-  }
+  // Each run of the user's code adds a sample, so none is dropped and no input is run twice.
+  claim trail.by_place.size == old trail.by_place.size + measure.calls.size
 
-  claim if succeeds {
-    every region in result.regions { region.worst_found.is_reproduced_by(function, reference) }
-  }
-
-  claim if succeeds {
-    is_tiled(domain, result.regions.map(region => region.domain))
-  }
-
-  var trail = Trail(domain), rng = random.new(options.seed)
+  var rng = random.new(options.seed)
   for place in survey(domain, options.samples, edit rng) {
     invariant trail.is_faithful(domain, function, reference)
 
@@ -78,5 +93,5 @@ pub fn search(
     trail.visit(function, reference, place)
   })
 
-  Report(trail.in_order(), domain.split(borders), options.worst_count, zeros_skipped)
+  (borders, zeros_skipped)
 }

@@ -96,6 +96,15 @@ spec fn lists_worst(list: [Sample], samples: [Sample], count: Size) -> Bool {
     }
 }
 
+// Says that the bound, the list, the counts and each row are right for these samples.
+internal spec fn Report.sums_up(self, samples: [Sample], worst_count: Size) -> Bool {
+  (every sample in samples { not is_listed_before(sample, @worst_found) })
+    and lists_worst(@worst_inputs, samples, worst_count)
+    and (every region in @regions { region.sums_up(samples) })
+    and @tried == samples.size
+    and @unjudged == samples.count(sample => sample.expected.is_nan())
+}
+
 internal fn Report.new(
   samples: [Sample],
   parts: [Domain],
@@ -117,29 +126,19 @@ internal fn Report.new(
   }
 
   claim if succeeds {
-    every region in result.regions {
-      region.worst_found.is_among(samples) and region.sums_up(samples)
-    }
+    every region in result.regions { region.worst_found.is_among(samples) }
   }
 
   claim if succeeds { result.regions.map(region => region.domain) == parts }
-  claim if succeeds { lists_worst(result.worst_inputs, samples, worst_count) }
+  claim if succeeds { result.sums_up(samples, worst_count) }
   claim if succeeds and worst_count > 0 {
     result.worst_inputs.size > 0 and identical(result.worst_inputs[0], result.worst_found)
-  }
-
-  claim if succeeds {
-    every sample in samples { not is_listed_before(sample, result.worst_found) }
-  }
-
-  claim if succeeds {
-    result.tried == samples.size
-      and result.unjudged == samples.count(sample => sample.expected.is_nan())
   }
 
   worst_found = samples.max_by(sample => sample.rank()) else fail NothingJudged {}
   lower_bound = worst_found.error() else fail NothingJudged {}
   var judged = samples.filter(sample => sample.error() is not none)
+  prove worst_found.is_among(judged)  // Without this, the proof takes several times as long.
   judged.sort_by(sample => -sample.rank())
   Report {
     lower_bound,

@@ -1,7 +1,7 @@
 // Keeps every sample that a search has taken.
 
 import ../arithmetic/pair { Pair }
-import ./domain { Domain, float_at }
+import ./domain { Domain, float_at, place_of }
 import ./sample { Sample, is_in_order, measure }
 
 must only panic explicitly
@@ -35,6 +35,9 @@ internal fn Trail.visit(
   place: i128,
 ) -> ignorable Sample {
   claim before measure(_, _, input) { (old @domain).has(input) }
+  claim before measure(_, _, input) { not (old @by_place).has(place_of(input)) }
+  claim @by_place.size == old @by_place.size + measure.calls.size
+  claim every measure(_, _, _) returned sample { identical(sample, result) }
   claim any _, kept in @by_place { identical(kept, result) }
   claim every key, kept in old @by_place { identical(@by_place.get(key), some(kept)) }
   claim if (old self).is_faithful(old @domain, function, reference) {
@@ -51,7 +54,7 @@ internal fn Trail.visit(
 // Returns the samples in order of their inputs.
 internal fn Trail.in_order(self) -> List<Sample> {
   claim is_permutation(result, @by_place.values())
-  claim is_in_order(result)
+  claim result.size == @by_place.size and is_in_order(result)
   claim every _, kept in @by_place { kept.is_among(result) }
   claim every sample in result {
     any _, kept in @by_place { identical(sample, kept) }

@@ -83,3 +83,14 @@ test "noisy errors don't break the table into slivers" {
   accurate = report.regions.filter(region => region.grade() == :slight)
   expect accurate.all(region => region.domain.high() - region.domain.low() > 0.05)
 }
+
+// The errors begin at 1.7 with a single NaN, which only the search for that border comes upon.
+fn spoiled_at_border(x: F64) -> F64 {
+  if x < 1.7 { x } else if x == 1.7 { F64.nan() } else { x * 1.001 }
+}
+
+test "an error that's only seen while finding a border is reported" {
+  report = search(spoiled_at_border, x => x, Domain(1.0, 2.0), Options { neighborhoods: 0 })
+  expect report.lower_bound == :non_finite and report.worst_inputs[0].input == 1.7
+  expect rows(report) == [(1.0, 1.6999999999999997, :slight), (1.7, 2.0, :non_finite)]
+}

@@ -66,3 +66,10 @@ test "a search stays in its domain, and what it reports can be run again" (
     expect again.actual == sample.actual and again.error() == sample.error()
   }
 }
+
+test "a reported -0.0 is run again as -0.0" {
+  report = search(x => 1.0 / x, x => one.div(x.abs()), Domain(-0.0, 0.0))
+  again = measure(x => 1.0 / x, x => one.div(x.abs()), report.worst_found.input)
+  expect again.input.bits() == (-0.0).bits() and again.actual == -F64.infinity()
+  expect again.error() == report.lower_bound
+}
