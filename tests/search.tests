@@ -45,6 +45,7 @@ test "the same seed gives the same report, and another seed tries other inputs" 
   found =
     [7, 7, 8].map(seed => search(rough, precise, Domain(2.0, 4.0), Options { samples: 300, seed }))
   inputs = found.map(report => report.worst_inputs.map(sample => sample.input))
+  expect "{found[0]}" == "{found[1]}"
   expect inputs[0] == inputs[1] and inputs[0] != inputs[2]
 }
 
@@ -72,4 +73,22 @@ test "a reported -0.0 is run again as -0.0" {
   again = measure(x => 1.0 / x, x => one.div(x.abs()), report.worst_found.input)
   expect again.input.bits() == (-0.0).bits() and again.actual == -F64.infinity()
   expect again.error() == report.lower_bound
+}
+
+// Compares by bits, so that -0.0 is outside a domain that starts at 0.0.
+fn only_within(x: F64, low: F64, high: F64) -> F64 {
+  if low.ordered_bits() <= x.ordered_bits() <= high.ordered_bits() { x } else { panic("outside") }
+}
+
+test "neither function is called past an end, even where the zeros and the errors lead there" {
+  (low, high) = each((0.0, 1.0), (-1.0, -0.0), (-0.0, -0.0), (0.1, 0.7), (1e308, F64.max_value()))
+  report = search(
+    x => (only_within(x, low, high) * 0.1 - low * 0.1) * 10.0,
+    x => Pair(only_within(x.rounded(), low, high)).sub(Pair(low)),
+    Domain(low, high),
+    Options { samples: 300, neighborhoods: 10 },
+  )
+
+  expect report.regions[0].domain.low().bits() == low.bits()
+  expect report.regions.last()?.domain.high().bits() == high.bits()
 }
