@@ -1,5 +1,6 @@
 import random
 import ./exact { agree, expect_rounds_to, unit_bits, units }
+import ./model { Real, any_exponent, expect_right, pair_of_scale }
 
 const edges = [
   0.0,
@@ -68,6 +69,22 @@ test "each operation is right to 103 bits" {
     expect agree(units(a.div(b)).mul(units(b)), units(a).shl(unit_bits), 103)
     expect agree(root.mul(root), units(a).abs().shl(unit_bits), 102)  // Squaring costs a bit.
     expect (a < near_a) == (units(a).compare(units(near_a)) < 0)
+  }
+}
+
+test "each operation agrees with the model, whatever the size of its result" (seed: Int) {
+  var rng = random.new(seed)
+  for _ in 0..50 {
+    (a_exponent, goal) = (any_exponent(edit rng), any_exponent(edit rng))
+    a = pair_of_scale(a_exponent, edit rng)
+    term = pair_of_scale(max(a_exponent - rng.between(0, 110), -1_074), edit rng)
+    factor = pair_of_scale((goal - a_exponent).clamp(-1_074, 1_023), edit rng)
+    divisor = pair_of_scale((a_exponent - goal).clamp(-1_074, 1_023), edit rng)
+    expect_right(a.add(term), Real(a).add(Real(term)), 103)
+    expect_right(term.sub(a), Real(term).sub(Real(a)), 103)
+    expect_right(a.mul(factor), Real(a).mul(Real(factor)), 103)
+    expect_right(a.div(divisor), Real(a).div(Real(divisor)), 103)
+    expect_right(a.abs().sqrt(), Real(a).mul(Real(a)).sqrt().sqrt(), 103)
   }
 }
 
