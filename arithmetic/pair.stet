@@ -99,13 +99,18 @@ pub fn Pair.sqrt(self) -> Pair {
   root.scaled(half_exponent)
 }
 
-// Raises this to a whole power. It loses about as many digits as the power has.
+// Raises this to a whole power. It loses about as many digits as the power has, up to three.
 pub fn Pair.powi(self, power: i32) -> Pair {
-  var product = one, factor = if power < 0 { one.div(self) } else { self }, left = Int(power).abs()
-  while left > 0 {
-    if left % 2 == 1 { product = product.mul(factor) }
-    factor = factor.mul(factor)
-    left /= 2
+  // Each squaring doubles the error so far, so past this size logarithms are more accurate.
+  size = Int(power).abs()
+  if size > 2_048 { return @pow(Pair(F64(power))) }
+
+  // The base goes in before the squaring, so that only the last product can be too small to have a
+  // low half. Otherwise a result near the bottom of the range would be rounded twice.
+  base = if power < 0 { one.div(self) } else { self }
+  var product = one
+  for bit in reverse 0..64 - Int(u64(size).leading_zeros()) {
+    product = product.mul(if (size >> bit) % 2 == 1 { product.mul(base) } else { product })
   }
 
   product

@@ -102,4 +102,29 @@ test "whole powers" {
   expect Pair(-1.0).powi(i32.min_value()) == one
 }
 
+test "a whole power agrees with the model, whatever the size of its result" (seed: Int) {
+  var rng = random.new(seed)
+  for _ in 0..50 {
+    power_bits = rng.between(1, if rng.below(2) == 0 { 12 } else { 31 })
+    size = (1 << (power_bits - 1)) + rng.below(1 << rng.between(0, power_bits - 1))
+    power = if rng.below(2) == 0 { size } else { -size }
+    goal = F64(any_exponent(edit rng)) + rng.float()
+    base = Pair(min(2.0.pow(goal / F64(power)), 1e308)).mul(one.add(pair_of_scale(-54, edit rng)))
+    signed = if rng.below(2) == 0 { base } else { base.neg() }
+    expect_right(signed.powi(i32(power)), Real(signed).powi(power), 103 - min(power_bits, 11))
+  }
+}
+
+test "a whole power with a subnormal result is only rounded once" {
+  expect_rounds_to(Pair(0.9145662007347028).powi(8_193), 1.720687e-318)
+  expect_rounds_to(Pair(1.001384258426753).powi(-524_290), 1.065352156e-315)
+  expect_rounds_to(Pair(0.250347).powi(513), 2.83300158097792e-309)
+}
+
+test "a whole power of a zero, an infinity or a NaN is what a float gives" {
+  x = each(0.0, -0.0, F64.infinity(), -F64.infinity(), F64.nan())
+  power: i32 = each(0, 1, -1, 2, -2, 3, -3, 2_049, -2_049, 2_050, -2_050)
+  expect_rounds_to(Pair(x).powi(power), x.pow(F64(power)))
+}
+
 expect "{one.add(Pair(1e-30))}, {one.sub(Pair(1e-30))}" == "1 + 1e-30, 1 - 1e-30"
