@@ -1,5 +1,6 @@
 import random
 import ./exact { agree, expect_near, expect_rounds_to, units }
+import ./model { Real, any_exponent, expect_right, pair_of_scale }
 import ./pair { Pair }
 
 test "exp and expm1 match known values" {
@@ -56,5 +57,47 @@ test "the logarithms undo the exponentials, low halves and all" {
     x = Pair(1.0 + rng.float()).div(Pair(3.0.ldexp(rng.between(0, 200))))
     expect agree(units(x.expm1().log1p()), units(x), 101)
     expect agree(units(x.ln().exp()), units(x), 95)
+  }
+}
+
+test "exp and expm1 agree with the model, from where they underflow to where they overflow" (
+  seed: Int,
+) {
+  var rng = random.new(seed)
+  for _ in 0..10 {
+    tiny = pair_of_scale(min(any_exponent(edit rng), 0), edit rng)
+    everyday = pair_of_scale(rng.between(-3, 9), edit rng)
+    for x in [tiny, everyday, Pair(-727.0).add(everyday.div(Pair(32.0))), Pair(709.0).add(tiny)] {
+      expect_right(x.exp(), Real(x).exp(), 102)
+      expect_right(x.expm1(), Real(x).expm1(), 101)
+    }
+  }
+}
+
+test "ln and log1p agree with the model, at any magnitude and on both sides of 1" (seed: Int) {
+  var rng = random.new(seed)
+  for _ in 0..10 {
+    positive = pair_of_scale(any_exponent(edit rng), edit rng).abs()
+    tiny = pair_of_scale(min(any_exponent(edit rng), -1), edit rng)
+    fraction = pair_of_scale(rng.between(-3, -1), edit rng)
+    for x in [positive, Pair(1.0).add(tiny), Pair(1.0).add(fraction)] {
+      expect_right(x.ln(), Real(x).ln(), 101)
+    }
+
+    for x in [positive, tiny, fraction, tiny.abs().sub(Pair(1.0))] {
+      expect_right(x.log1p(), Real(x).log1p(), 101)
+    }
+  }
+}
+
+test "pow agrees with the model, whatever the size of its base and its result" (seed: Int) {
+  var rng = random.new(seed)
+  for _ in 0..10 {
+    near_one = Pair(1.0).add(pair_of_scale(rng.between(-100, -1), edit rng))
+    for base in [pair_of_scale(any_exponent(edit rng), edit rng).abs(), near_one] {
+      log_of_result = pair_of_scale(-1, edit rng).add(Pair(F64(any_exponent(edit rng)) * 0.6931))
+      power = log_of_result.div(base.ln())
+      expect_right(base.pow(power), Real(power).mul(Real(base).ln()).exp(), 92)
+    }
   }
 }

@@ -62,6 +62,45 @@ pub fn Real.powi(self, power: Int) -> Real {
   if power % 2 == 0 { root.mul(root) } else { root.mul(root).mul(self) }
 }
 
+// Adds up a series, given how its nth term leads to the next, until the terms don't matter.
+fn series(first: Real, next: fn(Real, Int) -> Real) -> Real {
+  var sum = first, term = first, n = 1
+  while not term.is_below(first.scale() - precision) {
+    term = next(term, n)
+    sum = sum.add(term)
+    n += 1
+  }
+
+  sum
+}
+
+pub fn Real.expm1(self) -> Real {
+  if @is_below(-8) {
+    return series(self, (term, n) => term.mul(self).div(whole(n + 1)))
+  }
+
+  half = @doubled(-1).expm1()
+  half.mul(half.add(whole(2)))
+}
+
+pub fn Real.exp(self) -> Real {
+  if @digits.negative { whole(1).div(@neg().exp()) } else { @expm1().add(whole(1)) }
+}
+
+pub fn Real.log1p(self) -> Real {
+  if @is_below(-8) {
+    return series(self, (term, n) => term.mul(self).mul(whole(-n)).div(whole(n + 1)))
+  }
+
+  if @digits.negative { return @add(whole(1)).ln() }
+  @div(@add(whole(1)).sqrt().add(whole(1))).log1p().doubled(1)
+}
+
+pub fn Real.ln(self) -> Real {
+  excess = @sub(whole(1))
+  if excess.digits.negative { excess.neg().div(self).log1p().neg() } else { excess.log1p() }
+}
+
 // Returns the nearest float.
 fn Real.rounded(self) -> F64 {
   sign = if @digits.negative { -1.0 } else { 1.0 }
@@ -109,4 +148,15 @@ test "the model rounds to the nearest float, at both ends of the range" {
   expect tiniest.mul(whole(3)).doubled(-1).rounded() == 1e-323
   expect largest.add(whole(1).doubled(969)).rounded() == F64.max_value()
   expect largest.add(whole(1).doubled(970)).rounded() == F64.infinity()
+}
+
+// The float that's nearest to the number, and the one that's nearest to what's left.
+fn halves(x: Real) -> (F64, F64) { (x.rounded(), x.sub(Real(Pair(x.rounded()))).rounded()) }
+
+// These were worked out by Python's mpmath.
+test "the model's exponentials and logarithms match known values" {
+  expect halves(Real(Pair(-600.25)).exp()) == (2.0641309109295095e-261, -2.1403995749322006e-280)
+  expect halves(Real(Pair(0.349)).expm1()) == (0.4176491903419861, 3.2185756183655524e-18)
+  expect halves(Real(Pair(5e-324)).ln()) == (-744.4400719213812, -4.422444340918698e-14)
+  expect halves(Real(Pair(-0.299)).log1p()) == (-0.35524739194754695, 8.812488247573539e-18)
 }
