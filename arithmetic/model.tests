@@ -101,6 +101,47 @@ pub fn Real.ln(self) -> Real {
   if excess.digits.negative { excess.neg().div(self).log1p().neg() } else { excess.log1p() }
 }
 
+// The largest angle has over 1,000 bits before the point, and all of those cancel.
+const turn_bits = 1_600
+
+// 2 pi, by Euler's series pi / 2 = 1 + 1/3 + (1 * 2)/(3 * 5) + ...
+const turn = fixed_turn()
+
+fn fixed_turn() -> Integer {
+  var sum = Integer.from_int(0), term = Integer.from_int(4).shl(turn_bits)
+  for n in 1..=turn_bits {
+    sum = sum.add(term)
+    term = term.mul_int(n).div_rounded(Integer.from_int(2 * n + 1), :half_even) else panic("odd")
+  }
+
+  sum
+}
+
+fn Real.without_whole_turns(self) -> Real {
+  angle = @digits_at(-turn_bits)
+  turns = angle.div_rounded(turn, :half_even) else panic("a turn isn't 0")
+  shortened(angle.sub(turns.mul(turn)), -turn_bits)
+}
+
+pub fn Real.sin(self) -> Real {
+  x = @without_whole_turns()
+  series(x, (term, n) => term.mul(x).mul(x).div(whole(-2 * n * (2 * n + 1))))
+}
+
+pub fn Real.cos(self) -> Real {
+  x = @without_whole_turns()
+  series(whole(1), (term, n) => term.mul(x).mul(x).div(whole(-2 * n * (2 * n - 1))))
+}
+
+pub fn Real.atan(self) -> Real {
+  square = @mul(self)
+  if @is_below(-8) {
+    return series(self, (term, n) => term.mul(square).mul(whole(1 - 2 * n)).div(whole(1 + 2 * n)))
+  }
+
+  @div(square.add(whole(1)).sqrt().add(whole(1))).atan().doubled(1)
+}
+
 // Returns the nearest float.
 fn Real.rounded(self) -> F64 {
   sign = if @digits.negative { -1.0 } else { 1.0 }
@@ -159,4 +200,12 @@ test "the model's exponentials and logarithms match known values" {
   expect halves(Real(Pair(0.349)).expm1()) == (0.4176491903419861, 3.2185756183655524e-18)
   expect halves(Real(Pair(5e-324)).ln()) == (-744.4400719213812, -4.422444340918698e-14)
   expect halves(Real(Pair(-0.299)).log1p()) == (-0.35524739194754695, 8.812488247573539e-18)
+}
+
+test "so does its trigonometry" {
+  expect halves(Real(Pair(F64.max_value())).sin())
+    == (0.004961954789184062, -2.5049377676494104e-19)
+  expect halves(Real(Pair(5.319372648326541e255)).cos())
+    == (-4.687165924254628e-19, 4.3720557429382733e-36)
+  expect halves(Real(Pair(3.0)).atan()) == (1.2490457723982544, -2.196203799612311e-18)
 }

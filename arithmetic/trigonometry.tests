@@ -1,5 +1,6 @@
 import random
 import ./exact { agree, expect_near, expect_rounds_to, units }
+import ./model { Real, any_exponent, expect_right, pair_of_scale }
 import ./pair { Pair }
 
 test "each quadrant matches known values" {
@@ -49,5 +50,26 @@ test "the usual identities hold, low halves and all" {
 
     small = Pair(rng.float()).div(Pair(0.7))
     expect agree(units(small.tan().atan()), units(small), 101)
+  }
+}
+
+test "each function agrees with the model, at any magnitude and beside each quarter turn" (
+  seed: Int,
+) {
+  var rng = random.new(seed)
+  for _ in 0..10 {
+    quarter_turns = Pair.pi().mul(Pair(F64(rng.between(1, 1_000)) / 2.0))
+    for x in [
+      pair_of_scale(any_exponent(edit rng), edit rng),
+      pair_of_scale(rng.between(-2, 2), edit rng),
+      quarter_turns.add(pair_of_scale(rng.between(-120, -1), edit rng)),
+      Pair(quarter_turns.rounded()).add(pair_of_scale(rng.between(-1_074, -50), edit rng)),
+    ] {
+      (sin, cos) = (Real(x).sin(), Real(x).cos())
+      expect_right(x.sin(), sin, 102)
+      expect_right(x.cos(), cos, 102)
+      expect_right(x.tan(), sin.div(cos), 102)
+      expect_right(x.atan(), Real(x).atan(), 102)
+    }
   }
 }
