@@ -42,7 +42,9 @@ pub fn Pair.log1p(self) -> Pair {
 // Raises this to any power. A very large or small result has up to three fewer correct digits.
 pub fn Pair.pow(self, power: Pair) -> Pair {
   if not is_finite_nonzero(@high) or not is_finite_nonzero(power.high) {
-    return Pair(@high.pow(power.high))
+    // An infinite power depends on which side of 1 the base is on, which the low half may decide.
+    base = if @high.abs() == 1.0 { @high.nextafter(@high + @low.sign()) } else { @high }
+    return Pair(base.pow(power.high))
   }
 
   size = power.mul(@abs().ln()).exp()

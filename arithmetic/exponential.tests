@@ -36,6 +36,19 @@ test "pow matches known values" {
   expect_rounds_to(Pair(each(0.0, 7.0, F64.infinity())).pow(Pair(0.0)), 1.0)
 }
 
+test "an infinite power sees which side of 1 its base is on, even by the low half" {
+  (sign, infinity) = (each(1.0, -1.0), Pair(F64.infinity()))
+  above = Pair(sign).add(Pair(sign * 1e-200))
+  below = Pair(sign).sub(Pair(sign * 1e-200))
+  expect_rounds_to(above.pow(infinity), F64.infinity())
+  expect_rounds_to(above.pow(infinity.neg()), 0.0)
+  expect_rounds_to(below.pow(infinity), 0.0)
+  expect_rounds_to(below.pow(infinity.neg()), F64.infinity())
+  expect_rounds_to(Pair(sign).pow(infinity), 1.0)
+  expect_rounds_to(above.pow(Pair(0.0)), 1.0)
+  expect_rounds_to(above.pow(Pair(F64.nan())), F64.nan())
+}
+
 test "special inputs give what a float gives" {
   x = each(0.0, -0.0, 5e-324, -1e300, F64.infinity(), -F64.infinity(), F64.nan())
   expect_rounds_to(Pair(x).exp(), x.exp())
