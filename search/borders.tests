@@ -37,3 +37,11 @@ test "one peak with every grade on both sides fits in the smallest limit" {
   rising = Grade.all.map(grade => (grade, u8(100)))
   expect run_count(smoothed(from_runs(rising + rising.reversed()), 11)) == 11
 }
+
+test "two such peaks are joined, however far apart, but only if the limit calls for it" {
+  rising = Grade.all.map(grade => (grade, u8(40)))
+  peak = rising + rising.reversed()
+  marks = from_runs(peak + List.filled(100, (Grade.unjudged, u8(255))) + peak)
+  expect run_count(smoothed(marks, each(11, 20))) == 11
+  expect smoothed(marks, 21) == marks
+}

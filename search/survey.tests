@@ -41,3 +41,27 @@ test "a ladder has a rung at every scale on both sides" {
     expect rungs.count(place => 1 << scale <= -place < 2 << scale) == 1
   }
 }
+
+test "the width of the widest domain is covered too, though it's more than the largest float" {
+  tried = surveyed(Domain.all(), 3_000)
+  for slice in -179..179 {
+    expect tried.any(x => F64(slice) * 1e306 < x < F64(slice + 1) * 1e306)
+  }
+}
+
+test "everyday sizes of both signs get extra samples" {
+  tried = surveyed(Domain.all(), 30_000)
+  sign = each(1.0, -1.0)
+  for exponent in -32..32 {
+    expect tried.count(x => 1.1.ldexp(exponent) < x * sign < 1.9.ldexp(exponent)) >= 50
+  }
+}
+
+test "every scale of distance is tried from each end, from zero and from the powers of two near 1" {
+  domain = Domain(-3e5, 7e5)
+  places = surveyed(domain, 0).map(x => place_of(x))
+  (landmark, side) = each((-3e5, 1), (7e5, -1), (0.0, 1), (0.0, -1), (-1_024.0, 1), (0.5, -1))
+  for scale in 0..=52 {
+    expect places.any(place => 1 << scale <= (i128(place) - place_of(landmark)) * side < 2 << scale)
+  }
+}

@@ -94,3 +94,28 @@ test "an error that's only seen while finding a border is reported" {
   expect report.lower_bound == :non_finite and report.worst_inputs[0].input == 1.7
   expect rows(report) == [(1.0, 1.6999999999999997, :slight), (1.7, 2.0, :non_finite)]
 }
+
+test "middling errors at a border go to the worse row, and not to the accurate one" {
+  report = search(
+    x => if x < 1.7 { x } else if x < 1.7 + 1e-12 { x * 1.001 } else { F64.nan() },
+    x => x,
+    Domain(1.0, 2.0),
+  )
+
+  expect rows(report) == [(1.0, 1.6999999999999997, :slight), (1.7, 2.0, :non_finite)]
+}
+
+test "bad regions are kept apart for as long as the limit has room for them" {
+  // Each of the ten odd numbers begins a stretch of NaNs.
+  counts = [20, 19].map(regions => {
+    options = Options { samples: 3_000, regions }
+    search(
+      x => if x % 2.0 < 1.0 { x } else { F64.nan() },
+      x => x,
+      Domain(0.5, 19.5),
+      options,
+    ).regions.size
+  })
+
+  expect counts[0] == 20 and counts[1] <= 19
+}

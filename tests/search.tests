@@ -92,3 +92,13 @@ test "neither function is called past an end, even where the zeros and the error
   expect report.regions[0].domain.low().bits() == low.bits()
   expect report.regions.last()?.domain.high().bits() == high.bits()
 }
+
+// README.md gives these.
+expect Options {} == Options {
+  samples: 30_000,
+  zeros: 200,
+  neighborhoods: 100,
+  worst_count: 5,
+  regions: 40,
+  seed: 0,
+}

@@ -71,3 +71,9 @@ test "a NaN where the reference is infinite is named as one, and graded as all d
 }
 
 expect "{NothingJudged {}}" == "the reference gave NaN for every input that was tried"
+
+test "-0.0 keeps its sign wherever it's printed, so that it can be run again" {
+  text = "{search(x => x, x => x, Domain(-0.0, -0.0))}"
+  expect text.contains("  at -0, got -0 for -0 (0 steps)\n")
+  expect text.ends_with("\n-0    -0  under 10 steps         0 steps  -0      1         0")
+}

@@ -43,4 +43,17 @@ test "a report says how many zeros it skipped" {
   report = search(x => x.sin(), x => x.sin(), domain, Options { zeros: 4 })
   expect report.zeros_skipped == 6
   expect "{report}".contains("The limit on zeros left 6 of them unexplored.\n")
+  one_short = search(x => x.sin(), x => x.sin(), domain, Options { zeros: 9 })
+  expect "{one_short}".contains("The limit on zeros left 1 of them unexplored.\n")
+}
+
+test "a fault that's some way from a zero is found too" {
+  report = search(
+    x => if 1e-12 < x - 0.7 < 5e-12 { F64.nan() } else { x - 0.7 },
+    x => x.sub(Pair(0.7)),
+    Domain(0.6, 0.8),
+    Options { samples: 300 },
+  )
+
+  expect report.lower_bound == :non_finite
 }

@@ -1,0 +1,23 @@
+import ./sample { measure }
+
+fn bracket_at(x: F64) -> Bracket {
+  sample = measure(y => y, y => y, x)
+  Bracket { low: sample, high: sample }
+}
+
+test "of too many zeros, half of those followed are nearest in size to 1, and half are random" {
+  found = List.filled_by(100, exponent => bracket_at(-(1.0.ldexp(99 - exponent))))
+  var others = Set<Int>()
+  for seed in 0..200 {
+    var rng = random.new(seed)
+    exponents = chosen(found, 10, edit rng).map(bracket => bracket.low.input.frexp().1 - 1)
+    expect exponents.size == 10 and exponents[..5] == [0, 1, 2, 3, 4]
+    others.extend(exponents[5..])
+  }
+
+  expect others.size == 95
+}
+
+test "a crossing is seen even where the product of its two sides would underflow" {
+  expect is_crossing(bracket_at(-5e-324).low, bracket_at(5e-324).low)
+}
