@@ -32,6 +32,7 @@ test "pow matches known values" {
   expect_near(Pair(10.0).pow(Pair(300.0)), 1e300, -5.250476025520442e283, bits: 93)
   expect_rounds_to(Pair(-2.0).pow(Pair(-2.0)), 0.25)
   expect_rounds_to(Pair(-2.0).pow(Pair(0.5)), F64.nan())
+  expect_rounds_to(Pair(-2.0).pow(Pair(3.0).add(Pair(1e-20))), F64.nan())
   expect_rounds_to(Pair(-1.0).pow(Pair(1e20).add(Pair(1.0))), -1.0)
   expect_rounds_to(Pair(each(0.0, 7.0, F64.infinity())).pow(Pair(0.0)), 1.0)
 }

@@ -48,6 +48,9 @@ test "one operation rounds as a float does, at any magnitude" {
     small = (1.0 + rng.float()).ldexp(rng.between(-530, -505))
     expect_rounds_as_floats_do(small, (1.0 + rng.float()).ldexp(-512))
     expect_rounds_as_floats_do(small, (1.0 + rng.float()).ldexp(512))
+
+    // This gives a product whose low half is subnormal.
+    expect_rounds_as_floats_do(small, (1.0 + rng.float()).ldexp(-490))
   }
 }
 

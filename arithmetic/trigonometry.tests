@@ -19,6 +19,7 @@ test "each quadrant matches known values" {
   expect_near(Pair(-0.5).atan(), -0.4636476090008061, -2.2698777452961687e-17)
   expect_near(Pair(3.0).atan(), 1.2490457723982544, -2.196203799612311e-18)
   expect_near(Pair(1e300).atan(), 1.5707963267948966, 6.123233995736766e-17)
+  expect_near(Pair(-F64.infinity()).atan(), -1.5707963267948966, -6.123233995736766e-17)
 }
 
 test "no digits are lost at huge angles, or beside a multiple of pi / 2" {
