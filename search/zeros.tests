@@ -1,3 +1,5 @@
+import ../arithmetic/pair { Pair }
+import ./domain { Domain, float_at }
 import ./sample { measure }
 
 fn bracket_at(x: F64) -> Bracket {
@@ -20,4 +22,19 @@ test "of too many zeros, half of those followed are nearest in size to 1, and ha
 
 test "a crossing is seen even where the product of its two sides would underflow" {
   expect is_crossing(bracket_at(-5e-324).low, bracket_at(5e-324).low)
+}
+
+fn line_at(x: F64) -> Sample { measure(y => y - 0.7, y => y.sub(Pair(0.7)), x) }
+
+test "every scale of distance is tried on both sides of a zero" {
+  var rng = random.new(0), offsets = List<i128>()
+  _ = follow_zeros([line_at(0.6), line_at(0.8)], 1, edit rng, place => {
+    offsets.push(place - place_of(0.7))
+    line_at(float_at(Domain.all().nearest(place)))
+  })
+
+  side = each(1, -1)
+  for scale in 0..=52 {
+    expect offsets.any(offset => 1 << scale <= offset * side < 2 << scale)
+  }
 }
