@@ -137,16 +137,24 @@ internal fn Report.new(
 
   worst_found = samples.max_by(sample => sample.rank()) else fail NothingJudged {}
   lower_bound = worst_found.error() else fail NothingJudged {}
-  var judged = samples.filter(sample => sample.error() is not none)
-  prove worst_found.is_among(judged)  // Without this, the proof takes several times as long.
-  judged.sort_by(sample => -sample.rank())
   Report {
     lower_bound,
     worst_found,
-    worst_inputs: copy judged.first_items(worst_count),
+    worst_inputs: worst_of(samples, worst_count),
     regions: tabulate(samples, parts),
     tried: samples.size,
     unjudged: samples.count(sample => sample.error() is none),
     zeros_skipped,
   }
+}
+
+fn worst_of(samples: [Sample], count: Size) -> List<Sample> {
+  proved require is_in_order(samples)
+
+  claim every listed in result { listed.is_among(samples) }
+  claim lists_worst(result, samples, count)
+
+  var judged = samples.filter(sample => sample.error() is not none)
+  judged.sort_by(sample => -sample.rank())
+  copy judged.first_items(count)
 }
