@@ -41,17 +41,18 @@ pub fn Pair.log1p(self) -> Pair {
 
 // Raises this to any power. A very large or small result has up to three fewer correct digits.
 pub fn Pair.pow(self, power: Pair) -> Pair {
-  if not is_finite_nonzero(@high) or not is_finite_nonzero(power.high) {
+  is_whole = power.high % 1.0 == 0.0 and power.low % 1.0 == 0.0
+  size = if is_finite_nonzero(@high) and is_finite_nonzero(power.high) {
+    if @high < 0.0 and not is_whole { return Pair(F64.nan()) }
+    power.mul(@abs().ln()).exp()
+  } else {
     // An infinite power depends on which side of 1 the base is on, which the low half may decide.
     base = if @high.abs() == 1.0 { @high.nextafter(@high + @low.sign()) } else { @high }
-    return Pair(base.pow(power.high))
+    Pair(base.pow(power.high).abs())
   }
 
-  size = power.mul(@abs().ln()).exp()
-  if @high > 0.0 { return size }
-  if power.high % 1.0 != 0.0 or power.low % 1.0 != 0.0 { return Pair(F64.nan()) }
-  is_odd = (power.high % 2.0 != 0.0) != (power.low % 2.0 != 0.0)
-  if is_odd { size.neg() } else { size }
+  is_odd = is_whole and (power.high % 2.0 != 0.0) != (power.low % 2.0 != 0.0)
+  if is_odd and 1.0.copysign(@high) < 0.0 { size.neg() } else { size }
 }
 
 fn Pair.add_ln_2_times(self, count: F64) -> Pair {

@@ -50,6 +50,19 @@ test "an infinite power sees which side of 1 its base is on, even by the low hal
   expect_rounds_to(above.pow(Pair(F64.nan())), F64.nan())
 }
 
+test "a power's low half decides the sign for an infinite base too" {
+  base = Pair(-F64.infinity())
+  expect_rounds_to(base.pow(Pair(1e20).add(Pair(1.0))), -F64.infinity())
+  expect_rounds_to(base.pow(Pair(3.0).add(Pair(1e-20))), F64.infinity())
+}
+
+test "pow gives what a float gives for zeros, infinities and NaNs" {
+  special = each(0.0, -0.0, F64.infinity(), -F64.infinity(), F64.nan())
+  other = each(1.0, -1.0) * each(0.0, 0.5, 1.0, 2.0, 3.0, F64.infinity(), F64.nan())
+  expect_rounds_to(Pair(special).pow(Pair(other)), special.pow(other))
+  expect_rounds_to(Pair(other).pow(Pair(special)), other.pow(special))
+}
+
 test "special inputs give what a float gives" {
   x = each(0.0, -0.0, 5e-324, -1e300, F64.infinity(), -F64.infinity(), F64.nan())
   expect_rounds_to(Pair(x).exp(), x.exp())
