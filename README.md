@@ -76,20 +76,33 @@ The search trusts the reference, so take care with these:
 - **A pair can cancel too.** If the reference loses its 32 digits where the formula loses its 16, they agree and nothing is reported. Use a stable form if you know one.
 - **A pair overflows and underflows where an F64 does,** and its extra digits fade below about 1e-292.
 - **`Pair(0.1)` is the float 0.1.** A tenth is `Pair(1.0).div(Pair(10.0))`.
-- **A true value that's within about 30 digits of halfway between two floats may be rounded the wrong way,** as e^(2^-53) is. That changes an error by one step.
+- **A true value that's within about 30 digits of halfway between two floats may be rounded the wrong way,** as e^(2^-53) is. That changes an error by one step. `pow` and `powi` can have as few as 28 right digits.
 
 ## What's proved
-- Between finite floats, an error is the exact number of steps. It's 0 just when the two are equal, and more steps rank higher.
-- A result counts as non-finite just when it's NaN or infinite and the reference is finite, and that outranks every other error.
-- A search only takes samples inside its domain.
-- Each sample in a report is what the two functions give at its input, bit for bit, and `lower_bound` is the error of `worst_found`.
-- No sample that a report is built from has an error above `lower_bound`. That it's built from all the samples taken is only tested.
-- The table's rows cover the domain in order, with no gap or overlap.
-- No index or integer sum in the package goes out of range. Running out of memory isn't ruled out.
+About errors:
+- An error is the exact number of steps, with an infinite reference as one step past the largest float. It's 0 just when the two are equal, and more steps rank higher.
+- A result counts as non-finite just when it's NaN or infinite and the reference is finite, and that outranks every other error. A NaN for an infinity comes next.
+- Each error gets its own grade, and a worse error never gets a better one.
 
-The claims about a search are checked with the functions that the demo passes to it, and assume that those return. Nine assumptions, such as that each row has a sample, are checked at run time.
+About `search` and `measure`:
+- A search only takes samples inside its domain, and never samples an input twice.
+- Each sample in a report, or from `measure`, is what the two functions give at its input, bit for bit. `measure` keeps the input that it's given, even -0.0.
+- A report is built from every sample that was taken. None has an error above `lower_bound`, which is the error of `worst_found`, and `tried` and `unjudged` count them exactly.
+- `worst_inputs` has the worst `worst_count` of the judged samples, from the worst down. Of equal errors, the lowest input comes first.
+- The table's rows cover the domain in order, with no gap or overlap. Each shows the worst sample that was taken in it, and counts its samples exactly.
+- A search fails with `NothingJudged` just when the reference was NaN for every sample.
+- No index or integer sum in the package goes out of range, apart from one sum that's checked at run time.
+
+Where those proofs stop:
+- The claims about a search are checked with the functions that the demo passes to it, and assume that those return.
+- They're about samples. That the package calls your functions in no other way is only tested.
+- They don't say that a search ends or has enough memory, or that it finds the worst error there is.
+
+## What's checked at run time
+Nine assumptions are checked on every call, and would panic if they were false: that the borders rise, that each row has a sample, and seven about the big integers that reduce an angle. So is the sum that gives a place in `spread`.
 
 ## What's only tested
-- The pair arithmetic. One `+`, `-`, `*`, `/` or square root rounds as the processor's does, and is right to 103 bits against exact integers. The other functions are compared with known values, and with std's by searching all floats.
-- That the search finds the faults that the tests plant, and that a seed repeats its report.
-- Each row's worst error, counts and grade, the borders between rows, the order of `worst_inputs`, and the printed text.
+- The pair arithmetic. One `+`, `-`, `*`, `/` or square root rounds as the processor's does. Each function is compared, at all magnitudes, with a 320-bit model that shares no code with it. It has to round correctly away from a tie, and be right to 101 bits or more, or 92 for `pow` and `powi`. Most are also compared with known values, and with std's by searching all floats.
+- That a search calls each function once for each input, which test/calls.sh counts, and that a domain which starts at 0.0 leaves out -0.0.
+- Where a search looks, that it finds the faults that the tests plant, and that a seed repeats its report.
+- Where the borders between rows fall, that the rows fit `Options.regions`, that a row has the grade of its worst sample, `zeros_skipped`, and the printed text.
