@@ -77,3 +77,8 @@ test "-0.0 keeps its sign wherever it's printed, so that it can be run again" {
   expect text.contains("  at -0, got -0 for -0 (0 steps)\n")
   expect text.ends_with("\n-0    -0  under 10 steps         0 steps  -0      1         0")
 }
+
+test "an input is printed as a float, since as an integer it would lose its sign or not compile" {
+  (input, literal) = each((-0.0, "-0.0"), (18014398509481992.0, "18014398509481990.0"))
+  expect "{search(x => x, x => x, Domain(input, input))}".contains("  at {literal}, got")
+}
