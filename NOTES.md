@@ -16,7 +16,8 @@
 7. The pair functions are right to the last digit of a float, at any magnitude, apart from the near ties that README.md describes.
 
 ## Other rules
-- -0.0 and 0.0 are different inputs, so a domain that starts at 0.0 leaves out -0.0. A report prints that as `-0`.
+- -0.0 and 0.0 are different inputs, so a domain that starts at 0.0 leaves out -0.0.
+- A report prints a whole number with a point, as in `-0.0`, so that any input can be pasted into a program.
 - A search calls each function once for each input that it tries.
 - Of equal errors, the one with the lowest input comes first.
 - `worst_inputs` leaves out unjudged inputs. Its entries are often neighboring floats, so the table is the place to see separate trouble spots.

@@ -27,13 +27,13 @@ Worst error: at least 4,485,585,228,861,014,016 steps
 That's only a lower bound, from 95,610 of the inputs.
 
 Worst inputs found:
-  at 4503599627370496, got 0 for 7.450580596923828e-9 (4,485,585,228,861,014,016 steps)
+  at 4503599627370496.0, got 0.0 for 7.450580596923828e-9 (4,485,585,228,861,014,016 steps)
 
-from                to                     worst found                       error at least  at                   tried  unjudged
-0                   3.9470140251290395     under 10 steps                           9 steps  3.8980328633427983  18,812         0
-3.94701402512904    67108863.99999998      1+ digits lost                  67,108,863 steps  16777216.00000001   24,735         0
-67108863.999999985  1095241474470519.4     8+ digits lost         997,852,292,575,059 steps  688881189439566.2    8,659         0
-1095241474470519.5  100000000000000000000  15+ digits lost  4,485,585,228,861,014,016 steps  4503599627370496    43,404         0
+from                to                       worst found                       error at least  at                   tried  unjudged
+0.0                 3.9470140251290395       under 10 steps                           9 steps  3.8980328633427983  18,812         0
+3.94701402512904    67108863.99999998        1+ digits lost                  67,108,863 steps  16777216.00000001   24,735         0
+67108863.999999985  1095241474470519.4       8+ digits lost         997,852,292,575,059 steps  688881189439566.2    8,659         0
+1095241474470519.5  100000000000000000000.0  15+ digits lost  4,485,585,228,861,014,016 steps  4503599627370496.0  43,404         0
 ```
 
 demo/main.stet finds the collapse in 1 - cos x and checks a fix. Build it with `stet build demo/main.stet -o tmp/demo`, and run `tmp/demo`.
@@ -105,4 +105,4 @@ Nine assumptions are checked on every call, and would panic if they were false: 
 - The pair arithmetic. One `+`, `-`, `*`, `/` or square root rounds as the processor's does. Each function is compared, at all magnitudes, with a 320-bit model that shares no code with it. It has to round correctly away from a tie, and be right to 101 bits or more, or 92 for `pow` and `powi`. Most are also compared with known values, and with std's by searching all floats.
 - That a search calls each function once for each input, which test/calls.sh counts, and that a domain which starts at 0.0 leaves out -0.0.
 - Where a search looks, that it finds the faults that the tests plant, and that a seed repeats its report.
-- Where the borders between rows fall, that the rows fit `Options.regions`, that a row has the grade of its worst sample, `zeros_skipped`, and the printed text.
+- Where the borders between rows fall, that the rows fit `Options.regions`, that a row has the grade of its worst sample, `zeros_skipped`, and the printed text. test/paste.sh checks that a printed input is the same float when it's pasted into a program.

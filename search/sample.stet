@@ -69,7 +69,10 @@ internal fn Sample.distance_to(self, other: Sample) -> u64 {
   u64((i128(@place()) - other.place()).abs())
 }
 
-// Returns text that reads back as the same float. Plain interpolation drops the sign of -0.0.
+// Returns text that's the same float when it's pasted into a program. Plain interpolation writes a
+// whole number as an integer, which has no -0, and is refused unless a float equals it exactly.
 internal fn exact_text(x: F64) -> Text {
-  if place_of(x) == -1 { "-0" } else { "{x}" }
+  if place_of(x) == -1 { return "-0.0" }
+  text = "{x}"
+  if x.is_finite() and not text.has('.') and not text.has('e') { text + ".0" } else { text }
 }

@@ -5,7 +5,7 @@ expect "{plus_one_minus_one(0.1)}" == "at 0.1, got 0.10000000000000009 for 0.1 (
 
 test "an input that the reference can't judge ranks below an exact result" {
   unjudged = measure(x => x, x => x.sqrt(), -1.0)
-  expect "{unjudged}" == "at -1, got -1 for NaN (unjudged)"
+  expect "{unjudged}" == "at -1.0, got -1.0 for NaN (unjudged)"
   expect unjudged.rank() < plus_one_minus_one(0.5).rank()
 }
 

@@ -10,12 +10,12 @@ test "a printed report calls its errors lower bounds, and owns up to what it cou
     Worst inputs found:
       at 1e-323, got 9.88e-321 for 1e-323 (1,998 steps)
       at 5e-324, got 4.94e-321 for 5e-324 (999 steps)
-      at -0, got -0 for 0 (0 steps)
-      at 0, got 0 for 0 (0 steps)
+      at -0.0, got -0.0 for 0.0 (0 steps)
+      at 0.0, got 0.0 for 0.0 (0 steps)
 
     from     to       worst found     error at least  at      tried  unjudged
     -5e-324  -5e-324  unjudged                     -  -           1         1
-    -0       0        under 10 steps         0 steps  -0          2         0
+    -0.0     0.0      under 10 steps         0 steps  -0.0        2         0
     5e-324   1e-323   1+ digits lost     1,998 steps  1e-323      2         0
     """
 }
@@ -51,11 +51,11 @@ test "every kind of error is printed with its own grade, and none is made to loo
     That's only a lower bound, from 6 of the inputs.
 
     Worst inputs found:
-      at 2.5e-323, got Infinity for 0 (non-finite)
+      at 2.5e-323, got Infinity for 0.0 (non-finite)
       at 2e-323, got NaN for Infinity (NaN for infinity)
 
     from      to        worst found                 error at least  at        tried  unjudged
-    0         0         under 10 steps                     9 steps  0             1         0
+    0.0       0.0       under 10 steps                     9 steps  0.0           1         0
     5e-324    5e-324    1+ digits lost            99,999,999 steps  5e-324        1         0
     1e-323    1e-323    8+ digits lost   999,999,999,999,999 steps  1e-323        1         0
     1.5e-323  2e-323    15+ digits lost           NaN for infinity  2e-323        2         0
@@ -74,8 +74,8 @@ expect "{NothingJudged {}}" == "the reference gave NaN for every input that was 
 
 test "-0.0 keeps its sign wherever it's printed, so that it can be run again" {
   text = "{search(x => x, x => x, Domain(-0.0, -0.0))}"
-  expect text.contains("  at -0, got -0 for -0 (0 steps)\n")
-  expect text.ends_with("\n-0    -0  under 10 steps         0 steps  -0      1         0")
+  expect text.contains("  at -0.0, got -0.0 for -0.0 (0 steps)\n")
+  expect text.ends_with("\n-0.0  -0.0  under 10 steps         0 steps  -0.0      1         0")
 }
 
 test "an input is printed as a float, since as an integer it would lose its sign or not compile" {
