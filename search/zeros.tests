@@ -38,3 +38,17 @@ test "every scale of distance is tried on both sides of a zero" {
     expect offsets.any(offset => 1 << scale <= offset * side < 2 << scale)
   }
 }
+
+fn vee_at(x: F64) -> Sample { measure(y => y, y => y.sub(Pair(0.7)).abs(), x) }
+
+test "a dip is followed even if its two lowest samples tie" {
+  var rng = random.new(0), places = List<i128>()
+  samples = [0.5, 0.7 - 0.125, 0.7 + 0.125, 0.9].map(x => vee_at(x))
+  expect samples[1].expected == samples[2].expected
+  _ = follow_zeros(samples, 1, edit rng, place => {
+    places.push(place)
+    vee_at(float_at(Domain.all().nearest(place)))
+  })
+
+  expect places.has(place_of(0.7))
+}

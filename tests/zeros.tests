@@ -57,3 +57,17 @@ test "a fault that's some way from a zero is found too" {
 
   expect report.lower_bound == :non_finite
 }
+
+test "a guard that lets one float too many through to a square root is caught" {
+  report = search(
+    x => if x * 10.0 < 9.0 { 0.0 } else { (x - 0.9).sqrt() },
+    x => max(x.sub(Pair(0.9)), Pair(0.0)).sqrt(),
+    Domain(0.0, 10.0),
+  )
+
+  expect report.lower_bound == :non_finite and report.worst_found.input == 0.8999999999999999
+}
+
+test "a zero is followed where the reference is NaN for a short way on one side" {
+  expect finds(0.7, Domain(0.0, 10.0), x => x.sub(Pair(0.7)).mul(x.sub(Pair(0.65))).sqrt())
+}
