@@ -1,5 +1,6 @@
 import lostdigits { Domain, Options, Pair, Report, search }
 import math { pi }
+import random
 
 // Each fault here is three floats wide and gives no hint of itself, so only finding the zero finds
 // it.
@@ -70,4 +71,31 @@ test "a guard that lets one float too many through to a square root is caught" {
 
 test "a zero is followed where the reference is NaN for a short way on one side" {
   expect finds(0.7, Domain(0.0, 10.0), x => x.sub(Pair(0.7)).mul(x.sub(Pair(0.65))).sqrt())
+}
+
+// What a reference does on one side of its zero.
+type Side = positive | negative | zero | nan
+
+// It keeps to each side's way for a factor of four, which is wide enough to hold a sample.
+fn shaped(x: Pair, spot: F64, below: Side, above: Side) -> Pair {
+  distance = x.sub(Pair(spot)).abs()
+  if x.high == spot or not (0.25 < x.high / spot < 4.0) { return distance }
+  match if x.high < spot { below } else { above } {
+    :positive => distance
+    :negative => distance.neg()
+    :zero => Pair(0.0)
+    :nan => Pair(F64.nan())
+  }
+}
+
+test "a zero is followed at any magnitude, whatever the reference does on each side of it" {
+  (below, above) = (each(Side.all), each(Side.all))
+
+  // Between two stretches of zeros, or two of NaNs, no sample could tell that spot from another.
+  if below == above and below is :zero | :nan { return }
+  var rng = random.new(Int(below) * 4 + Int(above))
+  for sign in [1.0, -1.0] {
+    spot = sign * (1.0 + rng.float()).ldexp(rng.between(-1_000, 1_000))
+    expect finds(spot, Domain.all(), x => shaped(x, spot, below, above))
+  }
 }
