@@ -23,4 +23,5 @@
 - `worst_inputs` leaves out unjudged inputs. Its entries are often neighboring floats, so the table is the place to see separate trouble spots.
 - A row's grade is that of its worst error: under 10 steps, from 10, from 10^8, from 10^15 (which takes in a NaN for an infinity), or non-finite.
 - A short stretch of better or unjudged inputs between two bad ones is shown as part of the bad row. Longer ones are too, if the table wouldn't fit otherwise. A bad input is never shown in a better row.
+- Each end of a stretch where the reference is zero or NaN counts as a zero. So does a pole or a jump where its sign changes.
 - If there are more zeros than the limit, half of those followed are the nearest in size to 1, and the rest are chosen at random.

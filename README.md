@@ -52,7 +52,7 @@ An error is the number of steps, from one float to the next, between the result 
 
 ## How it searches
 1. It spreads samples over every magnitude and over the domain's width, and tries the inputs near zero, the domain's ends and each power of two.
-2. It finds where the reference crosses or touches zero, and tries the inputs around there.
+2. It finds where the reference crosses or touches zero, or starts or stops being zero or NaN, and tries the inputs around there.
 3. It closes in on the neighborhoods whose errors are largest, or stand out most.
 4. It finds the inputs where the size of the errors changes, which are the borders in the table.
 

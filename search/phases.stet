@@ -16,7 +16,7 @@ must only panic explicitly
 pub data Options {
   // How many inputs to spread over the domain at first. A domain with no more is tried in full.
   samples: Size = 30_000,
-  // The most zeros of the reference to find and look around. Each takes up to 300 more inputs.
+  // The most zeros of the reference to find and look around. Each takes about 300 more inputs.
   zeros: Size = 200,
   // The most bad neighborhoods to close in on. Each takes up to 900 more inputs.
   neighborhoods: Size = 100,

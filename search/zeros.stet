@@ -9,7 +9,7 @@ import ./survey { ladder }
 must only panic explicitly
 
 // Two samples that may have a zero between them. Either their signs differ, which may also mean a
-// pole, or the reference dips between them and may touch zero without crossing it.
+// pole or a jump, or the reference dips between them and may touch zero without crossing it.
 data Bracket { low: Sample, high: Sample }
 
 // Follows up to `limit` of the zeros that the samples hint at. They must be in order of input.
@@ -23,10 +23,10 @@ internal fn follow_zeros(
   found = brackets(samples)
   skipped = Size(max(found.size - limit, 0))
   for bracket in chosen(found, limit, edit rng) {
-    center = if is_crossing(bracket.low, bracket.high) {
-      crossing(bracket, visit)
-    } else {
+    center = if is_same_sign(bracket.low, bracket.high) {
       bottom(bracket, visit)
+    } else {
+      sign_change(bracket, visit)
     }
 
     for place in ladder(center, edit rng) { _ = visit(place) }
@@ -35,18 +35,29 @@ internal fn follow_zeros(
   skipped
 }
 
-fn is_crossing(a: Sample, b: Sample) -> Bool { a.expected.sign() * b.expected.sign() < 0.0 }
+// Zero and NaN count as signs of their own, since a clamp or a square root reaches zero at the end
+// of a stretch of them.
+fn is_same_sign(a: Sample, b: Sample) -> Bool {
+  a.expected.sign() == b.expected.sign() or (a.expected.is_nan() and b.expected.is_nan())
+}
 
 fn brackets(samples: [Sample]) -> List<Bracket> {
   var found = List<Bracket>()
+
+  // If the reference is falling toward zero, this is the last sample above its lowest so far.
+  var rim: Sample? = none
   for at in 1..samples.size {
     (before, here) = (samples[at - 1], samples[at])
-    if is_crossing(before, here) {
+    if not is_same_sign(before, here) {
+      rim = none
+
+      // The sign changes twice at a lone zero, which is one float wide, or two at -0.0 and 0.0.
+      if found.last() is some(last) and last.low.distance_to(here) <= 3 { continue }
       found.push(Bracket { low: before, high: here })
-    } else if samples.get(at + 1) is some(after) and not is_crossing(here, after) {
-      is_dip =
-        before.expected.abs() > here.expected.abs() and here.expected.abs() < after.expected.abs()
-      if is_dip { found.push(Bracket { low: before, high: after }) }
+    } else if here.expected.abs() < before.expected.abs() {
+      rim = before
+    } else if here.expected.abs() > before.expected.abs() and rim.take() is some(low) {
+      found.push(Bracket { low, high: here })
     }
   }
 
@@ -63,9 +74,12 @@ fn chosen(take brackets: List<Bracket>, limit: Size, edit rng: Rng) -> List<Brac
   brackets
 }
 
-fn crossing(bracket: Bracket, visit: fn(i128) -> Sample) -> Int {
-  sign = bracket.low.expected.sign()
-  bisect(bracket.low.place(), bracket.high.place(), place => visit(place).expected.sign() == sign)
+fn sign_change(bracket: Bracket, visit: fn(i128) -> Sample) -> Int {
+  bisect(
+    bracket.low.place(),
+    bracket.high.place(),
+    place => is_same_sign(bracket.low, visit(place)),
+  )
 }
 
 // Finds where the reference is nearest to zero, by dropping a third of the bracket at a time.

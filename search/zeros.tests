@@ -21,7 +21,7 @@ test "of too many zeros, half of those followed are nearest in size to 1, and ha
 }
 
 test "a crossing is seen even where the product of its two sides would underflow" {
-  expect is_crossing(bracket_at(-5e-324).low, bracket_at(5e-324).low)
+  expect not is_same_sign(bracket_at(-5e-324).low, bracket_at(5e-324).low)
 }
 
 fn line_at(x: F64) -> Sample { measure(y => y - 0.7, y => y.sub(Pair(0.7)), x) }

@@ -99,3 +99,9 @@ test "a zero is followed at any magnitude, whatever the reference does on each s
     expect finds(spot, Domain.all(), x => shaped(x, spot, below, above))
   }
 }
+
+test "a zero that a sample lands on is counted once" {
+  spot = each(0.0, 2.0)
+  report = search(x => x - spot, x => x.sub(Pair(spot)), Domain(-3.0, 3.0), Options { zeros: 0 })
+  expect report.zeros_skipped == 1
+}
