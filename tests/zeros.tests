@@ -105,3 +105,13 @@ test "a zero that a sample lands on is counted once" {
   report = search(x => x - spot, x => x.sub(Pair(spot)), Domain(-3.0, 3.0), Options { zeros: 0 })
   expect report.zeros_skipped == 1
 }
+
+test "a function's only zero is followed, though it has more ripples than the limit" {
+  expect finds(2_071.3, Domain(0.0, 3e3), x => x.sub(Pair(2_071.3)).mul(Pair(2.0).add(x.sin())), 20)
+}
+
+test "a report doesn't say that a function has zeros when it only has ripples" {
+  options = Options { samples: 300, zeros: 0 }
+  report = search(x => 2.0 + x.sin(), x => Pair(2.0).add(x.sin()), Domain(1.0, 32.0), options)
+  expect "{report}".contains("The limit on zeros left 5 possible zeros unexplored.\n")
+}
