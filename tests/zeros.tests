@@ -115,3 +115,19 @@ test "a report doesn't say that a function has zeros when it only has ripples" {
   report = search(x => 2.0 + x.sin(), x => Pair(2.0).add(x.sin()), Domain(1.0, 32.0), options)
   expect "{report}".contains("The limit on zeros left 5 possible zeros unexplored.\n")
 }
+
+// It crosses or touches zero at each spot, and ripples without reaching zero all the way along.
+fn rippled(x: Pair, spots: [F64], power: i32, ripple: F64) -> Pair {
+  var product = Pair(1.0 + ripple * x.high.sin())
+  for spot in spots { product = product.mul(x.sub(Pair(spot)).powi(power)) }
+  product
+}
+
+test "real zeros that fit in half of the limit are followed, wherever they are among ripples" {
+  (power, ripple) = (i32(each(1, 2)), each(0.1, 0.5, 0.9))
+  var rng = random.new(each(0..3))
+  spots = List.filled_by(3, third => (F64(third) + 0.1 + 0.8 * rng.float()) * 200.0)
+  for spot in spots {
+    expect finds(spot, Domain(0.0, 600.0), x => rippled(x, spots, power, ripple), zeros: 6)
+  }
+}
