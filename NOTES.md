@@ -24,4 +24,5 @@
 - A row's grade is that of its worst error: under 10 steps, from 10, from 10^8, from 10^15 (which takes in a NaN for an infinity), or non-finite.
 - A short stretch of better or unjudged inputs between two bad ones is shown as part of the bad row. Longer ones are too, if the table wouldn't fit otherwise. A bad input is never shown in a better row.
 - Each end of a stretch where the reference is zero or NaN counts as a zero. So does a pole or a jump where its sign changes.
-- If there are more zeros than the limit, half of those followed are the nearest in size to 1, and the rest are chosen at random.
+- Any dip of the reference toward zero is a possible zero, and counts toward `Options.zeros` and `zeros_skipped`.
+- If there are more possible zeros than the limit, half of those followed are the nearest in size to 1. The rest are changes of sign, chosen at random, and then the deepest dips.

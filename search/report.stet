@@ -20,7 +20,8 @@ pub type Report {
   // The number of different inputs that were tried, and of those whose reference was NaN.
   pub readonly tried: Size,
   pub readonly unjudged: Size,
-  // How many likely zeros of the reference were seen but not followed, because of `Options.zeros`.
+  // How many possible zeros of the reference were seen but not followed, because of
+  // `Options.zeros`.
   pub readonly zeros_skipped: Size,
 }
   claim @worst_found.error() == @lower_bound
@@ -36,7 +37,7 @@ pub Report is Shown {
     }
 
     if @zeros_skipped > 0 {
-      text.add("The limit on zeros left {@zeros_skipped.with_commas()} of them unexplored.\n")
+      text.add("The limit on zeros left {@zeros_skipped.with_noun("possible zero")} unexplored.\n")
     }
 
     text.add("\nWorst inputs found:\n")

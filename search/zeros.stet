@@ -10,7 +10,12 @@ must only panic explicitly
 
 // Two samples that may have a zero between them. Either their signs differ, which may also mean a
 // pole or a jump, or the reference dips between them and may touch zero without crossing it.
-data Bracket { low: Sample, high: Sample }
+data Bracket {
+  low: Sample,
+  high: Sample,
+  // A dip's lowest sample, as a share of the higher peak beside it. It's 0 where signs differ.
+  clearance: F64 = 0.0,
+}
 
 // Follows up to `limit` of the zeros that the samples hint at. They must be in order of input.
 // Returns how many it had to skip.
@@ -57,19 +62,36 @@ fn brackets(samples: [Sample]) -> List<Bracket> {
     } else if here.expected.abs() < before.expected.abs() {
       rim = before
     } else if here.expected.abs() > before.expected.abs() and rim.take() is some(low) {
-      found.push(Bracket { low, high: here })
+      clearance = before.expected.abs() / higher_peak(samples[..at], samples[at..])
+      found.push(Bracket { low, high: here, clearance })
     }
   }
 
   found
 }
 
+// Climbs out of a dip in both directions, and returns the largest size that the reference reaches.
+fn higher_peak(below: [Sample], above: [Sample]) -> F64 {
+  var left = 0.0, right = 0.0
+  for sample in reverse below {
+    if sample.expected.abs() >= left { left = sample.expected.abs() } else { break }
+  }
+
+  for sample in above {
+    if sample.expected.abs() >= right { right = sample.expected.abs() } else { break }
+  }
+
+  max(left, right)
+}
+
 // A periodic function has far too many zeros to follow. Half of the limit goes to those whose size
-// is nearest to 1, which matter to the most callers, and half to a random choice of the others.
+// is nearest to 1, which matter to the most callers. The rest goes to those that come nearest to
+// zero, at random among equals, so that real zeros come before mere ripples.
 fn chosen(take brackets: List<Bracket>, limit: Size, edit rng: Rng) -> List<Bracket> {
   if brackets.size <= limit { return brackets }
   brackets.sort_by(bracket => (i128(place_of(bracket.low.input.abs())) - place_of(1.0)).abs())
   rng.shuffle(edit brackets[limit / 2..])
+  brackets[limit / 2..].sort_by(bracket => bracket.clearance)
   brackets.truncate(limit)
   brackets
 }

@@ -13,8 +13,9 @@ fn finds(
   domain: Domain,
   reference: pure fn(Pair) -> Pair uses nothing,
   zeros: Size = 200,
+  samples: Size = 3_000,
 ) -> Bool {
-  options = Options { samples: 3_000, zeros }
+  options = Options { samples, zeros }
   report = search(x => spoiled_at(spot, x, reference(Pair(x))), reference, domain, options)
   report.lower_bound == :non_finite
 }
@@ -43,9 +44,9 @@ test "a report says how many zeros it skipped" {
   expect search(x => x.sin(), x => x.sin(), domain, Options { zeros: 10 }).zeros_skipped == 0
   report = search(x => x.sin(), x => x.sin(), domain, Options { zeros: 4 })
   expect report.zeros_skipped == 6
-  expect "{report}".contains("The limit on zeros left 6 of them unexplored.\n")
+  expect "{report}".contains("The limit on zeros left 6 possible zeros unexplored.\n")
   one_short = search(x => x.sin(), x => x.sin(), domain, Options { zeros: 9 })
-  expect "{one_short}".contains("The limit on zeros left 1 of them unexplored.\n")
+  expect "{one_short}".contains("The limit on zeros left 1 possible zero unexplored.\n")
 }
 
 test "a fault that's some way from a zero is found too" {
@@ -107,7 +108,12 @@ test "a zero that a sample lands on is counted once" {
 }
 
 test "a function's only zero is followed, though it has more ripples than the limit" {
-  expect finds(2_071.3, Domain(0.0, 3e3), x => x.sub(Pair(2_071.3)).mul(Pair(2.0).add(x.sin())), 20)
+  expect finds(
+    2_071.3,
+    Domain(0.0, 3e3),
+    x => x.sub(Pair(2_071.3)).mul(Pair(2.0).add(x.sin())),
+    zeros: 20,
+  )
 }
 
 test "a report doesn't say that a function has zeros when it only has ripples" {
@@ -127,7 +133,16 @@ test "real zeros that fit in half of the limit are followed, wherever they are a
   (power, ripple) = (i32(each(1, 2)), each(0.1, 0.5, 0.9))
   var rng = random.new(each(0..3))
   spots = List.filled_by(3, third => (F64(third) + 0.1 + 0.8 * rng.float()) * 200.0)
+
+  // A sparse sample of a zero that's only touched can look no deeper than the deepest ripples.
+  samples: Size = if power == 2 and ripple == 0.9 { 30_000 } else { 3_000 }
   for spot in spots {
-    expect finds(spot, Domain(0.0, 600.0), x => rippled(x, spots, power, ripple), zeros: 6)
+    expect finds(
+      spot,
+      Domain(0.0, 600.0),
+      x => rippled(x, spots, power, ripple),
+      zeros: 6,
+      samples: samples,
+    )
   }
 }
