@@ -52,7 +52,7 @@ An error is the number of steps, from one float to the next, between the result 
 
 ## How it searches
 1. It spreads samples over every magnitude and over the domain's width, and tries the inputs near zero, the domain's ends and each power of two.
-2. It finds where the reference crosses or touches zero, or starts or stops being zero or NaN, and tries the inputs around there.
+2. It finds where the reference crosses or touches zero, or starts or stops being zero or NaN, and tries the inputs around there. Of two zeros with no sample between them, it may find only one.
 3. It closes in on the neighborhoods whose errors are largest, or stand out most.
 4. It finds the inputs where the size of the errors changes, which are the borders in the table.
 
@@ -74,7 +74,7 @@ A `Pair` is the sum of two floats, and has about 32 digits. It has `add`, `sub`,
 
 The search trusts the reference, so take care with these:
 - **A pair can cancel too.** If the reference loses its 32 digits where the formula loses its 16, they agree and nothing is reported. Use a stable form if you know one.
-- **A pair overflows and underflows where an F64 does,** and its extra digits fade below about 1e-292.
+- **A pair overflows and underflows where an F64 does,** and its extra digits fade below about 1e-292. If the formula and the reference both overflow, as they do in sqrt(x * x + 1) at 1e200, they agree and nothing is reported.
 - **`Pair(0.1)` is the float 0.1.** A tenth is `Pair(1.0).div(Pair(10.0))`.
 - **A true value that's within about 30 digits of halfway between two floats may be rounded the wrong way,** as e^(2^-53) is. That changes an error by one step. `pow` and `powi` can have as few as 28 right digits.
 
@@ -82,7 +82,7 @@ The search trusts the reference, so take care with these:
 About errors:
 - An error is the exact number of steps, with an infinite reference as one step past the largest float. It's 0 just when the two are equal, and more steps rank higher.
 - A result counts as non-finite just when it's NaN or infinite and the reference is finite, and that outranks every other error. A NaN for an infinity comes next.
-- Each error gets its own grade, and a worse error never gets a better one.
+- An error's grade matches its size, and a worse error never gets a better grade.
 
 About `search` and `measure`:
 - A search only takes samples inside its domain, and never samples an input twice.
