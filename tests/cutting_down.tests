@@ -2,6 +2,7 @@
 
 import lostdigits { Domain, Grade, Options, Pair, Report, search }
 import math { pi }
+import random
 
 // This collapses at every multiple of 2π, and is accurate halfway between them.
 fn search_versine(options: Options) -> Report {
@@ -37,4 +38,77 @@ test "a table that fits keeps all of its borders" {
 
   // The sum changes if any border moves by a single float.
   expect regions.sum(region => i128(region.domain.low().bits())) == 455_140_037_592_346_965_546
+}
+
+test "rows are only joined, and none gets a better grade, whatever the limit" (seed: Int) {
+  var rng = random.new(seed)
+  options = Options { samples: 6_000, zeros: 20, neighborhoods: 0, regions: 1_000, seed }
+  whole = search_versine(options).regions
+  limit = rng.between(11, whole.size - 1)
+  cut = search_versine(Options { ..options, regions: limit })
+  expect limit - 1 <= cut.regions.size <= limit
+  for region in cut.regions {
+    expect whole.any(row => row.domain.low() == region.domain.low())
+  }
+
+  for row in whole {
+    for input in [row.domain.low(), row.worst_found.input, row.domain.high()] {
+      expect grade_at(cut, input) is some(grade) and Int(grade) >= Int(row.grade())
+    }
+  }
+}
+
+// Inputs in a row that have one grade.
+data Stretch { grade: Grade, size: Size }
+
+// Returns the table of a function whose errors come in these stretches. Every input is tried, so a
+// row's width is its size.
+fn table_of(stretches: [Stretch], limit: Int) -> List<Stretch> {
+  grades = stretches.flat_map(stretch => List.filled(stretch.size, stretch.grade))
+  report = search(
+    x => [0.0, 0.0, 1e-320, 1e-310, 1.0, F64.nan()][Int(grades[Int(x.bits())])],
+    x => Pair(if grades[Int(x.rounded().bits())] == :unjudged { F64.nan() } else { 0.0 }),
+    Domain(0.0, F64.from_bits(u64(grades.size - 1))),
+    Options { samples: grades.size, zeros: 0, neighborhoods: 0, regions: limit },
+  )
+
+  report.regions.map(region => Stretch { grade: region.grade(), size: region.tried })
+}
+
+// The rule for cutting down, one row at a time.
+fn plainly_cut_down(whole: [Stretch], limit: Int) -> List<Stretch> {
+  var rows = copy whole
+  while rows.size > limit {
+    var narrowest: (Int, Grade)? = none
+    for at, row in rows {
+      around = rows[max(at - 1, 0)..min(at + 2, rows.size)].map(other => other.grade)
+      worse = around.filter(grade => Int(grade) > Int(row.grade))
+      milder = worse.min_by(grade => Int(grade)) else continue
+      if narrowest is some((best, _)) and rows[best].size <= row.size { continue }
+      narrowest = (at, milder)
+    }
+
+    (yielding, new_grade) = narrowest else panic("no row can give way")
+    rows[yielding].grade = new_grade
+    rows = rows.chunks_by(row => row.grade).map(run => {
+      Stretch { grade: run[0].grade, size: run.sum(row => row.size) }
+    })
+  }
+
+  rows
+}
+
+test "narrow rows give way to the milder of their worse neighbors, until the table fits" (
+  seed: Int,
+) {
+  // With few sizes, many rows are equally wide. The two below 32 are smoothed if they're valleys.
+  var rng = random.new(seed)
+  stretches = List.filled_by(50, _ => {
+    Stretch { grade: Grade.all[rng.below(6)], size: [1, 20, 33, 34, 53, 66, 100][rng.below(7)] }
+  })
+
+  whole = table_of(stretches, 50)
+  for limit in 11..=whole.size {
+    expect table_of(stretches, limit) == plainly_cut_down(whole, limit)
+  }
 }
