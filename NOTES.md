@@ -7,7 +7,6 @@
 - **Which zeros?** "Near zeros" could mean the input 0, or the inputs where the function is 0. We try both.
 - **Should a report warn where both functions overflow?** Two equal infinities are 0 steps apart. So sqrt(x * x + 1), against the same formula in pairs, is "under 10 steps" over all floats, though it gives infinity from 1.4e154 on. A report could count such inputs, as it does the unjudged ones.
 - **How hard should it look for zeros?** It follows those that the first samples hint at, once. With roots at 1.3 and 1.30001 it follows only one, and `zeros_skipped` is 0. A second pass would find the other, for more inputs.
-- **How should a full table be cut down?** All the gaps of about the same width are closed at once. So 1 - cos x from 0 to 100 uses about 17 of its 40 rows, and one row from 12.6 to 94.2 says "15+ digits lost" although most of it is accurate. It could close only as many gaps as it has to.
 
 ## Rules that must always hold
 1. An error is the exact number of steps from my result to the rounded reference, and it's 0 only if they're equal.
@@ -17,6 +16,8 @@
 5. My function is never called outside the domain that I gave.
 6. The table covers my whole domain, with no gap or overlap, and each row shows the worst that was seen in it.
 7. The pair functions are right to the last digit of a float, at any magnitude, apart from the near ties that README.md describes.
+8. The table never has more rows than I allowed, and if it had to be cut down, it's at most one short.
+9. Cutting down never puts a bad input in a better row.
 
 ## Other rules
 - -0.0 and 0.0 are different inputs, so a domain that starts at 0.0 leaves out -0.0.
@@ -25,7 +26,8 @@
 - Of equal errors, the one with the lowest input comes first.
 - `worst_inputs` leaves out unjudged inputs. Its entries are often neighboring floats, so the table is the place to see separate trouble spots.
 - A row's grade is that of its worst error: under 10 steps, from 10, from 10^8, from 10^15 (which takes in a NaN for an infinity), or non-finite.
-- A short stretch of better inputs between two bad ones is shown as part of the bad row. A short stretch of unjudged inputs joins the row around it, even an accurate one, and is counted in its `unjudged`. Longer ones do too, if the table wouldn't fit otherwise. A bad input is never shown in a better row.
+- A short stretch of better inputs between two bad ones is shown as part of the bad row. A short stretch of unjudged inputs joins the row around it, even an accurate one, and is counted in its `unjudged`. A bad input is never shown in a better row.
+- When a table is cut down, the first and last rows can give way like any other, and every grade is worse than "unjudged". Of equally wide rows, the one with the lowest inputs gives way first. A joined row is as wide as its parts together, and may give way again. The borders that are left don't move.
 - Each end of a stretch where the reference is zero or NaN counts as a zero. So does a pole or a jump where its sign changes.
 - Any dip of the reference toward zero is a possible zero, and counts toward `Options.zeros` and `zeros_skipped`.
 - If there are more possible zeros than the limit, half of those followed are the nearest in size to 1. The rest are changes of sign, chosen at random, and then the deepest dips.

@@ -50,6 +50,8 @@ An error is the number of steps, from one float to the next, between the result 
 | `regions` | The table. Each `Region` has `domain`, `worst_found`, `grade()`, `tried` and `unjudged`. Search its domain again for a closer look. |
 | `tried`, `unjudged`, `zeros_skipped` | How much the search covered. |
 
+If the table would have more rows than `Options.regions`, the narrowest give way first. A row gives way by joining a worse neighbor, the milder one if both are worse. That stops as soon as the table fits, so it then has as many rows as the limit, or one fewer. Width is counted in the samples of step 1 below, and not in units.
+
 ## How it searches
 1. It spreads samples over every magnitude and over the domain's width, and tries the inputs near zero, the domain's ends and each power of two.
 2. It finds where the reference crosses or touches zero, or starts or stops being zero or NaN, and tries the inputs around there. Of two zeros with no sample between them, it may find only one.
@@ -99,10 +101,10 @@ Where those proofs stop:
 - They don't say that a search ends or has enough memory, or that it finds the worst error there is.
 
 ## What's checked at run time
-Nine assumptions are checked on every call, and would panic if they were false: that the borders rise, that each row has a sample, and seven about the big integers that reduce an angle. So is the sum that gives a place in `spread`.
+Ten assumptions are checked on every call, and would panic if they were false: that the borders rise, that each row has a sample, that an overfull table has a row that can give way, and seven about the big integers that reduce an angle. So is the sum that gives a place in `spread`.
 
 ## What's only tested
 - The pair arithmetic. One `+`, `-`, `*`, `/` or square root rounds as the processor's does. Each function is compared, at all magnitudes, with a 320-bit model that shares no code with it. It has to round correctly away from a tie, and be right to 101 bits or more, or 92 for `pow` and `powi`. Most are also compared with known values, and with std's by searching all floats.
 - That a search calls each function once for each input, which test/calls.sh counts, and that a domain which starts at 0.0 leaves out -0.0.
 - Where a search looks, that it finds the faults that the tests plant, and that a seed repeats its report.
-- Where the borders between rows fall, that the rows fit `Options.regions`, that a row has the grade of its worst sample, `zeros_skipped`, and the printed text. test/paste.sh checks that a printed input is the same float when it's pasted into a program.
+- Where the borders between rows fall, that the rows fit `Options.regions`, which rows give way (against a plain model), that a row has the grade of its worst sample, `zeros_skipped`, and the printed text. test/paste.sh checks that a printed input is the same float when it's pasted into a program.

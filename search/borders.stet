@@ -16,7 +16,7 @@ pub table Grade | label: Str {
   non_finite    | "non-finite"
 }
 
-// Six grades can rise and fall again in 11 regions, with no valley between them to fill.
+// This leaves room for one peak with all six grades on both sides.
 pub type RegionLimit = Int where it >= 11
 
 // Rounding errors are noisy, so this many better samples in a row may be no more than luck.
@@ -25,6 +25,23 @@ const lucky_streak = 32
 // A sample's grade, and how many of the survey's samples come before it. Widths are measured in
 // those, because later phases crowd many samples into slivers that say little about the wider area.
 data Mark { grade: Grade, position: Size }
+
+// The marks in `start..end`, which the table shows together.
+data Row {
+  grade: Grade,
+  start: Size,
+  end: Size,
+  previous_start: Size?,
+  // The positions of the marks on either side. Like a valley's, its width is measured between them.
+  low_rim: Rim,
+  high_rim: Rim,
+}
+
+// At an end of the table, it's one past the last mark's position.
+type Rim = Int where -1 <= it <= (1 << 56) + 1
+
+// Each row, by its start. Neighbors have different grades.
+type Rows = Map<Size, Row>
 
 internal fn grade_of(sample: Sample) -> Grade {
   claim (result == :unjudged) == sample.expected.is_nan()
@@ -59,11 +76,11 @@ internal fn find_borders(
   limit: RegionLimit,
   visit: fn(i128) -> Sample,
 ) -> List<Int> {
-  marks = smoothed(samples.map(sample => mark_of(sample, surveyed)), limit)
+  marks = smoothed(samples.map(sample => mark_of(sample, surveyed)))
   var borders = List<Int>()
-  for at in 1..samples.size {
+  for at in row_starts(marks, limit) {
+    // These are the grades from before any cutting down, so a border that's kept doesn't move.
     (before, after) = (marks[at - 1].grade, marks[at].grade)
-    if before == after { continue }
 
     // An input between the two samples goes to the worse side, unless it's as good as the better.
     better = min(Int(before), Int(after))
@@ -80,29 +97,22 @@ fn mark_of(sample: Sample, surveyed: [Sample]) -> Mark {
   Mark { grade: grade_of(sample), position }
 }
 
-// Fills wider and wider valleys until few enough regions are left. No grade is ever lowered, so a
-// single bad input keeps its region however narrow that is.
-fn smoothed(take marks: List<Mark>, limit: RegionLimit) -> List<Mark> {
+// Fills the valleys that may be luck. No grade is ever lowered, so a single bad input keeps its
+// region however narrow that is.
+fn smoothed(take marks: List<Mark>) -> List<Mark> {
   claim result.size == old marks.size
 
-  full_width = marks.last()?.position else return marks
-  var width = lucky_streak
-  loop {
-    decreases full_width - width
-
-    for level in Grade.all { fill_valleys(edit marks, level, width) }
-    if width >= full_width or run_count(marks) <= limit { return marks }
-    width += width / 2
-  }
+  for level in Grade.all { fill_valleys(edit marks, level) }
+  marks
 }
 
 // Raises each run of grades that are below a level, if it lies between two that aren't, and those
-// are at most `width` apart.
-fn fill_valleys(edit marks: [Mark], level: Grade, width: Int) {
+// are at most `lucky_streak` apart.
+fn fill_valleys(edit marks: [Mark], level: Grade) {
   var last_high: Size? = none
   for at in 0..marks.size {
     if Int(marks[at].grade) < Int(level) { continue }
-    if last_high is some(rim) and marks[at].position - marks[rim].position <= width {
+    if last_high is some(rim) and marks[at].position - marks[rim].position <= lucky_streak {
       for between in rim + 1..at { marks[between].grade = level }
     }
 
@@ -110,11 +120,77 @@ fn fill_valleys(edit marks: [Mark], level: Grade, width: Int) {
   }
 }
 
-fn run_count(marks: [Mark]) -> Int {
-  var count = 0
+// Returns the index of the mark at which each row but the first begins, in a table that fits.
+fn row_starts(marks: [Mark], limit: RegionLimit) -> List<Size> {
+  claim every at in result { 0 < at < marks.size }
+
+  var rows = rows_of(marks)
+  cut_down(edit rows, limit)
+  rows.swap_remove(0)
+  rows.keys().sorted()
+}
+
+fn rows_of(marks: [Mark]) -> Rows {
+  var rows = Rows(), start: Size = 0, previous_start: Size? = none
   for at, mark in marks {
-    if at == 0 or mark.grade != marks[at - 1].grade { count += 1 }
+    end = at + 1
+    if marks.get(end)?.grade == mark.grade { continue }
+    rows[start] = Row {
+      grade: mark.grade,
+      start,
+      end,
+      previous_start,
+      low_rim: if start > 0 { marks[start - 1].position } else { -1 },
+      high_rim: if end < marks.size { marks[end].position } else { mark.position + 1 },
+    }
+
+    previous_start = start
+    start = end
   }
 
-  count
+  rows
+}
+
+fn Row.width(self) -> Int { @high_rim - @low_rim }
+
+// Has the narrowest row that can give way do so, until the table fits. Of equal widths, the row
+// with the lowest inputs goes first.
+fn cut_down(edit rows: Rows, limit: RegionLimit) {
+  var queue = Heap.of(rows.map((start, row) => (row.width(), start)), (a, b) => a < b)
+  while rows.size > limit {
+    (width, start) = queue.pop((a, b) => a < b) else panic("of two neighbors, one can give way")
+
+    // A join leaves the entries of the old rows in the queue.
+    row = rows.get(start) else continue
+    if row.width() != width { continue }
+
+    // A row with no worse neighbor needn't be queued again, since none can rise past its grade.
+    joined = give_way(edit rows, row) else continue
+    queue.push((joined.width(), joined.start), (a, b) => a < b)
+  }
+}
+
+// Joins a row to the milder of its worse neighbors, or to both if they have the same grade. Returns
+// the row that this makes, or none if neither is worse.
+fn give_way(edit rows: Rows, row: Row) -> Row? {
+  before = if row.previous_start is some(start) { rows.get(start) } else { none }
+  after = rows.get(row.end)
+  grade = try Grade.all.first_where(grade => {
+    Int(grade) > Int(row.grade) and (before?.grade == grade or after?.grade == grade)
+  })
+
+  var joined = Row { ..row, grade }
+  if after is some(next) and next.grade == grade {
+    joined = Row { ..joined, end: next.end, high_rim: next.high_rim }
+    rows.swap_remove(row.end)
+  }
+
+  if before is some(previous) and previous.grade == grade {
+    joined = Row { ..previous, end: joined.end, high_rim: joined.high_rim }
+    rows.swap_remove(row.start)
+  }
+
+  rows[joined.start] = joined
+  if edit rows.get(joined.end) is some(next) { next.previous_start = joined.start }
+  joined
 }

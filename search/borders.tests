@@ -16,32 +16,54 @@ fn from_runs(runs: [(Grade, u8)]) -> List<Mark> {
 
 test "a short valley is filled to its lower rim, and a long one is kept" {
   short = from_runs([(:all_lost, 1), (:slight, 31), (:some_lost, 1), (:slight, 5)])
-  expect smoothed(short, 11) == from_runs([(:all_lost, 1), (:some_lost, 32), (:slight, 5)])
+  expect smoothed(short) == from_runs([(:all_lost, 1), (:some_lost, 32), (:slight, 5)])
   long = from_runs([(:all_lost, 1), (:slight, 32), (:some_lost, 1)])
-  expect smoothed(long, 11) == long
+  expect smoothed(long) == long
 }
 
 test "a crowd of samples in a sliver doesn't make a valley" {
   crowd = from_runs([(:all_lost, 1), (:slight, 200), (:all_lost, 1)])
-  expect run_count(smoothed(crowd.map(mark => Mark { ..mark, position: 7 }), 11)) == 1
+  expect rows_of(smoothed(crowd.map(mark => Mark { ..mark, position: 7 }))).size == 1
 }
 
-test "smoothing meets the limit, and never makes anything look better" (runs: [(Grade, u8)]) {
+// Returns the grade of each mark's row, once the marks are smoothed and cut down.
+fn shown(marks: [Mark], limit: RegionLimit) -> List<Grade> {
+  var rows = rows_of(smoothed(copy marks))
+  cut_down(edit rows, limit)
+  rows.values()
+    .sorted_by(row => row.start)
+    .flat_map(row => { List.filled(row.end - row.start, row.grade) })
+}
+
+fn run_count(grades: [Grade]) -> Int { grades.chunks_by(grade => grade).size }
+
+test "a table meets the limit, and never makes anything look better" (runs: [(Grade, u8)]) {
   marks = from_runs(runs + runs + runs)
-  smooth = smoothed(marks, 11)
-  expect run_count(smooth) <= 11
-  for at, mark in marks { expect Int(smooth[at].grade) >= Int(mark.grade) }
+  grades = shown(marks, 11)
+  expect run_count(grades) <= 11
+  for at, mark in marks { expect Int(grades[at]) >= Int(mark.grade) }
 }
 
 test "one peak with every grade on both sides fits in the smallest limit" {
   rising = Grade.all.map(grade => (grade, u8(100)))
-  expect run_count(smoothed(from_runs(rising + rising.reversed()), 11)) == 11
+  expect run_count(shown(from_runs(rising + rising.reversed()), 11)) == 11
 }
 
-test "two such peaks are joined, however far apart, but only if the limit calls for it" {
+test "two such peaks lose their narrow rows and not the gap, but only if the limit calls for it" {
   rising = Grade.all.map(grade => (grade, u8(40)))
   peak = rising + rising.reversed()
   marks = from_runs(peak + List.filled(100, (Grade.unjudged, u8(255))) + peak)
-  expect run_count(smoothed(marks, each(11, 20))) == 11
-  expect smoothed(marks, 21) == marks
+  limit = each(11, 20)
+  expect run_count(shown(marks, limit)) == limit
+  expect shown(marks, limit)[marks.size / 2] == :unjudged
+  expect shown(marks, 21) == marks.map(mark => mark.grade)
+}
+
+test "a crowd of samples in a sliver doesn't make its row wide" {
+  stripes = List.filled(5, [(Grade.slight, u8(40)), (Grade.all_lost, u8(1))]).flat_map(two => two)
+  marks = from_runs(stripes + [(:half_lost, 200), (:slight, 40)]).map(mark => {
+    Mark { ..mark, position: min(mark.position, 205) + max(mark.position - 405, 0) }
+  })
+
+  expect row_starts(marks, 11) == [40, 41, 81, 82, 122, 123, 163, 164, 204, 405]
 }

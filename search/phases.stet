@@ -22,7 +22,7 @@ pub data Options {
   neighborhoods: Size = 100,
   // How many of the worst inputs to list.
   worst_count: Size = 5,
-  // The most rows in the table. Bad regions that are close together are joined to make it fit.
+  // The most rows in the table. The narrowest rows join worse neighbors to make it fit.
   regions: RegionLimit = 40,
   // The same seed always gives the same report.
   seed: Int = 0,
