@@ -54,7 +54,7 @@ If the table would have more rows than `Options.regions`, the narrowest give way
 
 ## How it searches
 1. It spreads samples over every magnitude and over the domain's width, and tries the inputs near zero, the domain's ends and each power of two.
-2. It finds where the reference crosses or touches zero, or starts or stops being zero or NaN, and tries the inputs around there. Of two zeros with no sample between them, it may find only one.
+2. It finds where the reference crosses or touches zero, or starts or stops being zero or NaN, and tries the inputs around there. It looks only once, so of two zeros with no sample between them, it may find only one.
 3. It closes in on the neighborhoods whose errors are largest, or stand out most.
 4. It finds the inputs where the size of the errors changes, which are the borders in the table.
 
