@@ -49,6 +49,7 @@ An error is the number of steps, from one float to the next, between the result 
 | `worst_found`, `worst_inputs` | The worst `Sample`, and the worst few. Each has `input`, `actual`, `expected` and `error()`. |
 | `regions` | The table. Each `Region` has `domain`, `worst_found`, `grade()`, `tried` and `unjudged`. Search its domain again for a closer look. |
 | `tried`, `unjudged`, `zeros_skipped` | How much the search covered. |
+| `same_infinity`, `nearest_same_infinity` | How many of the tried inputs gave the same infinity in both functions, and the `Sample` among them that's nearest to zero, or none. Of two that are equally near, it's the negative one. |
 
 If the table would have more rows than `Options.regions`, the narrowest give way first. A row gives way by joining a worse neighbor, the milder one if both are worse. That stops as soon as the table fits, so it then has as many rows as the limit, or one fewer. Width is counted in the samples of step 1 below, and not in units.
 
@@ -76,7 +77,7 @@ A `Pair` is the sum of two floats, and has about 32 digits. It has `add`, `sub`,
 
 The search trusts the reference, so take care with these:
 - **A pair can cancel too.** If the reference loses its 32 digits where the formula loses its 16, they agree and nothing is reported. Use a stable form if you know one.
-- **A pair overflows and underflows where an F64 does,** and its extra digits fade below about 1e-292. If the formula and the reference both overflow, as they do in sqrt(x * x + 1) at 1e200, they agree and nothing is reported.
+- **A pair overflows and underflows where an F64 does,** and its extra digits fade below about 1e-292. If the formula and the reference both overflow, as they do in sqrt(x * x + 1) at 1e200, they agree and the error is 0 steps. The report counts those inputs in `same_infinity`, and prints a line about them, since it can't know whether the infinity is true. If both underflow to zero, that can't be told from a true zero, so nothing is reported.
 - **`Pair(0.1)` is the float 0.1.** A tenth is `Pair(1.0).div(Pair(10.0))`.
 - **A true value that's within about 30 digits of halfway between two floats may be rounded the wrong way,** as e^(2^-53) is. That changes an error by one step. `pow` and `powi` can have as few as 28 right digits.
 

@@ -20,11 +20,17 @@ pub type Report {
   // The number of different inputs that were tried, and of those whose reference was NaN.
   pub readonly tried: Size,
   pub readonly unjudged: Size,
+  // The number of tried inputs where both functions gave the same infinity. Those are 0 steps off,
+  // but the reference may have overflowed too.
+  pub readonly same_infinity: Size,
+  // The one of those whose input is nearest to zero. Of two, it's the negative one.
+  pub readonly nearest_same_infinity: Sample?,
   // How many possible zeros of the reference were seen but not followed, because of
   // `Options.zeros`.
   pub readonly zeros_skipped: Size,
 }
   claim @worst_found.error() == @lower_bound
+  claim (@nearest_same_infinity is none) == (@same_infinity == 0)
 
 pub Report is Shown {
   fn text(self) -> Text {
@@ -34,6 +40,11 @@ pub Report is Shown {
       text.add(
         "The reference was NaN for {@unjudged.with_commas()} of those, which are unjudged.\n"
       )
+    }
+
+    if @nearest_same_infinity is some(sample) {
+      text.add("Both gave the same infinity for {@same_infinity.with_commas()} of those, ")
+      text.add("such as {exact_text(sample.input)}, so the reference may have overflowed too.\n")
     }
 
     if @zeros_skipped > 0 {
@@ -97,6 +108,22 @@ spec fn lists_worst(list: [Sample], samples: [Sample], count: Size) -> Bool {
     }
 }
 
+spec fn gave_same_infinity(sample: Sample) -> Bool {
+  (sample.actual == F64.infinity() and sample.expected == F64.infinity())
+    or (sample.actual == -F64.infinity() and sample.expected == -F64.infinity())
+}
+
+// Says that of the samples where both functions gave the same infinity, this is the nearest to
+// zero, and the lower of two that are equally near.
+spec fn is_nearest_same_infinity(nearest: Sample, samples: [Sample]) -> Bool {
+  nearest.is_among(samples) and gave_same_infinity(nearest) and every sample in samples {
+    if gave_same_infinity(sample) {
+      not (sample.input.abs() < nearest.input.abs())
+        and not (sample.input.abs() == nearest.input.abs() and sample.place() < nearest.place())
+    }
+  }
+}
+
 // Says that the bound, the list, the counts and each row are right for these samples.
 internal spec fn Report.sums_up(self, samples: [Sample], worst_count: Size) -> Bool {
   (every sample in samples { not is_listed_before(sample, @worst_found) })
@@ -104,6 +131,8 @@ internal spec fn Report.sums_up(self, samples: [Sample], worst_count: Size) -> B
     and (every region in @regions { region.sums_up(samples) })
     and @tried == samples.size
     and @unjudged == samples.count(sample => sample.expected.is_nan())
+    and @same_infinity == samples.count(sample => gave_same_infinity(sample))
+    and if @nearest_same_infinity is some(nearest) { is_nearest_same_infinity(nearest, samples) }
 }
 
 internal fn Report.new(
@@ -138,6 +167,7 @@ internal fn Report.new(
 
   worst_found = samples.max_by(sample => sample.rank()) else fail NothingJudged {}
   lower_bound = worst_found.error() else fail NothingJudged {}
+  (same_infinity, nearest_same_infinity) = same_infinities(samples)
   Report {
     lower_bound,
     worst_found,
@@ -145,8 +175,23 @@ internal fn Report.new(
     regions: tabulate(samples, parts),
     tried: samples.size,
     unjudged: samples.count(sample => sample.error() is none),
+    same_infinity,
+    nearest_same_infinity,
     zeros_skipped,
   }
+}
+
+// Counts the samples where both functions gave the same infinity, and finds the nearest to zero.
+fn same_infinities(samples: [Sample]) -> (Size, Sample?) {
+  proved require is_in_order(samples)
+
+  claim result.0 == samples.count(sample => gave_same_infinity(sample))
+  claim (result.1 is none) == (result.0 == 0)
+  claim if result.1 is some(nearest) { is_nearest_same_infinity(nearest, samples) }
+
+  found =
+    samples.filter(sample => sample.actual == sample.expected and not sample.actual.is_finite())
+  (found.size, found.min_by(sample => sample.input.abs()))
 }
 
 fn worst_of(samples: [Sample], count: Size) -> List<Sample> {

@@ -11,7 +11,7 @@ trap 'rm -r "$dir"' EXIT
 
 cat > "$dir/reports.stet" <<'END'
 import random
-import lostdigits { Domain }
+import lostdigits { Domain, Pair }
 
 // Every way of printing a float is here: with a point or an exponent, and whole or not.
 fn main() {
@@ -23,7 +23,8 @@ fn main() {
   for exponent in -1_070..1_024 by 50 { sizes.push((1.0 + rng.float()).ldexp(exponent)) }
   for input in sizes + sizes.map(size => -size) {
     Console.print("bits {input.bits()}")
-    Console.print("{lostdigits.search(x => x, x => x, Domain(input, input))}")
+    report = lostdigits.search(_ => F64.infinity(), _ => Pair(F64.infinity()), Domain(input, input))
+    Console.print("{report}")
   }
 }
 END
@@ -31,11 +32,13 @@ END
 stet build "$dir/reports.stet" --dev -o "$dir/reports"
 "$dir/reports" > "$dir/printed"
 
-# A report shows its input four times: in the list, and in a row's `from`, `to` and `at`.
-awk '$1 == "bits" { for (n = 0; n < 4; n++) print $2 }' "$dir/printed" > "$dir/expected"
+# A report shows its input five times: in the line about infinities, in the list, and in a row's
+# `from`, `to` and `at`.
+awk '$1 == "bits" { for (n = 0; n < 5; n++) print $2 }' "$dir/printed" > "$dir/expected"
 {
   echo 'const inputs: List<F64> = ['
   awk '
+    $1 == "Both" { print "  " $12 }
     $1 == "at" { print "  " $2 }
     $3 == "under" { print "  " $1 ",\n  " $2 ",\n  " $(NF - 2) "," }
   ' "$dir/printed"
