@@ -93,6 +93,9 @@ About `search` and `measure`:
 - A report is built from every sample that was taken. None has an error above `lower_bound`, which is the error of `worst_found`, and `tried` and `unjudged` count them exactly.
 - `worst_inputs` has the worst `worst_count` of the judged samples, from the worst down. Of equal errors, the lowest input comes first.
 - The table's rows cover the domain in order, with no gap or overlap. Each shows the worst sample that was taken in it, and counts its samples exactly.
+- The table never has more rows than `Options.regions`. That a row can always give way is checked at run time.
+- The step that chooses the borders keeps their number if the table fits, and otherwise leaves it at most one row short. That each border it chooses reaches the table is only tested.
+- `same_infinity` is the exact count of the samples where both functions gave the same infinity. `nearest_same_infinity` is the one of those that's nearest to zero, or the negative one of two, and is none just when the count is 0.
 - A search fails with `NothingJudged` just when the reference was NaN for every sample.
 - No index or integer sum in the package goes out of range, apart from one sum that's checked at run time.
 
@@ -108,4 +111,4 @@ Ten assumptions are checked on every call, and would panic if they were false: t
 - The pair arithmetic. One `+`, `-`, `*`, `/` or square root rounds as the processor's does. Each function is compared, at all magnitudes, with a 320-bit model that shares no code with it. It has to round correctly away from a tie, and be right to 101 bits or more, or 92 for `pow` and `powi`. Most are also compared with known values, and with std's by searching all floats.
 - That a search calls each function once for each input, which test/calls.sh counts, and that a domain which starts at 0.0 leaves out -0.0.
 - Where a search looks, that it finds the faults that the tests plant, and that a seed repeats its report.
-- Where the borders between rows fall, that the rows fit `Options.regions`, which rows give way (against a plain model), that a row has the grade of its worst sample, `zeros_skipped`, and the printed text. test/paste.sh checks that a printed input is the same float when it's pasted into a program.
+- Where the borders between rows fall, which rows give way (against a plain model), that cutting down gives no input a better grade, that a row has the grade of its worst sample, `zeros_skipped`, and the printed text, including the line about infinities. test/paste.sh checks that a printed input is the same float when it's pasted into a program.

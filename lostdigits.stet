@@ -65,6 +65,8 @@ pub fn search(
     is_tiled(domain, result.regions.map(region => region.domain))
   }
 
+  claim if succeeds { result.regions.size <= options.regions }
+
   phases.search(function, reference, domain, options)
 }
 

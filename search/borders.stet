@@ -26,6 +26,10 @@ const lucky_streak = 32
 // those, because later phases crowd many samples into slivers that say little about the wider area.
 data Mark { grade: Grade, position: Size }
 
+// The places of the two samples that a border lies between, and their marks' grades. Cutting down
+// doesn't change those, so a border that's kept doesn't move.
+data Gap { low: Int, high: Int, before: Grade, after: Grade }
+
 // The marks in `start..end`, which the table shows together.
 data Row {
   grade: Grade,
@@ -42,6 +46,10 @@ type Rim = Int where -1 <= it <= (1 << 56) + 1
 
 // Each row, by its start. Neighbors have different grades.
 type Rows = Map<Size, Row>
+
+spec fn Row.is_kept_at(self, start: Int) -> Bool {
+  @start == start and start < @end and if @previous_start is some(previous) { previous < start }
+}
 
 internal fn grade_of(sample: Sample) -> Grade {
   claim (result == :unjudged) == sample.expected.is_nan()
@@ -76,20 +84,28 @@ internal fn find_borders(
   limit: RegionLimit,
   visit: fn(i128) -> Sample,
 ) -> List<Int> {
-  marks = smoothed(samples.map(sample => mark_of(sample, surveyed)))
-  var borders = List<Int>()
-  for at in row_starts(marks, limit) {
-    // These are the grades from before any cutting down, so a border that's kept doesn't move.
-    (before, after) = (marks[at - 1].grade, marks[at].grade)
+  claim result.size < limit
 
+  var borders = List<Int>()
+  for gap in gaps_between_rows(samples, surveyed, limit) {
     // An input between the two samples goes to the worse side, unless it's as good as the better.
-    better = min(Int(before), Int(after))
-    borders.push(bisect(samples[at - 1].place(), samples[at].place(), place => {
-      (Int(grade_of(visit(place))) <= better) == (Int(before) == better)
+    better = min(Int(gap.before), Int(gap.after))
+    borders.push(bisect(gap.low, gap.high, place => {
+      (Int(grade_of(visit(place))) <= better) == (Int(gap.before) == better)
     }))
   }
 
   borders
+}
+
+fn gaps_between_rows(samples: [Sample], surveyed: [Sample], limit: RegionLimit) -> List<Gap> {
+  marks = smoothed(samples.map(sample => mark_of(sample, surveyed)))
+  row_starts(marks, limit).map(at => Gap {
+    low: samples[at - 1].place(),
+    high: samples[at].place(),
+    before: marks[at - 1].grade,
+    after: marks[at].grade,
+  })
 }
 
 fn mark_of(sample: Sample, surveyed: [Sample]) -> Mark {
@@ -122,7 +138,14 @@ fn fill_valleys(edit marks: [Mark], level: Grade) {
 
 // Returns the index of the mark at which each row but the first begins, in a table that fits.
 fn row_starts(marks: [Mark], limit: RegionLimit) -> List<Size> {
+  spec uncut = run_count(marks, marks.size)
+
   claim every at in result { 0 < at < marks.size }
+  claim if uncut > limit {
+    limit - 1 <= result.size + 1 <= limit
+  } else {
+    result.size == max(uncut - 1, 0)
+  }
 
   var rows = rows_of(marks)
   cut_down(edit rows, limit)
@@ -130,9 +153,24 @@ fn row_starts(marks: [Mark], limit: RegionLimit) -> List<Size> {
   rows.keys().sorted()
 }
 
+// How many runs of one grade end among the first `count` marks.
+spec fn run_count(marks: [Mark], count: Int) -> Int {
+  range_list(0, count).count(at => marks.get(at + 1)?.grade != marks.get(at)?.grade)
+}
+
 fn rows_of(marks: [Mark]) -> Rows {
+  claim result.size == run_count(marks, marks.size)
+  claim every start, row in result { row.is_kept_at(start) and start < marks.size }
+  claim marks.is_empty() or result.has(0)
+
   var rows = Rows(), start: Size = 0, previous_start: Size? = none
   for at, mark in marks {
+    invariant rows.size == run_count(marks, at)
+    invariant every key, row in rows { row.is_kept_at(key) and key < start }
+    invariant start <= at and (start == 0 or rows.has(0))
+    invariant at < marks.size or start == at
+    invariant if previous_start is some(previous) { previous < start }
+
     end = at + 1
     if marks.get(end)?.grade == mark.grade { continue }
     rows[start] = Row {
@@ -156,8 +194,21 @@ fn Row.width(self) -> Int { @high_rim - @low_rim }
 // Has the narrowest row that can give way do so, until the table fits. Of equal widths, the row
 // with the lowest inputs goes first.
 fn cut_down(edit rows: Rows, limit: RegionLimit) {
+  proved require every start, row in rows { row.is_kept_at(start) }
+
+  claim if old rows.size <= limit {
+    identical(rows, old rows)
+  } else {
+    limit - 1 <= rows.size <= limit
+  }
+
+  claim every start, _ in rows { (old rows).has(start) }
+  claim rows.has(0) == (old rows).has(0)
+
   var queue = Heap.of(rows.map((start, row) => (row.width(), start)), (a, b) => a < b)
   while rows.size > limit {
+    invariant every start, row in rows { row.is_kept_at(start) and (old rows).has(start) }
+
     (width, start) = queue.pop((a, b) => a < b) else panic("of two neighbors, one can give way")
 
     // A join leaves the entries of the old rows in the queue.
@@ -173,6 +224,12 @@ fn cut_down(edit rows: Rows, limit: RegionLimit) {
 // Joins a row to the milder of its worse neighbors, or to both if they have the same grade. Returns
 // the row that this makes, or none if neither is worse.
 fn give_way(edit rows: Rows, row: Row) -> Row? {
+  proved require every start, kept in rows { kept.is_kept_at(start) }
+  proved require rows.get(row.start) == row
+
+  claim every start, kept in rows { kept.is_kept_at(start) and (old rows).has(start) }
+  claim rows.size >= old rows.size - 2 and rows.has(0) == (old rows).has(0)
+
   before = if row.previous_start is some(start) { rows.get(start) } else { none }
   after = rows.get(row.end)
   grade = try Grade.all.first_where(grade => {

@@ -35,18 +35,18 @@ fn shown(marks: [Mark], limit: RegionLimit) -> List<Grade> {
     .flat_map(row => { List.filled(row.end - row.start, row.grade) })
 }
 
-fn run_count(grades: [Grade]) -> Int { grades.chunks_by(grade => grade).size }
+fn row_count(grades: [Grade]) -> Int { grades.chunks_by(grade => grade).size }
 
 test "a table meets the limit, and never makes anything look better" (runs: [(Grade, u8)]) {
   marks = from_runs(runs + runs + runs)
   grades = shown(marks, 11)
-  expect run_count(grades) <= 11
+  expect row_count(grades) <= 11
   for at, mark in marks { expect Int(grades[at]) >= Int(mark.grade) }
 }
 
 test "one peak with every grade on both sides fits in the smallest limit" {
   rising = Grade.all.map(grade => (grade, u8(100)))
-  expect run_count(shown(from_runs(rising + rising.reversed()), 11)) == 11
+  expect row_count(shown(from_runs(rising + rising.reversed()), 11)) == 11
 }
 
 test "two such peaks lose their narrow rows and not the gap, but only if the limit calls for it" {
@@ -54,7 +54,7 @@ test "two such peaks lose their narrow rows and not the gap, but only if the lim
   peak = rising + rising.reversed()
   marks = from_runs(peak + List.filled(100, (Grade.unjudged, u8(255))) + peak)
   limit = each(11, 20)
-  expect run_count(shown(marks, limit)) == limit
+  expect row_count(shown(marks, limit)) == limit
   expect shown(marks, limit)[marks.size / 2] == :unjudged
   expect shown(marks, 21) == marks.map(mark => mark.grade)
 }

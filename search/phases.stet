@@ -62,6 +62,7 @@ fn explore(
   proved require trail.is_faithful(domain, function, reference)
 
   claim trail.is_faithful(domain, function, reference)
+  claim result.0.size < options.regions
   claim before measure(_, _, input) { domain.has(input) }
 
   // Each run of the user's code adds a sample, so none is dropped and no input is run twice.
