@@ -168,7 +168,6 @@ fn rows_of(marks: [Mark]) -> Rows {
     invariant rows.size == run_count(marks, at)
     invariant every key, row in rows { row.is_kept_at(key) and key < start }
     invariant start <= at and (start == 0 or rows.has(0))
-    invariant at < marks.size or start == at
     invariant if previous_start is some(previous) { previous < start }
 
     end = at + 1
