@@ -111,5 +111,5 @@ Ten assumptions are checked on every call, and would panic if they were false: t
 - The pair arithmetic. One `+`, `-`, `*`, `/` or square root rounds as the processor's does. Each function is compared, at all magnitudes, with a 320-bit model that shares no code with it. It has to round correctly away from a tie, and be right to 101 bits or more, or 92 for `pow` and `powi`. Most are also compared with known values, and with std's by searching all floats.
 - That a search calls each function once for each input, which test/calls.sh counts, and that a domain which starts at 0.0 leaves out -0.0.
 - Where a search looks, that it finds the faults that the tests plant, and that a seed repeats its report.
-- Where the borders between rows fall, which rows give way (against a plain model), that cutting down gives no input a better grade, that a row has the grade of its worst sample, `zeros_skipped`, and the printed text, including the line about infinities. test/paste.sh checks that a printed input is the same float when it's pasted into a program.
+- Where the borders between rows fall, which rows give way (against a plain model), that cutting down only joins rows, that a row has the grade of its worst sample, `zeros_skipped`, and the printed text, including the line about infinities. test/paste.sh checks that a printed input is the same float when it's pasted into a program.
 - That cutting down a table of over 100,000 rows adds little to a search's time, which test/many_rows.sh measures.

@@ -41,12 +41,13 @@ data Row {
   high_rim: Rim,
 }
 
-// At an end of the table, it's one past the last mark's position.
+// A mark's position, or the one just outside the table at either of its ends.
 type Rim = Int where -1 <= it <= (1 << 56) + 1
 
 // Each row, by its start. Neighbors have different grades.
 type Rows = Map<Size, Row>
 
+// Says that the row belongs under this key, and that its links lead away from it.
 spec fn Row.is_kept_at(self, start: Int) -> Bool {
   @start == start and start < @end and if @previous_start is some(previous) { previous < start }
 }
