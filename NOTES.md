@@ -8,15 +8,21 @@ None.
 2. A NaN or an infinity where the answer is finite outranks every other error.
 3. If I run a reported input again, I get the reported error. The same search gives the same report.
 4. The worst error that the search saw is never hidden, and it's only ever called a lower bound.
-5. My function is never called outside the domain that I gave.
-6. The table covers my whole domain, with no gap or overlap, and each row shows the worst that was seen in it.
+5. My function is never called with an argument outside the domain that I gave for it.
+6. Each table covers its argument's whole domain, with no gap or overlap, and each row shows the worst that was seen in it.
 7. The pair functions are right to the last digit of a float, at any magnitude, apart from the near ties that README.md describes.
-8. The table never has more rows than I allowed, and if it had to be cut down, it's at most one short.
+8. A table never has more rows than I allowed, and if it had to be cut down, it's at most one short.
 9. Cutting down never puts a bad input in a better row.
 10. If both functions gave the same infinity at an input that was tried, the report says so, and its count is exact.
+11. Every table accounts for every input that was tried. Its counts add up to the report's, and its worst row shows the report's worst error.
 
 ## Other rules
-- For now, a function has one F64 argument. One with several is searched an argument at a time, and F32 isn't supported.
+- A function has one to four F64 arguments, and F32 isn't supported. Every rule holds for any number of them, unless it says otherwise.
+- Inputs are ordered by their first argument, then by the second, and so on, with -0.0 before 0.0.
+- The limit on rows is for each table. The other limits are for the whole search.
+- Among equal infinities, the nearest to zero is the input whose largest argument, ignoring signs, is smallest. Of several, it's the lowest input.
+- With several arguments, borders needn't be exact, and bad inputs that are scattered among good ones all along a stretch make one bad row.
+- With the defaults, a search of a cheap formula takes two seconds at most.
 - Equal floats are 0 steps apart, and neighbors are 1 apart. As results, the two zeros are the same.
 - An input where both functions give the same infinity is still judged, at 0 steps. Counting it changes nothing else in a search.
 - -0.0 and 0.0 are different inputs, so a domain that starts at 0.0 leaves out -0.0.
