@@ -21,10 +21,10 @@ pub type Grade = borders.Grade
 pub type NothingJudged = report.NothingJudged
 pub type Options = phases.Options
 pub type Pair = pair.Pair
-pub type Region = regions.Region
+pub type Region = regions.Region<F64>
 pub type RegionLimit = borders.RegionLimit
 pub type Report = report.Report
-pub type Sample = sample.Sample
+pub type Sample = sample.Sample<F64>
 
 // Looks for the inputs at which `function` is furthest from `reference`. The reference is given
 // each input as a pair, and its answer is rounded to the nearest float.
@@ -37,7 +37,7 @@ pub fn search(
   // It only takes samples in one call of `explore`, which keeps them all and repeats no input.
   claim never uses sample.measure except [phases.explore]
   claim phases.explore.calls.size == 1
-  claim before sample.measure(_, _, input) { domain.has(input) }
+  claim before sample.measure<F64>(_, _, input) { domain.has(input) }
 
   // Whatever it reports can be run again.
   claim if succeeds {

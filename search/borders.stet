@@ -52,7 +52,7 @@ spec fn Row.is_kept_at(self, start: Int) -> Bool {
   @start == start and start < @end and if @previous_start is some(previous) { previous < start }
 }
 
-internal fn grade_of(sample: Sample) -> Grade {
+internal fn grade_of<In: Plain>(sample: Sample<In>) -> Grade {
   claim (result == :unjudged) == sample.expected.is_nan()
   claim (result == :non_finite) == (sample.expected.is_finite() and not sample.actual.is_finite())
   claim if sample.error() == :nan_for_infinity { result == :all_lost }

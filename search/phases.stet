@@ -63,7 +63,7 @@ fn explore(
 
   claim trail.is_faithful(domain, function, reference)
   claim result.0.size < options.regions
-  claim before measure(_, _, input) { domain.has(input) }
+  claim before measure<F64>(_, _, input) { domain.has(input) }
 
   // Each run of the user's code adds a sample, so none is dropped and no input is run twice.
   claim trail.by_place.size == old trail.by_place.size + measure.calls.size

@@ -2,8 +2,9 @@
 
 import unicode
 import ./domain { Domain }
+import ./input { Input }
 import ./regions { Region, tabulate }
-import ./sample { Sample, exact_text, is_in_order }
+import ./sample { Sample, is_in_order, is_listed_before }
 import ./steps { Error }
 
 must only panic explicitly
@@ -44,7 +45,7 @@ pub Report is Shown {
 
     if @nearest_same_infinity is some(sample) {
       text.add("Both gave the same infinity for {@same_infinity.with_commas()} of those, ")
-      text.add("such as {exact_text(sample.input)}, so the reference may have overflowed too.\n")
+      text.add("such as {sample.input.literal()}, so the reference may have overflowed too.\n")
     }
 
     if @zeros_skipped > 0 {
@@ -65,18 +66,18 @@ fn as_bound(error: Error) -> Text {
   }
 }
 
-fn table_text(regions: [Region]) -> Text {
+fn table_text<In: Input>(regions: [Region<In>]) -> Text {
   var rows: List<List<Text>> = [
     ["from", "to", "worst found", "error at least", "at", "tried", "unjudged"],
   ]
   for region in regions {
     error = region.worst_found.error()
     rows.push([
-      exact_text(region.domain.low()),
-      exact_text(region.domain.high()),
+      region.domain.low().literal(),
+      region.domain.high().literal(),
       region.grade().label,
       if error is some(known) { "{known}" } else { "-" },
-      if error is none { "-" } else { exact_text(region.worst_found.input) },
+      if error is none { "-" } else { region.worst_found.input.literal() },
       region.tried.with_commas(),
       region.unjudged.with_commas(),
     ])
@@ -92,14 +93,9 @@ pub NothingJudged is Shown {
   fn text(self) -> Text { "the reference gave NaN for every input that was tried" }
 }
 
-// Says that the first sample has the larger error, or the same error and the lower input.
-spec fn is_listed_before(a: Sample, b: Sample) -> Bool {
-  a.rank() > b.rank() or (a.rank() == b.rank() and a.place() < b.place())
-}
-
 // Says that the list has the worst `count` of the samples that could be judged, from the worst
 // down.
-spec fn lists_worst(list: [Sample], samples: [Sample], count: Size) -> Bool {
+spec fn lists_worst<In: Input>(list: [Sample<In>], samples: [Sample<In>], count: Size) -> Bool {
   list.size == min(count, samples.count(sample => not sample.expected.is_nan()))
     and (every listed in list { not listed.expected.is_nan() })
     and (every at in 1..list.size { is_listed_before(list[at - 1], list[at]) })
@@ -108,18 +104,19 @@ spec fn lists_worst(list: [Sample], samples: [Sample], count: Size) -> Bool {
     }
 }
 
-spec fn gave_same_infinity(sample: Sample) -> Bool {
+spec fn gave_same_infinity<In: Plain>(sample: Sample<In>) -> Bool {
   (sample.actual == F64.infinity() and sample.expected == F64.infinity())
     or (sample.actual == -F64.infinity() and sample.expected == -F64.infinity())
 }
 
 // Says that of the samples where both functions gave the same infinity, this is the nearest to
-// zero, and the lower of two that are equally near.
-spec fn is_nearest_same_infinity(nearest: Sample, samples: [Sample]) -> Bool {
+// zero, and the lowest of those that are equally near.
+spec fn is_nearest_same_infinity<In: Input>(nearest: Sample<In>, samples: [Sample<In>]) -> Bool {
   nearest.is_among(samples) and gave_same_infinity(nearest) and every sample in samples {
     if gave_same_infinity(sample) {
-      not (sample.input.abs() < nearest.input.abs())
-        and not (sample.input.abs() == nearest.input.abs() and sample.place() < nearest.place())
+      not (sample.input.magnitude() < nearest.input.magnitude())
+        and not (sample.input.magnitude() == nearest.input.magnitude()
+          and sample.input.places() < nearest.input.places())
     }
   }
 }
@@ -128,7 +125,7 @@ spec fn is_nearest_same_infinity(nearest: Sample, samples: [Sample]) -> Bool {
 internal spec fn Report.sums_up(self, samples: [Sample], worst_count: Size) -> Bool {
   (every sample in samples { not is_listed_before(sample, @worst_found) })
     and lists_worst(@worst_inputs, samples, worst_count)
-    and (every region in @regions { region.sums_up(samples) })
+    and (every region in @regions { region.sums_up(samples, 0) })
     and @tried == samples.size
     and @unjudged == samples.count(sample => sample.expected.is_nan())
     and @same_infinity == samples.count(sample => gave_same_infinity(sample))
@@ -182,7 +179,7 @@ internal fn Report.new(
 }
 
 // Counts the samples where both functions gave the same infinity, and finds the nearest to zero.
-fn same_infinities(samples: [Sample]) -> (Size, Sample?) {
+fn same_infinities<In: Input>(samples: [Sample<In>]) -> (Size, Sample<In>?) {
   proved require is_in_order(samples)
 
   claim result.0 == samples.count(sample => gave_same_infinity(sample))
@@ -191,10 +188,10 @@ fn same_infinities(samples: [Sample]) -> (Size, Sample?) {
 
   found =
     samples.filter(sample => sample.actual == sample.expected and not sample.actual.is_finite())
-  (found.size, found.min_by(sample => sample.input.abs()))
+  (found.size, found.min_by(sample => sample.input.magnitude()))
 }
 
-fn worst_of(samples: [Sample], count: Size) -> List<Sample> {
+fn worst_of<In: Input>(samples: [Sample<In>], count: Size) -> List<Sample<In>> {
   proved require is_in_order(samples)
 
   claim every listed in result { listed.is_among(samples) }

@@ -2,50 +2,62 @@
 
 import ../arithmetic/pair { Pair }
 import ./domain { place_of }
+import ./input { Input }
 import ./steps { Error, error_between }
 
 must only panic explicitly
 
 // What the function gave for one input, beside the rounded reference.
-pub type Sample { pub readonly input: F64, pub readonly actual: F64, pub readonly expected: F64 }
+pub type Sample<In: Plain = F64> {
+  pub readonly input: In,
+  pub readonly actual: F64,
+  pub readonly expected: F64,
+}
 
-pub Sample is Shown {
+pub Sample<In: Input> is Shown {
   fn text(self) -> Text {
     verdict = if @error() is some(error) { "{error}" } else { "unjudged" }
-    "at {exact_text(@input)}, got {exact_text(@actual)} for {exact_text(@expected)} ({verdict})"
+    "at {@input.literal()}, got {@actual.literal()} for {@expected.literal()} ({verdict})"
   }
 }
 
 // Both functions have to be pure, so that the same input always gives the same sample.
-pub fn measure(
-  function: pure fn(F64) -> F64 uses nothing,
-  reference: pure fn(Pair) -> Pair uses nothing,
-  input: F64,
-) -> Sample {
+pub fn measure<In: Input>(
+  function: pure fn(In) -> F64 uses nothing,
+  reference: pure fn(In.Pairs) -> Pair uses nothing,
+  input: In,
+) -> Sample<In> {
   claim identical(result.input, input) and identical(result.actual, function(input))
-  claim identical(result.expected, reference(Pair(input)).high)
+  claim identical(result.expected, reference(input.pairs()).high)
 
-  Sample { input, actual: function(input), expected: reference(Pair(input)).rounded() }
+  Sample { input, actual: function(input), expected: reference(input.pairs()).rounded() }
 }
 
 // Says that running both functions at the sample's input gives its two floats again, bit for bit.
-pub spec fn Sample.is_reproduced_by(
+pub spec fn Sample.is_reproduced_by<In: Input>(
   self,
-  function: pure fn(F64) -> F64 uses nothing,
-  reference: pure fn(Pair) -> Pair uses nothing,
+  function: pure fn(In) -> F64 uses nothing,
+  reference: pure fn(In.Pairs) -> Pair uses nothing,
 ) -> Bool {
-  identical(@actual, function(@input)) and identical(@expected, reference(Pair(@input)).high)
+  identical(@actual, function(@input)) and identical(@expected, reference(@input.pairs()).high)
 }
 
-internal spec fn Sample.is_among(self, samples: [Sample]) -> Bool {
+internal spec fn Sample.is_among(self, samples: [Sample<In>]) -> Bool {
   any sample in samples { identical(sample, self) }
 }
 
 // Says that the samples are in order of their inputs, and that no two have the same one.
-internal spec fn is_in_order(samples: [Sample]) -> Bool {
+internal spec fn is_in_order<In: Input>(samples: [Sample<In>]) -> Bool {
   every later in 0..samples.size {
-    every earlier in 0..later { samples[earlier].place() < samples[later].place() }
+    every earlier in 0..later {
+      samples[earlier].input.places() < samples[later].input.places()
+    }
   }
+}
+
+// Says that the first sample has the larger error, or the same error and the lower input.
+internal spec fn is_listed_before<In: Input>(a: Sample<In>, b: Sample<In>) -> Bool {
+  a.rank() > b.rank() or (a.rank() == b.rank() and a.input.places() < b.input.places())
 }
 
 // Returns none if the reference was NaN.
@@ -62,17 +74,12 @@ pub fn Sample.rank(self) -> i128 {
   if @error() is some(error) { error.rank() } else { -1 }
 }
 
-internal fn Sample.place(self) -> Int { place_of(@input) }
+// The place of one argument, which is the first unless another is named.
+internal fn Sample.place<In: Input>(self, axis: Size = 0) -> Int {
+  require axis < In.arity
+
+  place_of(@input.argument(axis))
+}
 
 // How many places apart the two inputs are.
-internal fn Sample.distance_to(self, other: Sample) -> u64 {
-  u64((i128(@place()) - other.place()).abs())
-}
-
-// Returns text that's the same float when it's pasted into a program. Plain interpolation writes a
-// whole number as an integer, which has no -0, and is refused unless a float equals it exactly.
-internal fn exact_text(x: F64) -> Text {
-  if place_of(x) == -1 { return "-0.0" }
-  text = "{x}"
-  if x.is_finite() and not text.has('.') and not text.has('e') { text + ".0" } else { text }
-}
+internal fn distance(a: Sample, b: Sample) -> u64 { u64((i128(a.place()) - b.place()).abs()) }

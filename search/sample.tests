@@ -11,5 +11,5 @@ test "an input that the reference can't judge ranks below an exact result" {
 
 test "a printed input reads back as the same float" (bits: u64) {
   input = each(F64.from_bits(bits), -0.0)
-  if input.is_finite() { expect exact_text(input).to_float()?.bits() == input.bits() }
+  if input.is_finite() { expect input.literal().to_float()?.bits() == input.bits() }
 }

@@ -34,10 +34,10 @@ internal fn Trail.visit(
   reference: pure fn(Pair) -> Pair uses nothing,
   place: i128,
 ) -> ignorable Sample {
-  claim before measure(_, _, input) { (old @domain).has(input) }
-  claim before measure(_, _, input) { not (old @by_place).has(place_of(input)) }
+  claim before measure<F64>(_, _, input) { (old @domain).has(input) }
+  claim before measure<F64>(_, _, input) { not (old @by_place).has(place_of(input)) }
   claim @by_place.size == old @by_place.size + measure.calls.size
-  claim every measure(_, _, _) returned sample { identical(sample, result) }
+  claim every measure<F64>(_, _, _) returned sample { identical(sample, result) }
   claim any _, kept in @by_place { identical(kept, result) }
   claim every key, kept in old @by_place { identical(@by_place.get(key), some(kept)) }
   claim if (old self).is_faithful(old @domain, function, reference) {

@@ -3,7 +3,7 @@
 
 import random { Rng }
 import ./domain { bisect, place_of }
-import ./sample { Sample }
+import ./sample { Sample, distance }
 import ./survey { ladder }
 
 must only panic explicitly
@@ -57,7 +57,7 @@ fn brackets(samples: [Sample]) -> List<Bracket> {
       rim = none
 
       // The sign changes twice at a lone zero, which is one float wide, or two at -0.0 and 0.0.
-      if found.last() is some(last) and last.low.distance_to(here) <= 3 { continue }
+      if found.last() is some(last) and distance(last.low, here) <= 3 { continue }
       found.push(Bracket { low: before, high: here })
     } else if here.expected.abs() < before.expected.abs() {
       rim = before
