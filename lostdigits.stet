@@ -10,6 +10,8 @@ import ./search/phases { hides_nothing, judged_nothing }
 import ./search/regions
 import ./search/report
 import ./search/sample
+import ./search/several/multi_report
+import ./search/several/phases as several
 import ./search/steps
 
 must only panic explicitly
@@ -18,6 +20,9 @@ pub type BadDomain = domain.BadDomain
 pub type Domain = domain.Domain
 pub type Error = steps.Error
 pub type Grade = borders.Grade
+pub type MultiRegion<n> = regions.Region<[F64; n]>
+pub type MultiReport<n> = multi_report.MultiReport<n>
+pub type MultiSample<n> = sample.Sample<[F64; n]>
 pub type NothingJudged = report.NothingJudged
 pub type Options = phases.Options
 pub type Pair = pair.Pair
@@ -79,4 +84,44 @@ pub fn measure(
   claim identical(result.input, input) and result.is_reproduced_by(function, reference)
 
   sample.measure(function, reference, input)
+}
+
+// Searches a function of two arguments, with a domain for each. An input is an array of two floats.
+pub fn search2(
+  function: pure fn(F64, F64) -> F64 uses nothing,
+  reference: pure fn(Pair, Pair) -> Pair uses nothing,
+  domains: [Domain; 2],
+  options: Options = Options {},
+) -> MultiReport<2> fails NothingJudged {
+  several.search(x => function(x[0], x[1]), x => reference(x[0], x[1]), domains, options)
+}
+
+// The same, for three arguments.
+pub fn search3(
+  function: pure fn(F64, F64, F64) -> F64 uses nothing,
+  reference: pure fn(Pair, Pair, Pair) -> Pair uses nothing,
+  domains: [Domain; 3],
+  options: Options = Options {},
+) -> MultiReport<3> fails NothingJudged {
+  several.search(
+    x => function(x[0], x[1], x[2]),
+    x => reference(x[0], x[1], x[2]),
+    domains,
+    options,
+  )
+}
+
+// The same, for four arguments.
+pub fn search4(
+  function: pure fn(F64, F64, F64, F64) -> F64 uses nothing,
+  reference: pure fn(Pair, Pair, Pair, Pair) -> Pair uses nothing,
+  domains: [Domain; 4],
+  options: Options = Options {},
+) -> MultiReport<4> fails NothingJudged {
+  several.search(
+    x => function(x[0], x[1], x[2], x[3]),
+    x => reference(x[0], x[1], x[2], x[3]),
+    domains,
+    options,
+  )
 }

@@ -1,6 +1,7 @@
 // Grades errors, and finds the inputs at which the grade changes.
 
 import ./domain { bisect }
+import ./input { Input }
 import ./sample { Sample }
 
 must only panic explicitly
@@ -24,7 +25,7 @@ const lucky_streak = 32
 
 // A sample's grade, and how many of the survey's samples come before it. Widths are measured in
 // those, because later phases crowd many samples into slivers that say little about the wider area.
-data Mark { grade: Grade, position: Size }
+internal data Mark { grade: Grade, position: Size }
 
 // The places of the two samples that a border lies between, and their marks' grades. Cutting down
 // doesn't change those, so a border that's kept doesn't move.
@@ -100,7 +101,7 @@ internal fn find_borders(
 }
 
 fn gaps_between_rows(samples: [Sample], surveyed: [Sample], limit: RegionLimit) -> List<Gap> {
-  marks = smoothed(samples.map(sample => mark_of(sample, surveyed)))
+  marks = smoothed(samples.map(sample => mark_of(sample, surveyed, 0)))
   row_starts(marks, limit).map(at => Gap {
     low: samples[at - 1].place(),
     high: samples[at].place(),
@@ -109,14 +110,16 @@ fn gaps_between_rows(samples: [Sample], surveyed: [Sample], limit: RegionLimit) 
   })
 }
 
-fn mark_of(sample: Sample, surveyed: [Sample]) -> Mark {
-  position = surveyed.partition_point(other => other.place() < sample.place())
+internal fn mark_of<In: Input>(sample: Sample<In>, surveyed: [Sample<In>], axis: Size) -> Mark {
+  require axis < In.arity
+
+  position = surveyed.partition_point(other => other.place(axis) < sample.place(axis))
   Mark { grade: grade_of(sample), position }
 }
 
 // Fills the valleys that may be luck. No grade is ever lowered, so a single bad input keeps its
 // region however narrow that is.
-fn smoothed(take marks: List<Mark>) -> List<Mark> {
+internal fn smoothed(take marks: List<Mark>) -> List<Mark> {
   claim result.size == old marks.size
 
   for level in Grade.all { fill_valleys(edit marks, level) }
@@ -138,7 +141,7 @@ fn fill_valleys(edit marks: [Mark], level: Grade) {
 }
 
 // Returns the index of the mark at which each row but the first begins, in a table that fits.
-fn row_starts(marks: [Mark], limit: RegionLimit) -> List<Size> {
+internal fn row_starts(marks: [Mark], limit: RegionLimit) -> List<Size> {
   spec uncut = run_count(marks, marks.size)
 
   claim every at in result { 0 < at < marks.size }

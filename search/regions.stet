@@ -50,6 +50,18 @@ internal fn tabulate(samples: [Sample], parts: [Domain]) -> List<Region> {
   parts.map(domain => region_of(samples, 0, domain))
 }
 
+// Makes the table for one of several arguments.
+internal fn tabulate_along<In: Input>(
+  take samples: List<Sample<In>>,
+  axis: Size,
+  parts: [Domain],
+) -> List<Region<In>> {
+  require axis < In.arity
+
+  samples.sort_by_int(sample => sample.place(axis))
+  parts.map(domain => region_of(samples, axis, domain))
+}
+
 fn region_of<In: Input>(samples: [Sample<In>], axis: Size, domain: Domain) -> Region<In> {
   require axis < In.arity
   proved require is_sorted_along(samples, axis)

@@ -35,27 +35,43 @@ pub type Report {
 
 pub Report is Shown {
   fn text(self) -> Text {
-    var text = "Worst error: at least {as_bound(@lower_bound)}\n"
-    text.add("That's only a lower bound, from {@tried.with_commas()} of the inputs.\n")
-    if @unjudged > 0 {
-      text.add(
-        "The reference was NaN for {@unjudged.with_commas()} of those, which are unjudged.\n"
-      )
-    }
+    findings = findings_text(
+      @lower_bound, @worst_inputs, @tried, @unjudged, @same_infinity, @nearest_same_infinity,
+      @zeros_skipped,
+    )
 
-    if @nearest_same_infinity is some(sample) {
-      text.add("Both gave the same infinity for {@same_infinity.with_commas()} of those, ")
-      text.add("such as {sample.input.literal()}, so the reference may have overflowed too.\n")
-    }
-
-    if @zeros_skipped > 0 {
-      text.add("The limit on zeros left {@zeros_skipped.with_noun("possible zero")} unexplored.\n")
-    }
-
-    text.add("\nWorst inputs found:\n")
-    for sample in @worst_inputs { text.add("  {sample}\n") }
-    text + "\n" + table_text(@regions)
+    findings + "\n" + table_text(@regions)
   }
+}
+
+// All that a report prints above its tables.
+internal fn findings_text<In: Input>(
+  lower_bound: Error,
+  worst_inputs: [Sample<In>],
+  tried: Size,
+  unjudged: Size,
+  same_infinity: Size,
+  nearest_same_infinity: Sample<In>?,
+  zeros_skipped: Size,
+) -> Text {
+  var text = "Worst error: at least {as_bound(lower_bound)}\n"
+  text.add("That's only a lower bound, from {tried.with_commas()} of the inputs.\n")
+  if unjudged > 0 {
+    text.add("The reference was NaN for {unjudged.with_commas()} of those, which are unjudged.\n")
+  }
+
+  if nearest_same_infinity is some(sample) {
+    text.add("Both gave the same infinity for {same_infinity.with_commas()} of those, ")
+    text.add("such as {sample.input.literal()}, so the reference may have overflowed too.\n")
+  }
+
+  if zeros_skipped > 0 {
+    text.add("The limit on zeros left {zeros_skipped.with_noun("possible zero")} unexplored.\n")
+  }
+
+  text.add("\nWorst inputs found:\n")
+  for sample in worst_inputs { text.add("  {sample}\n") }
+  text
 }
 
 fn as_bound(error: Error) -> Text {
@@ -66,7 +82,7 @@ fn as_bound(error: Error) -> Text {
   }
 }
 
-fn table_text<In: Input>(regions: [Region<In>]) -> Text {
+internal fn table_text<In: Input>(regions: [Region<In>]) -> Text {
   var rows: List<List<Text>> = [
     ["from", "to", "worst found", "error at least", "at", "tried", "unjudged"],
   ]
@@ -179,7 +195,7 @@ internal fn Report.new(
 }
 
 // Counts the samples where both functions gave the same infinity, and finds the nearest to zero.
-fn same_infinities<In: Input>(samples: [Sample<In>]) -> (Size, Sample<In>?) {
+internal fn same_infinities<In: Input>(samples: [Sample<In>]) -> (Size, Sample<In>?) {
   proved require is_in_order(samples)
 
   claim result.0 == samples.count(sample => gave_same_infinity(sample))
@@ -191,7 +207,7 @@ fn same_infinities<In: Input>(samples: [Sample<In>]) -> (Size, Sample<In>?) {
   (found.size, found.min_by(sample => sample.input.magnitude()))
 }
 
-fn worst_of<In: Input>(samples: [Sample<In>], count: Size) -> List<Sample<In>> {
+internal fn worst_of<In: Input>(samples: [Sample<In>], count: Size) -> List<Sample<In>> {
   proved require is_in_order(samples)
 
   claim every listed in result { listed.is_among(samples) }

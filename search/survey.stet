@@ -22,15 +22,7 @@ internal fn survey(domain: Domain, count: Size, edit rng: Rng) -> List<i128> {
   // so neither kind of even spacing would do alone.
   places.append(spread(domain.first, domain.last, count / 3, edit rng))
   places.append(spread_by_value(domain, count / 3, edit rng))
-  for (low, high) in [
-    (-everyday_limit, -1.0 / everyday_limit),
-    (1.0 / everyday_limit, everyday_limit),
-  ] {
-    places.append(
-      spread(domain.nearest(place_of(low)), domain.nearest(place_of(high)), count / 6, edit rng)
-    )
-  }
-
+  places.append(spread_over_everyday_sizes(domain, count / 6, edit rng))
   for landmark in [domain.first, domain.last, place_of(0.0)] {
     places.append(ladder(landmark, edit rng))
   }
@@ -57,12 +49,27 @@ internal fn spread(first: i128, last: i128, count: Size, edit rng: Rng) -> List<
   places
 }
 
-fn spread_by_value(domain: Domain, count: Size, edit rng: Rng) -> List<i128> {
+internal fn spread_by_value(domain: Domain, count: Size, edit rng: Rng) -> List<i128> {
   var places = List<i128>()
   for index in 0..count {
     // This form can't overflow, as high - low could.
     share = (F64(index) + rng.float()) / F64(count)
     places.push(place_of(domain.low() * (1.0 - share) + domain.high() * share))
+  }
+
+  places
+}
+
+// Returns up to `count` places for each sign.
+internal fn spread_over_everyday_sizes(domain: Domain, count: Size, edit rng: Rng) -> List<i128> {
+  var places = List<i128>()
+  for (low, high) in [
+    (-everyday_limit, -1.0 / everyday_limit),
+    (1.0 / everyday_limit, everyday_limit),
+  ] {
+    places.append(
+      spread(domain.nearest(place_of(low)), domain.nearest(place_of(high)), count, edit rng)
+    )
   }
 
   places

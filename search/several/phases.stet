@@ -1,0 +1,53 @@
+// Runs the phases of a search of several arguments.
+
+import arrays
+import random
+import ../../arithmetic/pair { Pair }
+import ../domain { Domain }
+import ../phases { Options }
+import ../report { NothingJudged }
+import ./borders { find_borders, profile }
+import ./multi_report { MultiReport }
+import ./survey { survey }
+import ./trail { Trail }
+
+must only panic explicitly
+
+pub fn search<n>(
+  function: pure fn([F64; n]) -> F64 uses nothing,
+  reference: pure fn([Pair; n]) -> Pair uses nothing,
+  domains: [Domain; n],
+  options: Options,
+) -> MultiReport<n> fails NothingJudged {
+  var trail = Trail(domains)
+  (borders, zeros_skipped) = explore(edit trail, function, reference, domains, options)
+  parts: [List<Domain>; n] = arrays.filled_by(axis => domains[axis].split(borders[axis]))
+  MultiReport(trail.in_order(), parts, options.worst_count, zeros_skipped)
+}
+
+// Takes all of a search's samples. Returns the borders of each table, and how many zeros it
+// skipped.
+fn explore<n>(
+  edit trail: Trail<n>,
+  function: pure fn([F64; n]) -> F64 uses nothing,
+  reference: pure fn([Pair; n]) -> Pair uses nothing,
+  domains: [Domain; n],
+  options: Options,
+) -> ([List<Int>; n], Size) {
+  var rng = random.new(options.seed)
+  for point in survey(domains, options.samples, edit rng) {
+    trail.visit(function, reference, point)
+  }
+
+  surveyed = trail.by_places.values()
+  borders: [List<Int>; n] = arrays.filled_by(axis => {
+    find_borders(
+      profile(trail.by_places.values(), axis),
+      profile(surveyed, axis),
+      axis,
+      options.regions,
+    )
+  })
+
+  (borders, 0)
+}

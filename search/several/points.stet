@@ -1,0 +1,40 @@
+// A point is an input of several arguments, as the place of each.
+
+import ../domain { Domain, Place, float_at }
+
+must only panic explicitly
+
+internal type Point<n> = [Place; n]
+
+// Says that each argument is in its own domain.
+pub spec fn is_within<n>(input: [F64; n], domains: [Domain; n]) -> Bool {
+  every axis in 0..n { domains[axis].has(input[axis]) }
+}
+
+// Returns the input at a point, with any argument that's outside its domain at the nearer end.
+internal fn nearest_input<n>(domains: [Domain; n], point: Point<n>) -> [F64; n] {
+  claim is_within(result, domains)
+
+  var input = [0.0; n]
+  for axis in 0..n { input[axis] = float_at(domains[axis].nearest(point[axis])) }
+  input
+}
+
+// Returns every way to pick one of the choices for each argument.
+internal fn combinations<T: Plain, n>(choices: [List<T>; n], filler: T) -> List<[T; n]> {
+  var found: List<[T; n]> = [[filler; n]]
+  for axis in 0..n {
+    var longer = List<[T; n]>()
+    for picked in found {
+      for choice in choices[axis] {
+        var next = picked
+        next[axis] = choice
+        longer.push(next)
+      }
+    }
+
+    found = longer
+  }
+
+  found
+}

@@ -1,0 +1,147 @@
+// Searches of functions that have two, three or four arguments.
+
+import lostdigits {
+  Domain, Error, MultiReport, NothingJudged, Options, Pair, search2, search3, search4,
+}
+
+// The floats from 0.0 up, in steps.
+fn first_floats(count: Int) -> Domain { Domain(0.0, F64.from_bits(u64(count - 1))) }
+
+test "a report shows whole inputs, and has a table for each argument" {
+  report =
+    search2((x, y) => x / y, (x, y) => x.div(y), [Domain(-5e-324, 5e-324), Domain(-0.0, 0.0)])
+  expect "{report}" == """
+    Worst error: at least 0 steps
+    That's only a lower bound, from 8 of the inputs.
+    The reference was NaN for 4 of those, which are unjudged.
+    Both gave the same infinity for 4 of those, such as (-5e-324, -0.0), so the reference may have overflowed too.
+
+    Worst inputs found:
+      at (-5e-324, -0.0), got Infinity for Infinity (0 steps)
+      at (-5e-324, 0.0), got -Infinity for -Infinity (0 steps)
+      at (5e-324, -0.0), got -Infinity for -Infinity (0 steps)
+      at (5e-324, 0.0), got Infinity for Infinity (0 steps)
+
+    By argument 1:
+    from     to      worst found     error at least  at               tried  unjudged
+    -5e-324  5e-324  under 10 steps         0 steps  (-5e-324, -0.0)      8         4
+
+    By argument 2:
+    from  to   worst found     error at least  at               tried  unjudged
+    -0.0  0.0  under 10 steps         0 steps  (-5e-324, -0.0)      8         4
+    """
+}
+
+test "a search fails if nothing could be judged" {
+  domains = [Domain(1.0, 2.0), Domain(-2.0, -1.0)]
+  expect search2(
+    (x, y) => (x * y).sqrt(),
+    (x, y) => x.mul(y).sqrt(),
+    domains,
+  ) fails NothingJudged {}
+}
+
+test "if there are no more inputs than samples, all are tried" {
+  domains = [first_floats(3), first_floats(50), first_floats(1), first_floats(20)]
+  options = Options { samples: 3_000, zeros: 0, neighborhoods: 0 }
+  expect search4((_, _, _, _) => 0.0, (_, _, _, _) => Pair(0.0), domains, options).tried == 3_000
+}
+
+test "of equal errors, the lowest whole input is shown, in every table" {
+  report = search2(
+    (x, y) => if x.bits() + y.bits() == 2 { 1.0 } else { 0.0 },
+    (_, _) => Pair(0.0),
+    [first_floats(3), first_floats(3)],
+    Options { worst_count: 3 },
+  )
+
+  expect report.worst_inputs.map(sample => sample.input)
+    == [[0.0, 1e-323], [5e-324, 5e-324], [1e-323, 0.0]]
+
+  expect report.worst_found.input == [0.0, 1e-323]
+  for table in report.tables {
+    expect table.map(row => row.worst_found.input) == [[0.0, 1e-323]]
+  }
+}
+
+test "the infinity that's named has the smallest largest argument, and then the lowest input" {
+  infinite = [[-1.5e-323, 0.0], [-1e-323, 1e-323], [5e-324, -1e-323], [1e-323, 0.0]]
+  report = search2(
+    (x, y) => if infinite.has([x, y]) { F64.infinity() } else { 0.0 },
+    (x, y) => Pair(if infinite.has([x.rounded(), y.rounded()]) { F64.infinity() } else { 0.0 }),
+    [Domain(-2e-323, 2e-323), Domain(-2e-323, 2e-323)],
+  )
+
+  expect report.same_infinity == 6  // Each 0.0 above stands for both zeros.
+  expect report.nearest_same_infinity?.input == [-1e-323, 1e-323]
+}
+
+// The error at an input, in steps. It's unjudged if that's none.
+fn planted(errors: [u8], x: F64, y: F64, z: F64) -> u64? {
+  error = errors.get(Int(x.bits() * 6 + y.bits() * 2 + z.bits())) else 0
+  if error % 5 == 1 { none } else { u64(error).pow(7) }
+}
+
+test "in domains that are tried in full, each row has its true worst and counts" (errors: [u8]) {
+  report = search3(
+    (x, y, z) => F64.from_bits(planted(errors, x, y, z) else 0),
+    (x, y, z) => Pair(
+      if planted(errors, x.high, y.high, z.high) is none { F64.nan() } else { 0.0 }
+    ),
+    [first_floats(40), first_floats(3), first_floats(2)],
+  )
+
+  inputs = List.filled_by(240, at => [at / 6, at / 2 % 3, at % 2].map(n => F64.from_bits(u64(n))))
+  for axis, table in report.tables {
+    for row in table {
+      inside = inputs.filter(input => row.domain.has(input[axis]))
+      found = inside.filter_map(input => planted(errors, input[0], input[1], input[2]))
+      expect row.tried == inside.size and row.unjudged == inside.size - found.size
+      expect row.worst_found.error() == found.max().map(steps => Error.steps(steps))
+    }
+  }
+}
+
+// Compares by bits, so that -0.0 is outside a domain that starts at 0.0.
+fn only_within(x: F64, domain: Domain) -> F64 {
+  is_inside = domain.low().ordered_bits() <= x.ordered_bits() <= domain.high().ordered_bits()
+  if is_inside { x } else { panic("{x} is outside") }
+}
+
+fn expect_full_account<n>(report: MultiReport<n>, domains: [Domain; n], limit: Int) {
+  for axis, table in report.tables {
+    expect 1 <= table.size <= limit
+    expect table[0].domain.low().bits() == domains[axis].low().bits()
+    expect table.last()?.domain.high().bits() == domains[axis].high().bits()
+    for at in 1..table.size {
+      expect table[at].domain.low().ordered_bits() == table[at - 1].domain.high().ordered_bits() + 1
+    }
+
+    expect table.sum(row => Int(row.tried)) == report.tried
+    expect table.sum(row => Int(row.unjudged)) == report.unjudged
+    expect table.all(row => row.domain.has(row.worst_found.input[axis]))
+    expect table.map(row => row.worst_found.rank()).max() == report.lower_bound.rank()
+  }
+}
+
+test "each argument stays in its domain, and each table accounts for every input" (
+  ends: [(F64, F64); 3],
+  seed: Int,
+) {
+  found = ends.map(((a, b)) => Domain(min(a, b), max(a, b))) catch _ { return }
+  domains = [found[0], found[1], found[2]]
+  report = search3(
+    (x, y, z) => {
+      only_within(x, domains[0]) * only_within(y, domains[1]) - only_within(z, domains[2])
+    },
+    (x, y, z) => {
+      [a, b, c] = [x, y, z].map(pair => pair.rounded()) else panic("there are three")
+      _ = (only_within(a, domains[0]), only_within(b, domains[1]), only_within(c, domains[2]))
+      x.mul(y).sub(z)
+    },
+    domains,
+    Options { samples: 300, zeros: 5, neighborhoods: 2, regions: 11, seed },
+  )
+
+  expect_full_account(report, domains, 11)
+}
