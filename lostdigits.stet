@@ -125,3 +125,34 @@ pub fn search4(
     options,
   )
 }
+
+// Runs both functions at one input, as `search2` does.
+pub fn measure2(
+  function: pure fn(F64, F64) -> F64 uses nothing,
+  reference: pure fn(Pair, Pair) -> Pair uses nothing,
+  input: [F64; 2],
+) -> MultiSample<2> {
+  sample.measure(x => function(x[0], x[1]), x => reference(x[0], x[1]), input)
+}
+
+// The same, for three arguments.
+pub fn measure3(
+  function: pure fn(F64, F64, F64) -> F64 uses nothing,
+  reference: pure fn(Pair, Pair, Pair) -> Pair uses nothing,
+  input: [F64; 3],
+) -> MultiSample<3> {
+  sample.measure(x => function(x[0], x[1], x[2]), x => reference(x[0], x[1], x[2]), input)
+}
+
+// The same, for four arguments.
+pub fn measure4(
+  function: pure fn(F64, F64, F64, F64) -> F64 uses nothing,
+  reference: pure fn(Pair, Pair, Pair, Pair) -> Pair uses nothing,
+  input: [F64; 4],
+) -> MultiSample<4> {
+  sample.measure(
+    x => function(x[0], x[1], x[2], x[3]),
+    x => reference(x[0], x[1], x[2], x[3]),
+    input,
+  )
+}

@@ -1,7 +1,8 @@
 // Searches of functions that have two, three or four arguments.
 
 import lostdigits {
-  Domain, Error, MultiReport, NothingJudged, Options, Pair, search2, search3, search4,
+  Domain, Error, MultiReport, NothingJudged, Options, Pair, measure2, measure3, measure4, search2,
+  search3, search4,
 }
 
 // The floats from 0.0 up, in steps.
@@ -144,4 +145,36 @@ test "each argument stays in its domain, and each table accounts for every input
   )
 
   expect_full_account(report, domains, 11)
+}
+
+test "an input is run with its arguments in order, and -0.0 keeps its sign" {
+  expect "{measure2((x, y) => x / y, (x, y) => y.div(x), [1.0, -0.0])}"
+    == "at (1.0, -0.0), got -Infinity for -0.0 (non-finite)"
+
+  three = measure3((a, b, c) => a / b - c, (a, b, c) => a.sub(b).div(c), [8.0, 4.0, 0.5])
+  expect three.actual == 1.5 and three.expected == 8.0
+
+  input = [9.0, 2.0, 4.0, 0.5]
+  four = measure4((a, b, c, d) => a / b - c / d, (a, b, c, d) => a.sub(b).div(c.sub(d)), input)
+  expect four.input == input and four.actual == -3.5 and four.expected == 2.0
+}
+
+fn determinant(a: F64, b: F64, c: F64, d: F64) -> F64 { a * d - b * c }
+
+fn determinant_in_pairs(a: Pair, b: Pair, c: Pair, d: Pair) -> Pair { a.mul(d).sub(b.mul(c)) }
+
+test "each sample in a report can be run again, and only another seed gives another report" {
+  domains = [Domain(1.0, 2.0), Domain(3.0, 4.0), Domain(5.0, 6.0), Domain(10.0, 20.0)]
+  found = [7, 7, 8].map(seed => {
+    options = Options { samples: 1_000, zeros: 5, neighborhoods: 2, seed }
+    search4(determinant, determinant_in_pairs, domains, options)
+  })
+
+  expect "{found[0]}" == "{found[1]}" and "{found[0]}" != "{found[2]}"
+  in_rows = found[0].tables.flat_map(table => table.map(row => row.worst_found))
+  for sample in found[0].worst_inputs + in_rows {
+    again = measure4(determinant, determinant_in_pairs, sample.input)
+    expect again.actual.bits() == sample.actual.bits()
+    expect again.expected.bits() == sample.expected.bits()
+  }
 }
