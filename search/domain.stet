@@ -59,6 +59,19 @@ internal fn Domain.nearest(self, place: i128) -> Place {
   if place < @first { @first } else if place > @last { @last } else { Place(place) }
 }
 
+// Returns the floats that are in both domains, or none if there aren't any.
+internal fn Domain.overlap(self, other: Domain) -> Domain? {
+  (first, last) = (max(@first, other.first), min(@last, other.last))
+  if first <= last { Domain { first, last } } else { none }
+}
+
+internal fn Domain.negated(self) -> Domain {
+  Domain { first: opposite(@last), last: opposite(@first) }
+}
+
+// The place of the same float with the other sign.
+internal fn opposite(place: Place) -> Place { -1 - place }
+
 // Cuts the domain just before each border. Those must be inside it, and in rising order.
 internal fn Domain.split(self, borders: [Int]) -> List<Domain> {
   claim result.size == borders.size + 1 and is_tiled(self, result)

@@ -23,6 +23,13 @@ internal fn survey(domain: Domain, count: Size, edit rng: Rng) -> List<i128> {
   places.append(spread(domain.first, domain.last, count / 3, edit rng))
   places.append(spread_by_value(domain, count / 3, edit rng))
   places.append(spread_over_everyday_sizes(domain, count / 6, edit rng))
+  places.append(landmarks(domain, edit rng))
+  places
+}
+
+// Returns the places at and near the domain's ends, zero and each power of two.
+internal fn landmarks(domain: Domain, edit rng: Rng) -> List<i128> {
+  var places = List<i128>()
   for landmark in [domain.first, domain.last, place_of(0.0)] {
     places.append(ladder(landmark, edit rng))
   }
@@ -83,7 +90,7 @@ internal fn ladder(center: Int, edit rng: Rng) -> List<i128> {
   places
 }
 
-fn either_side(center: Int, scale: Int, edit rng: Rng) -> [i128; 2] {
+internal fn either_side(center: Int, scale: Int, edit rng: Rng) -> [i128; 2] {
   require 0 <= scale <= 52
 
   least = 1 << scale

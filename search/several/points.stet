@@ -20,6 +20,14 @@ internal fn nearest_input<n>(domains: [Domain; n], point: Point<n>) -> [F64; n] 
   input
 }
 
+// Returns the point with one argument changed.
+internal fn moved<n>(take point: Point<n>, axis: Size, place: Place) -> Point<n> {
+  require axis < n
+
+  point[axis] = place
+  point
+}
+
 // Returns every way to pick one of the choices for each argument.
 internal fn combinations<T: Plain, n>(choices: [List<T>; n], filler: T) -> List<[T; n]> {
   var found: List<[T; n]> = [[filler; n]]

@@ -5,19 +5,23 @@
 
 import arrays
 import random { Rng }
-import ../domain { Domain, Place }
-import ../survey { spread, spread_by_value, spread_over_everyday_sizes }
-import ./points { Point, combinations }
+import ../domain { Domain, Place, opposite, place_of }
+import ../survey { either_side, landmarks, spread, spread_by_value, spread_over_everyday_sizes }
+import ./points { Point, combinations, moved }
 
 must only panic explicitly
 
 // The three ways in which one argument's samples are spread.
 type Spacing = by_place | by_value | everyday
 
-// Returns about `count` points that are spread over the domains.
+// Returns about `count` points that are spread over the domains, and then their landmarks.
 internal fn survey<n>(domains: [Domain; n], count: Size, edit rng: Rng) -> List<Point<n>> {
   if has_at_most(domains, count) { return combinations(arrays.map(domains, every_place), 0) }
-  scatter(domains, count, edit rng)
+  var points = on_sides(domains, count / 6, edit rng)
+  points.append(on_diagonals(domains, count / 6, edit rng))
+  points.append(scatter(domains, max(count - points.size, count / 3), edit rng))
+  points.append(at_landmarks(domains, edit rng))
+  points
 }
 
 // Says whether there are no more than `count` possible inputs, whose number may not fit any
@@ -78,4 +82,94 @@ fn spaced(domain: Domain, spacing: Spacing, count: Size, edit rng: Rng) -> List<
 
   rng.shuffle(edit found)
   found[..count].map(place => domain.nearest(place))
+}
+
+// Holds arguments at an end or at zero, in every combination, while the others vary. That takes in
+// every corner.
+fn on_sides<n>(domains: [Domain; n], count: Size, edit rng: Rng) -> List<Point<n>> {
+  sides = combinations(arrays.map(domains, ways_to_hold), none)
+  var points = List<Point<n>>()
+
+  // The sides that hold one argument are few and wide, so they get as many as those that hold more.
+  for varying in 0..n {
+    alike = sides.filter(side => side.count(held => held is none) == varying)
+    for side in alike {
+      share = if varying == 0 { 1 } else { (count / (n - 1)).ceil_div(alike.size) }
+      for point in scatter(domains, share, edit rng) {
+        points.push(arrays.filled_by(axis => side[axis] else point[axis]))
+      }
+    }
+  }
+
+  points
+}
+
+// Returns the places at which to hold an argument, and none for letting it vary.
+fn ways_to_hold(domain: Domain) -> List<Place?> {
+  var ways: List<Place?> = [domain.first]
+  for place in [place_of(-0.0), place_of(0.0), domain.last] {
+    ways.push_unique(domain.nearest(place))
+  }
+
+  if domain.first < domain.last { ways.push(none) }
+  ways
+}
+
+// The inputs where one argument follows another, or its opposite, through the values they share.
+data Diagonal { leader: Size, follower: Size, is_opposite: Bool, shared: Domain }
+
+// Makes two arguments equal, opposite or nearly so, which is where a difference or a sum cancels.
+fn on_diagonals<n>(domains: [Domain; n], count: Size, edit rng: Rng) -> List<Point<n>> {
+  found = diagonals(domains)
+  var points = List<Point<n>>()
+  for Diagonal { leader, follower, is_opposite, shared } in found {
+    var narrowed = domains
+    narrowed[leader] = shared
+    for index, point in scatter(narrowed, count.ceil_div(found.size), edit rng) {
+      center = if is_opposite { opposite(point[leader]) } else { point[leader] }
+
+      // A quarter are exact, a quarter are a few steps off, and the rest are off by any amount.
+      place = match index % 4 {
+        0 => i128(center)
+        1 => either_side(center, rng.below(3), edit rng)[rng.below(2)]
+        else => either_side(center, rng.between(0, 52), edit rng)[rng.below(2)]
+      }
+
+      points.push(moved(point, follower, domains[follower].nearest(place)))
+    }
+  }
+
+  points
+}
+
+fn diagonals<n>(domains: [Domain; n]) -> List<Diagonal> {
+  claim every found in result { found.leader < n and found.follower < n }
+
+  var found = List<Diagonal>()
+  for leader in 0..n {
+    for follower in 0..n {
+      if follower == leader { continue }
+      for is_opposite in [false, true] {
+        reach = if is_opposite { domains[follower].negated() } else { domains[follower] }
+        shared = domains[leader].overlap(reach) else continue
+        found.push(Diagonal { leader, follower, is_opposite, shared })
+      }
+    }
+  }
+
+  found
+}
+
+// Takes each argument to each of its landmarks. The others are scattered as usual, or a crowd of
+// landmarks could look like an accurate stretch in the table.
+fn at_landmarks<n>(domains: [Domain; n], edit rng: Rng) -> List<Point<n>> {
+  var points = List<Point<n>>()
+  for axis, domain in domains {
+    places = Set.of(landmarks(domain, edit rng).map(place => domain.nearest(place))).keys()
+    for at, point in scatter(domains, places.size, edit rng) {
+      points.push(moved(point, axis, places[at]))
+    }
+  }
+
+  points
 }
