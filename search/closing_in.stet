@@ -1,7 +1,7 @@
 // Closes in on the neighborhoods whose samples look worst.
 
 import random { Rng }
-import ./sample { Sample, distance }
+import ./sample { Sample }
 import ./survey { spread }
 
 must only panic explicitly
@@ -33,8 +33,8 @@ fn neighborhoods(samples: [Sample]) -> List<Neighborhood> {
     median = run.map(sample => sample.rank()).sorted()[run.size / 2]
 
     // The peak may lie just outside the run, so the radius takes in one more sample on each side.
-    below = distance(worst, samples[max(start - 1, 0)])
-    above = distance(worst, samples[min(start + run.size, samples.size - 1)])
+    below = worst.distance_to(samples[max(start - 1, 0)])
+    above = worst.distance_to(samples[min(start + run.size, samples.size - 1)])
     found.push(Neighborhood {
       worst,
       radius: max(below, above),

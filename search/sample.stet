@@ -81,5 +81,9 @@ internal fn Sample.place<In: Input>(self, axis: Size = 0) -> Int {
   place_of(@input.argument(axis))
 }
 
-// How many places apart the two inputs are.
-internal fn distance(a: Sample, b: Sample) -> u64 { u64((i128(a.place()) - b.place()).abs()) }
+// How many places apart the two inputs are, in one argument.
+internal fn Sample.distance_to<In: Input>(self, other: Sample<In>, axis: Size = 0) -> u64 {
+  require axis < In.arity
+
+  u64((i128(@place(axis)) - other.place(axis)).abs())
+}

@@ -3,16 +3,17 @@
 
 import random { Rng }
 import ./domain { bisect, place_of }
-import ./sample { Sample, distance }
+import ./input { Input }
+import ./sample { Sample }
 import ./survey { ladder }
 
 must only panic explicitly
 
 // Two samples that may have a zero between them. Either their signs differ, which may also mean a
 // pole or a jump, or the reference dips between them and may touch zero without crossing it.
-data Bracket {
-  low: Sample,
-  high: Sample,
+internal data Bracket<In: Plain = F64> {
+  low: Sample<In>,
+  high: Sample<In>,
   // A dip's lowest sample, as a share of the higher peak beside it. It's 0 where signs differ.
   clearance: F64 = 0.0,
 }
@@ -25,39 +26,52 @@ internal fn follow_zeros(
   edit rng: Rng,
   visit: fn(i128) -> Sample,
 ) -> Size {
-  found = brackets(samples)
+  found = brackets(samples, 0)
   skipped = Size(max(found.size - limit, 0))
-  for bracket in chosen(found, limit, edit rng) {
-    center = if is_same_sign(bracket.low, bracket.high) {
-      bottom(bracket, visit)
-    } else {
-      sign_change(bracket, visit)
-    }
+  for bracket in chosen(found, 0, limit, edit rng) { follow(bracket, 0, edit rng, visit) }
+  skipped
+}
 
-    for place in ladder(center, edit rng) { _ = visit(place) }
+// Finds a zero along one argument, and tries the inputs around it. `visit` takes that one's place.
+internal fn follow<In: Input>(
+  bracket: Bracket<In>,
+  axis: Size,
+  edit rng: Rng,
+  visit: fn(i128) -> Sample<In>,
+) {
+  require axis < In.arity
+
+  (low, high) = (bracket.low.place(axis), bracket.high.place(axis))
+  center = if is_same_sign(bracket.low, bracket.high) {
+    bottom(low, high, visit)
+  } else {
+    bisect(low, high, place => is_same_sign(bracket.low, visit(place)))
   }
 
-  skipped
+  for place in ladder(center, edit rng) { _ = visit(place) }
 }
 
 // Zero and NaN count as signs of their own, since a clamp or a square root reaches zero at the end
 // of a stretch of them.
-fn is_same_sign(a: Sample, b: Sample) -> Bool {
+fn is_same_sign<In: Plain>(a: Sample<In>, b: Sample<In>) -> Bool {
   a.expected.sign() == b.expected.sign() or (a.expected.is_nan() and b.expected.is_nan())
 }
 
-fn brackets(samples: [Sample]) -> List<Bracket> {
-  var found = List<Bracket>()
+// The samples must differ only in one argument, and be in order of it.
+internal fn brackets<In: Input>(samples: [Sample<In>], axis: Size) -> List<Bracket<In>> {
+  require axis < In.arity
+
+  var found = List<Bracket<In>>()
 
   // If the reference is falling toward zero, this is the last sample above its lowest so far.
-  var rim: Sample? = none
+  var rim: Sample<In>? = none
   for at in 1..samples.size {
     (before, here) = (samples[at - 1], samples[at])
     if not is_same_sign(before, here) {
       rim = none
 
       // The sign changes twice at a lone zero, which is one float wide, or two at -0.0 and 0.0.
-      if found.last() is some(last) and distance(last.low, here) <= 3 { continue }
+      if found.last() is some(last) and last.low.distance_to(here, axis) <= 3 { continue }
       found.push(Bracket { low: before, high: here })
     } else if here.expected.abs() < before.expected.abs() {
       rim = before
@@ -71,7 +85,7 @@ fn brackets(samples: [Sample]) -> List<Bracket> {
 }
 
 // Climbs out of a dip in both directions, and returns the largest size that the reference reaches.
-fn higher_peak(below: [Sample], above: [Sample]) -> F64 {
+fn higher_peak<In: Plain>(below: [Sample<In>], above: [Sample<In>]) -> F64 {
   var left = 0.0, right = 0.0
   for sample in reverse below {
     if sample.expected.abs() >= left { left = sample.expected.abs() } else { break }
@@ -87,26 +101,27 @@ fn higher_peak(below: [Sample], above: [Sample]) -> F64 {
 // A periodic function has far too many zeros to follow. Half of the limit goes to those whose size
 // is nearest to 1, which matter to the most callers. The rest goes to those that come nearest to
 // zero, at random among equals, so that real zeros come before mere ripples.
-fn chosen(take brackets: List<Bracket>, limit: Size, edit rng: Rng) -> List<Bracket> {
+internal fn chosen<In: Input>(
+  take brackets: List<Bracket<In>>,
+  axis: Size,
+  limit: Size,
+  edit rng: Rng,
+) -> List<Bracket<In>> {
+  require axis < In.arity
+
   if brackets.size <= limit { return brackets }
-  brackets.sort_by(bracket => (i128(place_of(bracket.low.input.abs())) - place_of(1.0)).abs())
+  brackets.sort_by(
+    bracket => (i128(place_of(bracket.low.input.argument(axis).abs())) - place_of(1.0)).abs()
+  )
   rng.shuffle(edit brackets[limit / 2..])
   brackets[limit / 2..].sort_by(bracket => bracket.clearance)
   brackets.truncate(limit)
   brackets
 }
 
-fn sign_change(bracket: Bracket, visit: fn(i128) -> Sample) -> Int {
-  bisect(
-    bracket.low.place(),
-    bracket.high.place(),
-    place => is_same_sign(bracket.low, visit(place)),
-  )
-}
-
 // Finds where the reference is nearest to zero, by dropping a third of the bracket at a time.
-fn bottom(bracket: Bracket, visit: fn(i128) -> Sample) -> Int {
-  var low = bracket.low.place(), high = bracket.high.place()
+fn bottom<In: Plain>(first: Int, last: Int, visit: fn(i128) -> Sample<In>) -> Int {
+  var low = first, high = last
   while i128(high) - low > 2 {
     decreases i128(high) - low
 

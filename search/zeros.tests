@@ -12,7 +12,7 @@ test "of too many zeros, half of those followed are nearest in size to 1, and ha
   var others = Set<Int>()
   for seed in 0..200 {
     var rng = random.new(seed)
-    exponents = chosen(found, 10, edit rng).map(bracket => bracket.low.input.frexp().1 - 1)
+    exponents = chosen(found, 0, 10, edit rng).map(bracket => bracket.low.input.frexp().1 - 1)
     expect exponents.size == 10 and exponents[..5] == [0, 1, 2, 3, 4]
     others.extend(exponents[5..])
   }

@@ -10,6 +10,7 @@ import ./borders { find_borders, profile }
 import ./multi_report { MultiReport }
 import ./survey { survey }
 import ./trail { Trail }
+import ./zeros { follow_zeros }
 
 must only panic explicitly
 
@@ -40,6 +41,10 @@ fn explore<n>(
   }
 
   surveyed = trail.by_places.values()
+  zeros_skipped = follow_zeros(domains, surveyed, options.zeros, edit rng, point => {
+    trail.visit(function, reference, point)
+  })
+
   borders: [List<Int>; n] = arrays.filled_by(axis => {
     find_borders(
       profile(trail.by_places.values(), axis),
@@ -49,5 +54,5 @@ fn explore<n>(
     )
   })
 
-  (borders, 0)
+  (borders, zeros_skipped)
 }

@@ -1,6 +1,7 @@
 // A point is an input of several arguments, as the place of each.
 
-import ../domain { Domain, Place, float_at }
+import arrays
+import ../domain { Domain, Place, float_at, place_of }
 
 must only panic explicitly
 
@@ -18,6 +19,10 @@ internal fn nearest_input<n>(domains: [Domain; n], point: Point<n>) -> [F64; n] 
   var input = [0.0; n]
   for axis in 0..n { input[axis] = float_at(domains[axis].nearest(point[axis])) }
   input
+}
+
+internal fn point_of<n>(input: [F64; n]) -> Point<n> {
+  arrays.map(input, x => Place.of(place_of(x)) else panic("a search only tries finite floats"))
 }
 
 // Returns the point with one argument changed.

@@ -11,15 +11,19 @@ import ./points { Point, combinations, moved }
 
 must only panic explicitly
 
+const line_size = 64
+
 // The three ways in which one argument's samples are spread.
 type Spacing = by_place | by_value | everyday
 
-// Returns about `count` points that are spread over the domains, and then their landmarks.
+// Returns about `count` points that are spread over the domains, a third as many along lines, and
+// then the landmarks.
 internal fn survey<n>(domains: [Domain; n], count: Size, edit rng: Rng) -> List<Point<n>> {
   if has_at_most(domains, count) { return combinations(arrays.map(domains, every_place), 0) }
   var points = on_sides(domains, count / 6, edit rng)
   points.append(on_diagonals(domains, count / 6, edit rng))
   points.append(scatter(domains, max(count - points.size, count / 3), edit rng))
+  points.append(along_lines(domains, count / 3, edit rng))
   points.append(at_landmarks(domains, edit rng))
   points
 }
@@ -158,6 +162,22 @@ fn diagonals<n>(domains: [Domain; n]) -> List<Diagonal> {
   }
 
   found
+}
+
+// Takes one argument from end to end while the others are held, to show the reference's zeros.
+fn along_lines<n>(domains: [Domain; n], count: Size, edit rng: Rng) -> List<Point<n>> {
+  varying = domains.count(domain => domain.first < domain.last)
+  var points = List<Point<n>>()
+  for axis, domain in domains {
+    if domain.first == domain.last { continue }
+    for through in scatter(domains, count.ceil_div(line_size * varying), edit rng) {
+      for place in column(domain, line_size - 2, edit rng) + [domain.first, domain.last] {
+        points.push(moved(through, axis, place))
+      }
+    }
+  }
+
+  points
 }
 
 // Takes each argument to each of its landmarks. The others are scattered as usual, or a crowd of

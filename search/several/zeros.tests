@@ -1,0 +1,9 @@
+expect fair_shares([1_000, 5, 1_000, 0], 200) == [97, 5, 98, 0]
+
+test "the shares use all of the limit that's needed, and no more" (needs: [u8; 3], limit: u8) {
+  shares = fair_shares(arrays.map(needs, need => Size(need)), limit)
+  expect shares.sum() == min(needs.sum(need => Int(need)), Int(limit))
+  for axis in 0..3 {
+    expect min(Int(needs[axis]), Int(limit) / 3) <= shares[axis] <= needs[axis]
+  }
+}
