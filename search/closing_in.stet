@@ -6,14 +6,14 @@ import ./survey { spread }
 
 must only panic explicitly
 
-const neighborhood_size = 32
+internal const neighborhood_size = 32
 const samples_per_round = 8
 
 // A run of consecutive samples.
-data Neighborhood {
-  worst: Sample,
-  // How far the run reaches from that sample, in places.
-  radius: u64,
+internal data Neighborhood<In: Plain = F64, Radius: Plain = u64> {
+  worst: Sample<In>,
+  // How far the run reaches from that sample, in places, for each argument.
+  radius: Radius,
   // The worst error as a multiple of the median one.
   prominence: F64,
 }
@@ -23,31 +23,36 @@ internal fn close_in(samples: [Sample], limit: Size, edit rng: Rng, visit: fn(i1
   for start in chosen(neighborhoods(samples), limit) { climb(start, edit rng, visit) }
 }
 
-// Leaves out the runs that have no error to follow, or one that can't get any worse.
 fn neighborhoods(samples: [Sample]) -> List<Neighborhood> {
   var found = List<Neighborhood>()
   for start in 0..samples.size by neighborhood_size {
     run = samples[start..min(start + neighborhood_size, samples.size)]
-    worst = run.max_by(sample => sample.rank()) else panic("a run isn't empty")
-    if worst.rank() <= 0 or worst.error() == :non_finite { continue }
-    median = run.map(sample => sample.rank()).sorted()[run.size / 2]
+    (worst, prominence) = rated(run) else continue
 
     // The peak may lie just outside the run, so the radius takes in one more sample on each side.
     below = worst.distance_to(samples[max(start - 1, 0)])
     above = worst.distance_to(samples[min(start + run.size, samples.size - 1)])
-    found.push(Neighborhood {
-      worst,
-      radius: max(below, above),
-      prominence: F64(worst.rank()) / (F64(median) + 2.0),
-    })
+    found.push(Neighborhood { worst, radius: max(below, above), prominence })
   }
 
   found
 }
 
+// Returns a run's worst sample and its prominence, or none if it has no error to follow, or one
+// that can't get any worse.
+internal fn rated<In: Plain>(run: [Sample<In>]) -> (Sample<In>, F64)? {
+  worst = run.max_by(sample => sample.rank()) else panic("a run isn't empty")
+  if worst.rank() <= 0 or worst.error() == :non_finite { return none }
+  median = run.map(sample => sample.rank()).sorted()[run.size / 2]
+  (worst, F64(worst.rank()) / (F64(median) + 2.0))
+}
+
 // Half of the limit goes to the largest errors. The rest goes to those that stand out most from
 // their surroundings, or one wide collapse would draw all the effort away from a narrow one.
-fn chosen(take candidates: List<Neighborhood>, limit: Size) -> List<Neighborhood> {
+internal fn chosen<In: Plain, Radius: Plain>(
+  take candidates: List<Neighborhood<In, Radius>>,
+  limit: Size,
+) -> List<Neighborhood<In, Radius>> {
   if candidates.size <= limit { return candidates }
   candidates.sort_by(candidate => -candidate.worst.rank())
   candidates[limit.ceil_div(2)..].sort_by(candidate => -candidate.prominence)

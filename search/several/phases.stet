@@ -6,7 +6,9 @@ import ../../arithmetic/pair { Pair }
 import ../domain { Domain }
 import ../phases { Options }
 import ../report { NothingJudged }
+import ../sample { Sample }
 import ./borders { find_borders, profile }
+import ./closing_in { close_in }
 import ./multi_report { MultiReport }
 import ./survey { survey }
 import ./trail { Trail }
@@ -40,18 +42,18 @@ fn explore<n>(
     trail.visit(function, reference, point)
   }
 
-  surveyed = trail.by_places.values()
-  zeros_skipped = follow_zeros(domains, surveyed, options.zeros, edit rng, point => {
+  first = trail.by_places.values()
+  surveyed: [List<Sample<[F64; n]>>; n] = arrays.filled_by(axis => profile(first, axis))
+  zeros_skipped = follow_zeros(domains, first, options.zeros, edit rng, point => {
+    trail.visit(function, reference, point)
+  })
+
+  close_in(domains, trail.by_places.values(), surveyed, options.neighborhoods, edit rng, point => {
     trail.visit(function, reference, point)
   })
 
   borders: [List<Int>; n] = arrays.filled_by(axis => {
-    find_borders(
-      profile(trail.by_places.values(), axis),
-      profile(surveyed, axis),
-      axis,
-      options.regions,
-    )
+    find_borders(profile(trail.by_places.values(), axis), surveyed[axis], axis, options.regions)
   })
 
   (borders, zeros_skipped)

@@ -1,0 +1,112 @@
+// Closes in on the neighborhoods whose samples look worst, in all of the arguments.
+
+import arrays
+import random { Rng }
+import ../closing_in { Neighborhood, chosen, neighborhood_size, rated }
+import ../domain { Domain }
+import ../sample { Sample }
+import ../steps { Error }
+import ../survey { spread }
+import ./points { Point, moved, point_of }
+
+must only panic explicitly
+
+const samples_per_move = 4
+
+// Climbs from up to `limit` neighborhoods of the samples. `surveyed` has each argument's profile.
+internal fn close_in<n>(
+  domains: [Domain; n],
+  take samples: List<Sample<[F64; n]>>,
+  surveyed: [List<Sample<[F64; n]>>; n],
+  limit: Size,
+  edit rng: Rng,
+  visit: fn(Point<n>) -> Sample<[F64; n]>,
+) {
+  cells = gather_neighbors(domains, edit samples)
+  var found = List<Neighborhood<[F64; n], [u64; n]>>()
+  for run in samples.chunks(neighborhood_size) {
+    (worst, prominence) = rated(run) else continue
+    radius: [u64; n] = arrays.filled_by(axis => reach(worst, surveyed[axis], axis, cells[axis]))
+    found.push(Neighborhood { worst, radius, prominence })
+  }
+
+  for start in chosen(found, limit) { climb(domains, start, edit rng, visit) }
+}
+
+// Orders the samples so that each run of `neighborhood_size` is a cell of a k-d tree. Returns how
+// many cells wide each argument's domain is.
+fn gather_neighbors<n>(domains: [Domain; n], edit samples: [Sample<[F64; n]>]) -> [Int; n] {
+  var cells = [1; n], size = neighborhood_size
+  while size < samples.size { size *= 2 }
+  varying = List.filled_by(n, axis => axis).filter(axis => domains[axis].first < domains[axis].last)
+  while size > neighborhood_size {
+    axis = varying.min_by(axis => cells[axis]) else panic("samples differ in some argument")
+    for start in 0..samples.size by size {
+      samples[start..min(start + size, samples.size)].sort_by_int(sample => sample.place(axis))
+    }
+
+    cells[axis] *= 2
+    size /= 2
+  }
+
+  cells
+}
+
+// How many places an average cell spans on either side of a sample. Its own cell may be as flat as
+// the line or the side that its samples came from.
+fn reach<n>(center: Sample<[F64; n]>, surveyed: [Sample<[F64; n]>], axis: Size, cells: Int) -> u64 {
+  require axis < n, cells > 0
+
+  position = surveyed.partition_point(other => other.place(axis) < center.place(axis))
+  span = surveyed.size.ceil_div(cells)
+  below = surveyed.get(max(position - span, 0)) else panic("a survey isn't empty")
+  above = surveyed[min(position + span, surveyed.size - 1)]
+  max(center.distance_to(below, axis), center.distance_to(above, axis))
+}
+
+// Samples a box around the worst input so far, again and again, as the box shrinks to nothing. Each
+// round moves the arguments one at a time, which finds a ridge, and then together, which follows
+// it.
+fn climb<n>(
+  domains: [Domain; n],
+  start: Neighborhood<[F64; n], [u64; n]>,
+  edit rng: Rng,
+  visit: fn(Point<n>) -> Sample<[F64; n]>,
+) {
+  // The widest sides shrink first. Until they have, their errors would hide the other arguments'.
+  var worst = start.worst, widest = start.radius.max() else 0
+  while widest > 0 and worst.error() != :non_finite {
+    decreases (Error.non_finite.rank() - worst.rank(), widest)
+
+    before = worst.rank()
+    radius = arrays.map(start.radius, side => min(side, widest))
+    for axis in 0..n {
+      center = point_of(worst.input)
+      (low, high) = (i128(center[axis]) - radius[axis], i128(center[axis]) + radius[axis])
+      for place in spread(low, high, samples_per_move, edit rng) {
+        sample = visit(moved(center, axis, domains[axis].nearest(place)))
+        if sample.rank() > worst.rank() { worst = sample }
+      }
+    }
+
+    for _ in 0..samples_per_move {
+      sample = visit(somewhere_near(domains, point_of(worst.input), radius, edit rng))
+      if sample.rank() > worst.rank() { worst = sample }
+    }
+
+    // A box that shrank while the error was still rising would leave the peak outside it.
+    if worst.rank() <= before + before / 8 { widest = u64(i128(widest) * 2 / 3) }
+  }
+}
+
+fn somewhere_near<n>(
+  domains: [Domain; n],
+  center: Point<n>,
+  radius: [u64; n],
+  edit rng: Rng,
+) -> Point<n> {
+  arrays.filled_by(axis => {
+    offset = i128(rng.next()) % (i128(radius[axis]) * 2 + 1) - radius[axis]
+    domains[axis].nearest(center[axis] + offset)
+  })
+}
