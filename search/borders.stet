@@ -21,7 +21,7 @@ pub table Grade | label: Str {
 pub type RegionLimit = Int where it >= 11
 
 // Rounding errors are noisy, so this many better samples in a row may be no more than luck.
-const lucky_streak = 32
+internal const lucky_streak = 32
 
 // A sample's grade, and how many of the survey's samples come before it. Widths are measured in
 // those, because later phases crowd many samples into slivers that say little about the wider area.
@@ -119,7 +119,7 @@ internal fn mark_of<In: Input>(sample: Sample<In>, surveyed: [Sample<In>], axis:
 
 // Fills the valleys that may be luck. No grade is ever lowered, so a single bad input keeps its
 // region however narrow that is.
-internal fn smoothed(take marks: List<Mark>) -> List<Mark> {
+fn smoothed(take marks: List<Mark>) -> List<Mark> {
   claim result.size == old marks.size
 
   for level in Grade.all { fill_valleys(edit marks, level) }

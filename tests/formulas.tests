@@ -1,6 +1,8 @@
 // Well-known formulas of several arguments, searched with the default options.
 
-import lostdigits { Domain, Grade, MultiRegion, Pair, measure4, search2, search4 }
+import lostdigits { Domain, Grade, MultiRegion, Options, Pair, measure4, search2, search3, search4 }
+
+const two = Pair(2.0)
 
 // The grades of the rows that have any value from low to high.
 fn grades<n>(table: [MultiRegion<n>], low: F64, high: F64) -> List<Grade> {
@@ -35,4 +37,80 @@ test "a determinant cancels where its two products meet" {
   expect again.actual.bits() == report.worst_found.actual.bits()
   expect again.expected.bits() == report.worst_found.expected.bits()
   expect "{search4(determinant, determinant_in_pairs, domains)}" == "{report}"
+
+  // For any value of one argument, the others can make it cancel.
+  for table in report.tables { expect table.map(row => row.grade()) == [:all_lost] }
+}
+
+test "a mean overflows when one is huge and the other is at its end" {
+  largest = F64.max_value()
+  report = search2(
+    (x, y) => (x + y) / 2.0,
+    (x, y) => x.div(two).add(y.div(two)),
+    [Domain(0.0, largest); 2],
+  )
+
+  expect report.lower_bound == :non_finite
+  for table in report.tables {
+    expect grades(table, 0.0, 1e280) == [:slight]
+    for huge in [1e300, largest] { expect grades(table, huge, huge) == [:non_finite] }
+  }
+}
+
+test "a difference of squares cancels all along the diagonal" {
+  regions = each(40, 11)
+  report = search2(
+    (x, y) => x * x - y * y,
+    (x, y) => x.sub(y).mul(x.add(y)),
+    [Domain(1.0, 2.0); 2],
+    Options { regions },
+  )
+
+  expect report.lower_bound is :steps(count) and count >= 1_000_000_000_000_000
+  [x, y] = report.worst_found.input
+  expect (Int(x.bits()) - Int(y.bits())).abs() < 10
+  for table in report.tables {
+    bad = table.filter(row => Int(row.grade()) >= Int(Grade.half_lost))
+    expect bad.sum(row => row.domain.high() - row.domain.low()) >= 0.95 and table.size <= regions
+  }
+}
+
+fn root_in_pairs(a: Pair, b: Pair, c: Pair) -> Pair {
+  radical = b.mul(b).sub(Pair(4.0).mul(a).mul(c)).sqrt()
+  if b.high > 0.0 { two.mul(c).div(b.neg().sub(radical)) } else { radical.sub(b).div(two.mul(a)) }
+}
+
+test "the quadratic formula's tables show that only b matters" {
+  report = search3((a, b, c) => (-b + (b * b - 4.0 * a * c).sqrt()) / (2.0 * a), root_in_pairs, [
+    Domain(1.0, 2.0),
+    Domain(-1e9, 1e9),
+    Domain(-2.0, -1.0),
+  ])
+
+  expect report.lower_bound is :steps(count) and count > 4_000_000_000_000_000_000
+  [by_a, by_b, by_c] = report.tables
+  for table in [by_a, by_c] { expect table.map(row => row.grade()) == [:all_lost] }
+  expect grades(by_b, -1e9, 0.0) == [:slight] and grades(by_b, 1e9, 1e9) == [:all_lost]
+}
+
+fn only_allowed(x: F64, y: F64) {
+  if x != 1.0 or y.bits() > 1e20.bits() { panic("({x}, {y}) is outside") }
+}
+
+test "a domain of one float holds its argument fixed" {
+  report = search2(
+    (x, y) => {
+      only_allowed(x, y)
+      (x + y).sqrt() - y.sqrt()
+    },
+    (x, y) => {
+      only_allowed(x.rounded(), y.rounded())
+      x.div(x.add(y).sqrt().add(y.sqrt()))
+    },
+    [Domain(1.0, 1.0), Domain(0.0, 1e20)],
+  )
+
+  expect report.lower_bound is :steps(count) and count > 4_000_000_000_000_000_000
+  expect report.tables[0].map(row => (row.domain.low(), row.domain.high(), row.tried))
+    == [(1.0, 1.0, report.tried)]
 }

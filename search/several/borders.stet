@@ -1,7 +1,8 @@
 // Divides each argument's domain into the rows of its table.
 
-import ../borders { RegionLimit, mark_of, row_starts, smoothed }
+import ../borders { Mark, RegionLimit, grade_of, mark_of, row_starts }
 import ../sample { Sample }
+import ./valleys { filled }
 
 must only panic explicitly
 
@@ -35,9 +36,17 @@ internal fn find_borders<n>(
 
   claim result.size < limit
 
-  marks = smoothed(worst.map(sample => mark_of(sample, surveyed, axis)))
+  marks = marks_of(worst, surveyed, axis)
   row_starts(marks, limit).map(at => {
     is_rising = Int(marks[at].grade) > Int(marks[at - 1].grade)
     if is_rising { worst[at - 1].place(axis) + 1 } else { worst[at].place(axis) }
   })
+}
+
+fn marks_of<n>(worst: [Sample<[F64; n]>], surveyed: [Sample<[F64; n]>], axis: Size) -> List<Mark> {
+  require axis < n
+
+  claim result.size == worst.size
+
+  filled(worst.map(sample => mark_of(sample, surveyed, axis)), surveyed.map(grade_of))
 }

@@ -10,7 +10,7 @@ import ../sample { Sample }
 import ./borders { find_borders, profile }
 import ./closing_in { close_in }
 import ./multi_report { MultiReport }
-import ./survey { survey }
+import ./survey { survey, suspects }
 import ./trail { Trail }
 import ./zeros { follow_zeros }
 
@@ -42,8 +42,14 @@ fn explore<n>(
     trail.visit(function, reference, point)
   }
 
+  // Widths are measured before the suspects, whose crowds would look like wide, accurate
+  // stretches.
   first = trail.by_places.values()
   surveyed: [List<Sample<[F64; n]>>; n] = arrays.filled_by(axis => profile(first, axis))
+  for point in suspects(domains, options.samples, edit rng) {
+    trail.visit(function, reference, point)
+  }
+
   zeros_skipped = follow_zeros(domains, first, options.zeros, edit rng, point => {
     trail.visit(function, reference, point)
   })

@@ -16,16 +16,20 @@ const line_size = 64
 // The three ways in which one argument's samples are spread.
 type Spacing = by_place | by_value | everyday
 
-// Returns about `count` points that are spread over the domains, a third as many along lines, and
-// then the landmarks.
+// Returns points that give all of each argument's domain a like chance: five sixths of `count`, and
+// another third along lines.
 internal fn survey<n>(domains: [Domain; n], count: Size, edit rng: Rng) -> List<Point<n>> {
   if has_at_most(domains, count) { return combinations(arrays.map(domains, every_place), 0) }
   var points = on_sides(domains, count / 6, edit rng)
-  points.append(on_diagonals(domains, count / 6, edit rng))
-  points.append(scatter(domains, max(count - points.size, count / 3), edit rng))
+  points.append(scatter(domains, count / 3 * 2, edit rng))
   points.append(along_lines(domains, count / 3, edit rng))
-  points.append(at_landmarks(domains, edit rng))
   points
+}
+
+// Returns points that crowd where faults are likeliest: the last sixth of `count`, and the
+// landmarks.
+internal fn suspects<n>(domains: [Domain; n], count: Size, edit rng: Rng) -> List<Point<n>> {
+  on_diagonals(domains, count / 6, edit rng) + at_landmarks(domains, edit rng)
 }
 
 // Says whether there are no more than `count` possible inputs, whose number may not fit any
@@ -180,8 +184,7 @@ fn along_lines<n>(domains: [Domain; n], count: Size, edit rng: Rng) -> List<Poin
   points
 }
 
-// Takes each argument to each of its landmarks. The others are scattered as usual, or a crowd of
-// landmarks could look like an accurate stretch in the table.
+// Takes each argument to each of its landmarks, while the others are scattered.
 fn at_landmarks<n>(domains: [Domain; n], edit rng: Rng) -> List<Point<n>> {
   var points = List<Point<n>>()
   for axis, domain in domains {

@@ -2,7 +2,9 @@ import ../domain { float_at }
 
 fn surveyed<n>(domains: [Domain; n], count: Size = 30_000) -> List<[F64; n]> {
   var rng = random.new(0)
-  survey(domains, count, edit rng).map(point => arrays.map(point, float_at))
+  (survey(domains, count, edit rng) + suspects(domains, count, edit rng)).map(
+    point => arrays.map(point, float_at)
+  )
 }
 
 test "the count is for the whole search, and the widest domains don't overflow it" {

@@ -1,0 +1,100 @@
+// Tells the stretches of one argument that are really better from those where the search was
+// unlucky.
+//
+// A fault that needs two arguments at once may show in one sample in a thousand, so no fixed number
+// of better samples in a row is enough to rule it out.
+
+import ../borders { Grade, Mark, lucky_streak }
+
+must only panic explicitly
+
+// A valley is narrow if this many of it would fit in the table.
+const narrow_share = 64
+
+// Bad inputs are scattered if at least this many gaps between them are of a like width, which is
+// within a factor of `alike_factor`.
+const fewest_alike = 5
+const alike_factor = 5
+
+// The marks in `start..end`, whose grades are below a level.
+data Valley {
+  start: Size,
+  end: Size,
+  width: Int,
+  // Whether there's a worse mark on both sides, and not just one.
+  is_inner: Bool,
+  // Whether the worse samples beside it are too dense for it to be luck.
+  is_sure: Bool,
+}
+
+// The width of the widest valley that's narrow.
+internal fn narrow_width(surveyed_count: Size) -> Size {
+  max(surveyed_count / narrow_share, lucky_streak)
+}
+
+// Fills the valleys that may be luck, given the survey's grade at each position. No grade is ever
+// lowered.
+internal fn filled(take marks: List<Mark>, surveyed: [Grade]) -> List<Mark> {
+  claim result.size == old marks.size
+
+  for level in Grade.all {
+    // A valley that was kept at a lower level divides the table, so each side is judged by itself.
+    var start = 0
+    for end in 0..=marks.size {
+      if end < marks.size and Int(marks[end].grade) >= Int(level) - 1 { continue }
+      if start < end { fill_stretch(edit marks[start..end], level, surveyed) }
+      start = end + 1
+    }
+  }
+
+  marks
+}
+
+fn fill_stretch(edit marks: [Mark], level: Grade, surveyed: [Grade]) {
+  found = valleys(marks, level, surveyed)
+  gaps = found.filter(valley => valley.is_inner and not valley.is_sure).map(valley => valley.width)
+  usual = gaps.sorted().reversed().get(fewest_alike - 1)
+  for valley in found {
+    is_narrow = valley.is_inner and valley.width <= narrow_width(surveyed.size)
+    is_usual = usual is some(width) and width > 1 and valley.width / alike_factor < width
+    if not valley.is_sure and (is_narrow or is_usual) {
+      for edit mark in marks[valley.start..valley.end] { mark.grade = level }
+    }
+  }
+}
+
+fn valleys(marks: [Mark], level: Grade, surveyed: [Grade]) -> List<Valley> {
+  claim every valley in result { valley.start <= valley.end <= marks.size }
+
+  var found = List<Valley>(), start: Size = 0
+  for end in 0..=marks.size {
+    if end < marks.size and Int(marks[end].grade) < Int(level) { continue }
+    if start < end {
+      (has_low_rim, has_high_rim) = (start > 0, end < marks.size)
+      low = marks[max(start - 1, 0)].position
+      high = marks[min(end, marks.size - 1)].position
+      below = surveyed.first_items(low).last_items(lucky_streak)
+      above = surveyed[min(high, surveyed.size)..].first_items(lucky_streak)
+      found.push(Valley {
+        start,
+        end,
+        width: high - low,
+        is_inner: has_low_rim and has_high_rim,
+        is_sure: high - low > lucky_streak
+          and (not has_low_rim or rules_out_luck(below, level, high - low))
+          and (not has_high_rim or rules_out_luck(above, level, high - low)),
+      })
+    }
+
+    start = end + 1
+  }
+
+  found
+}
+
+// Says that at the rate at which these samples reach the level, a dozen would have in this width.
+// The first three don't count, since that many can come together by chance.
+fn rules_out_luck(beside: [Grade], level: Grade, width: Int) -> Bool {
+  hits = beside.count(grade => Int(grade) >= Int(level))
+  (hits - 3) * i128(width) >= 12 * lucky_streak
+}

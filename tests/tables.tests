@@ -1,0 +1,107 @@
+// How the tables of a search of several arguments are divided into rows.
+
+import lostdigits { Domain, Grade, MultiReport, Options, Pair, search2 }
+import math { pi }
+
+// A number from 0 to 1 that looks random, and that any change in the input changes.
+fn noise(x: F64, y: F64) -> F64 {
+  var hash: u64 = 1
+  for word in [x.bits(), y.bits(), 0] {
+    hash = (hash ^ word) *% 0x9e37_79b9_7f4a_7c15
+    hash ^= hash >> 32
+  }
+
+  F64(hash >> 11).ldexp(-53)
+}
+
+// Searches a function that loses all its digits at the bad inputs, and is exact at the rest.
+fn planted(
+  is_bad: pure fn(F64, F64) -> Bool uses nothing,
+  domains: [Domain; 2],
+  options: Options = Options { neighborhoods: 20 },
+) -> MultiReport<2> {
+  search2((x, y) => if is_bad(x, y) { 2.0 } else { 1.0 }, (_, _) => Pair(1.0), domains, options)
+}
+
+fn grades(report: MultiReport<2>, axis: Int) -> List<Grade> {
+  report.tables[axis].map(row => row.grade())
+}
+
+test "bad inputs that are scattered all along make one row, however rare they are" {
+  rate = each(0.001, 0.01, 0.1, 0.5)
+  report = planted((x, y) => noise(x, y) < rate, [Domain(1.0, 2.0), Domain(0.0, 1e5)])
+  expect grades(report, 0) == [:all_lost] and grades(report, 1) == [:all_lost]
+}
+
+test "so do those in domains that are tried in full" {
+  domains = [Domain(0.0, F64.from_bits(9_999)), Domain(5e-324, 1e-323)]
+  expect grades(planted((x, y) => noise(x, y) < 0.004, domains), 0) == [:all_lost]
+}
+
+test "so do those in a thin band, which the search crowds with samples" {
+  report = planted((x, y) => (x * y - 2.0).abs() < 1e-3, [Domain(1.0, 2.0); 2], Options {})
+  expect grades(report, 0) == [:all_lost] and grades(report, 1) == [:all_lost]
+}
+
+test "a good stretch between two scattered ones keeps its row" {
+  rate = each(0.01, 0.1)
+  report = planted((x, y) => noise(x, y) < rate and not (1.3 < x < 1.6), [
+    Domain(1.0, 2.0),
+    Domain(0.0, 1e5),
+  ])
+
+  expect grades(report, 0) == [:all_lost, :slight, :all_lost] and grades(report, 1) == [:all_lost]
+  good = report.tables[0][1].domain
+  expect 1.28 < good.low() <= 1.3000000000000003 and 1.5999999999999999 <= good.high() < 1.62
+}
+
+test "a few lone faults aren't taken for a scatter" {
+  report =
+    planted((x, _) => x == 2.0 or x == 4.0 or x == 16.0, [Domain(1.0, 20.0), Domain(1.0, 2.0)])
+  bad = report.tables[0].filter(row => row.grade() == :all_lost)
+  expect bad.map(row => (row.domain.low(), row.domain.high()))
+    == [(2.0, 2.0), (4.0, 4.0), (16.0, 16.0)]
+}
+
+// This collapses where x is a multiple of 2π, whatever y is.
+fn search_versine(regions: Int) -> MultiReport<2> {
+  search2(
+    (x, y) => (1.0 - x.cos()) * y,
+    (x, y) => x.div(Pair(2.0)).sin().powi(2).mul(Pair(2.0)).mul(y),
+    [Domain(0.0, 100.0), Domain(1.0, 2.0)],
+    Options { zeros: 60, neighborhoods: 0, regions },
+  )
+}
+
+test "nor are many collapses, if each is solid" {
+  report = search_versine(40)
+  expect 39 <= report.tables[0].size <= 40 and grades(report, 1) == [:all_lost]
+  for turn in 0..=15 {
+    row = report.tables[0].first_where(row => row.domain.has(F64(2 * turn + 1) * pi))
+    expect row?.grade() == :slight
+  }
+}
+
+test "the limit is for each table, and cutting down only joins rows, into ones that are no better" {
+  // The bad stripes in each argument are only bad if the other is in one too.
+  limit = each(11, 12, 17)
+  found = [1_000, limit].map(regions => {
+    planted((x, y) => x % 2.0 < 1.0 and y % 2.0 < 1.0, [Domain(1.5, 21.5); 2], Options {
+      neighborhoods: 0,
+      regions,
+    })
+  })
+
+  for axis in 0..2 {
+    (whole, cut) = (found[0].tables[axis], found[1].tables[axis])
+    expect whole.size == 21 and limit - 1 <= cut.size <= limit
+    for row in cut {
+      expect whole.any(part => part.domain.low() == row.domain.low())
+    }
+
+    for part in whole {
+      row = cut.first_where(row => row.domain.has(part.domain.low()))
+      expect row is some(joined) and Int(joined.grade()) >= Int(part.grade())
+    }
+  }
+}
