@@ -61,6 +61,40 @@ test "a few lone faults aren't taken for a scatter" {
   bad = report.tables[0].filter(row => row.grade() == :all_lost)
   expect bad.map(row => (row.domain.low(), row.domain.high()))
     == [(2.0, 2.0), (4.0, 4.0), (16.0, 16.0)]
+
+  // Those three were only tried with one y each, but they're bad with any.
+  expect grades(report, 1) == [:all_lost]
+}
+
+test "a sharp border is found to the exact float, even if it only shows with the other at an end" {
+  report = planted((x, y) => 1.3 <= x <= 1.7 and y == 9.0, [Domain(1.0, 2.0), Domain(0.0, 9.0)])
+  bad = report.tables.flat_map(table => table.filter(row => row.grade() == :all_lost))
+  expect bad.map(row => (row.domain.low(), row.domain.high())) == [(1.3, 1.7), (9.0, 9.0)]
+}
+
+test "a stretch with no reference isn't shown as accurate" {
+  report = search2(
+    (x, y) => (x - y).sqrt(),
+    (x, y) => x.sub(y).sqrt(),
+    [Domain(1.0, 5.0), Domain(3.0, 4.0)],
+    Options { samples: 3_000, neighborhoods: 0 },
+  )
+
+  expect report.tables[0].map(row => (row.domain.low(), row.grade()))
+    == [(1.0, :unjudged), (3.0, :slight)]
+}
+
+test "an error that's only seen at one table's border is shown in the other" {
+  report = search2(
+    (x, y) => if x < 1.7 { y } else if x == 1.7 { F64.nan() } else { y * 1.001 },
+    (_, y) => y,
+    [Domain(1.0, 2.0); 2],
+    Options { samples: 3_000, neighborhoods: 0 },
+  )
+
+  expect report.lower_bound == :non_finite
+  expect grades(report, 0) == [:slight, :non_finite, :half_lost]
+  expect grades(report, 1).has(:non_finite)
 }
 
 // This collapses where x is a multiple of 2π, whatever y is.

@@ -7,7 +7,7 @@ import ../domain { Domain }
 import ../phases { Options }
 import ../report { NothingJudged }
 import ../sample { Sample }
-import ./borders { find_borders, profile }
+import ./borders { find_borders, profile, push_borders }
 import ./closing_in { close_in }
 import ./multi_report { MultiReport }
 import ./survey { survey, suspects }
@@ -58,6 +58,14 @@ fn explore<n>(
     trail.visit(function, reference, point)
   })
 
+  for axis in 0..n {
+    worst = profile(trail.by_places.values(), axis)
+    push_borders(domains[axis], worst, surveyed[axis], axis, point => {
+      trail.visit(function, reference, point)
+    })
+  }
+
+  // A sample that was taken for one table counts in them all, so the rows are only settled now.
   borders: [List<Int>; n] = arrays.filled_by(axis => {
     find_borders(profile(trail.by_places.values(), axis), surveyed[axis], axis, options.regions)
   })
