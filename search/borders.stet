@@ -1,7 +1,6 @@
 // Grades errors, and finds the inputs at which the grade changes.
 
 import ./domain { bisect }
-import ./input { Input }
 import ./sample { Sample }
 
 must only panic explicitly
@@ -101,7 +100,7 @@ internal fn find_borders(
 }
 
 fn gaps_between_rows(samples: [Sample], surveyed: [Sample], limit: RegionLimit) -> List<Gap> {
-  marks = smoothed(samples.map(sample => mark_of(sample, surveyed, 0)))
+  marks = smoothed(samples.map(sample => mark_of(sample, surveyed)))
   row_starts(marks, limit).map(at => Gap {
     low: samples[at - 1].place(),
     high: samples[at].place(),
@@ -110,10 +109,8 @@ fn gaps_between_rows(samples: [Sample], surveyed: [Sample], limit: RegionLimit) 
   })
 }
 
-internal fn mark_of<In: Input>(sample: Sample<In>, surveyed: [Sample<In>], axis: Size) -> Mark {
-  require axis < In.arity
-
-  position = surveyed.partition_point(other => other.place(axis) < sample.place(axis))
+fn mark_of(sample: Sample, surveyed: [Sample]) -> Mark {
+  position = surveyed.partition_point(other => other.place() < sample.place())
   Mark { grade: grade_of(sample), position }
 }
 

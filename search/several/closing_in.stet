@@ -8,6 +8,7 @@ import ../sample { Sample }
 import ../steps { Error }
 import ../survey { spread }
 import ./points { Point, moved, point_of }
+import ./profile { Spot }
 
 must only panic explicitly
 
@@ -17,7 +18,7 @@ const samples_per_move = 4
 internal fn close_in<n>(
   domains: [Domain; n],
   take samples: List<Sample<[F64; n]>>,
-  surveyed: [List<Sample<[F64; n]>>; n],
+  surveyed: [List<Spot>; n],
   limit: Size,
   edit rng: Rng,
   visit: fn(Point<n>) -> Sample<[F64; n]>,
@@ -26,7 +27,8 @@ internal fn close_in<n>(
   var found = List<Neighborhood<[F64; n], [u64; n]>>()
   for run in samples.chunks(neighborhood_size) {
     (worst, prominence) = rated(run) else continue
-    radius: [u64; n] = arrays.filled_by(axis => reach(worst, surveyed[axis], axis, cells[axis]))
+    radius: [u64; n] =
+      arrays.filled_by(axis => reach(worst.place(axis), surveyed[axis], cells[axis]))
     found.push(Neighborhood { worst, radius, prominence })
   }
 
@@ -54,14 +56,15 @@ fn gather_neighbors<n>(domains: [Domain; n], edit samples: [Sample<[F64; n]>]) -
 
 // How many places an average cell spans on either side of a sample. Its own cell may be as flat as
 // the line or the side that its samples came from.
-fn reach<n>(center: Sample<[F64; n]>, surveyed: [Sample<[F64; n]>], axis: Size, cells: Int) -> u64 {
-  require axis < n, cells > 0
+fn reach(center: Int, surveyed: [Spot], cells: Int) -> u64 {
+  require cells > 0
 
-  position = surveyed.partition_point(other => other.place(axis) < center.place(axis))
+  if surveyed.is_empty() { panic("a survey has a sample") }
+  position = surveyed.partition_point(spot => spot.place < center)
   span = surveyed.size.ceil_div(cells)
-  below = surveyed.get(max(position - span, 0)) else panic("a survey isn't empty")
-  above = surveyed[min(position + span, surveyed.size - 1)]
-  max(center.distance_to(below, axis), center.distance_to(above, axis))
+  below = surveyed[max(position - span, 0)].place
+  above = surveyed[min(position + span, surveyed.size - 1)].place
+  u64(max((i128(center) - below).abs(), (i128(above) - center).abs()))
 }
 
 // Samples a box around the worst input so far, again and again, as the box shrinks to nothing. Each

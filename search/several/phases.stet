@@ -6,10 +6,10 @@ import ../../arithmetic/pair { Pair }
 import ../domain { Domain }
 import ../phases { Options }
 import ../report { NothingJudged }
-import ../sample { Sample }
-import ./borders { find_borders, profile, push_borders }
+import ./borders { find_borders, push_borders }
 import ./closing_in { close_in }
 import ./multi_report { MultiReport }
+import ./profile { Spot, profile }
 import ./survey { survey, suspects }
 import ./trail { Trail }
 import ./zeros { follow_zeros }
@@ -45,7 +45,7 @@ fn explore<n>(
   // Widths are measured before the suspects, whose crowds would look like wide, accurate
   // stretches.
   first = trail.by_places.values()
-  surveyed: [List<Sample<[F64; n]>>; n] = arrays.filled_by(axis => profile(first, axis))
+  surveyed: [List<Spot>; n] = arrays.filled_by(axis => profile(first, axis))
   for point in suspects(domains, options.samples, edit rng) {
     trail.visit(function, reference, point)
   }
@@ -59,15 +59,15 @@ fn explore<n>(
   })
 
   for axis in 0..n {
-    worst = profile(trail.by_places.values(), axis)
-    push_borders(domains[axis], worst, surveyed[axis], axis, point => {
+    push_borders(domains[axis], trail.by_places.values(), surveyed[axis], axis, point => {
       trail.visit(function, reference, point)
     })
   }
 
   // A sample that was taken for one table counts in them all, so the rows are only settled now.
+  all = trail.by_places.values()
   borders: [List<Int>; n] = arrays.filled_by(axis => {
-    find_borders(profile(trail.by_places.values(), axis), surveyed[axis], axis, options.regions)
+    find_borders(profile(all, axis), surveyed[axis], options.regions)
   })
 
   (borders, zeros_skipped)

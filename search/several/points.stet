@@ -21,8 +21,10 @@ internal fn nearest_input<n>(domains: [Domain; n], point: Point<n>) -> [F64; n] 
   input
 }
 
-internal fn point_of<n>(input: [F64; n]) -> Point<n> {
-  arrays.map(input, x => Place.of(place_of(x)) else panic("a search only tries finite floats"))
+internal fn point_of<n>(input: [F64; n]) -> Point<n> { arrays.map(input, place_of_finite) }
+
+internal fn place_of_finite(x: F64) -> Place {
+  Place.of(place_of(x)) else panic("a search only tries finite floats")
 }
 
 // Returns the point with one argument changed.
