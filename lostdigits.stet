@@ -93,7 +93,25 @@ pub fn search2(
   domains: [Domain; 2],
   options: Options = Options {},
 ) -> MultiReport<2> fails NothingJudged {
-  several.search(x => function(x[0], x[1]), x => reference(x[0], x[1]), domains, options)
+  // It only takes samples in one call of `explore`, which keeps them all, repeats no input, and
+  // stays in the domains that it's given.
+  claim never uses sample.measure except [several.explore]
+  claim several.explore.calls.size == 1
+  claim before several.explore<2>(trail, _, _, _, _) { trail.is_for(domains) }
+
+  claim if succeeds {
+    result.is_reproduced_by(x => function(x[0], x[1]), x => reference(x[0], x[1]), domains)
+  }
+
+  claim if succeeds {
+    several.hides_nothing(result, options.worst_count)
+  } else {
+    several.judged_nothing<2>()
+  }
+
+  claim if succeeds { result.maps(domains, options.regions) and result.adds_up() }
+
+  several.search2(function, reference, domains, options)
 }
 
 // The same, for three arguments.
@@ -103,12 +121,27 @@ pub fn search3(
   domains: [Domain; 3],
   options: Options = Options {},
 ) -> MultiReport<3> fails NothingJudged {
-  several.search(
-    x => function(x[0], x[1], x[2]),
-    x => reference(x[0], x[1], x[2]),
-    domains,
-    options,
-  )
+  claim never uses sample.measure except [several.explore]
+  claim several.explore.calls.size == 1
+  claim before several.explore<3>(trail, _, _, _, _) { trail.is_for(domains) }
+
+  claim if succeeds {
+    result.is_reproduced_by(
+      x => function(x[0], x[1], x[2]),
+      x => reference(x[0], x[1], x[2]),
+      domains,
+    )
+  }
+
+  claim if succeeds {
+    several.hides_nothing(result, options.worst_count)
+  } else {
+    several.judged_nothing<3>()
+  }
+
+  claim if succeeds { result.maps(domains, options.regions) and result.adds_up() }
+
+  several.search3(function, reference, domains, options)
 }
 
 // The same, for four arguments.
@@ -118,12 +151,27 @@ pub fn search4(
   domains: [Domain; 4],
   options: Options = Options {},
 ) -> MultiReport<4> fails NothingJudged {
-  several.search(
-    x => function(x[0], x[1], x[2], x[3]),
-    x => reference(x[0], x[1], x[2], x[3]),
-    domains,
-    options,
-  )
+  claim never uses sample.measure except [several.explore]
+  claim several.explore.calls.size == 1
+  claim before several.explore<4>(trail, _, _, _, _) { trail.is_for(domains) }
+
+  claim if succeeds {
+    result.is_reproduced_by(
+      x => function(x[0], x[1], x[2], x[3]),
+      x => reference(x[0], x[1], x[2], x[3]),
+      domains,
+    )
+  }
+
+  claim if succeeds {
+    several.hides_nothing(result, options.worst_count)
+  } else {
+    several.judged_nothing<4>()
+  }
+
+  claim if succeeds { result.maps(domains, options.regions) and result.adds_up() }
+
+  several.search4(function, reference, domains, options)
 }
 
 // Runs both functions at one input, as `search2` does.
@@ -132,6 +180,9 @@ pub fn measure2(
   reference: pure fn(Pair, Pair) -> Pair uses nothing,
   input: [F64; 2],
 ) -> MultiSample<2> {
+  claim identical(result.input, input)
+  claim result.is_reproduced_by(x => function(x[0], x[1]), x => reference(x[0], x[1]))
+
   sample.measure(x => function(x[0], x[1]), x => reference(x[0], x[1]), input)
 }
 
@@ -141,6 +192,9 @@ pub fn measure3(
   reference: pure fn(Pair, Pair, Pair) -> Pair uses nothing,
   input: [F64; 3],
 ) -> MultiSample<3> {
+  claim identical(result.input, input)
+  claim result.is_reproduced_by(x => function(x[0], x[1], x[2]), x => reference(x[0], x[1], x[2]))
+
   sample.measure(x => function(x[0], x[1], x[2]), x => reference(x[0], x[1], x[2]), input)
 }
 
@@ -150,6 +204,12 @@ pub fn measure4(
   reference: pure fn(Pair, Pair, Pair, Pair) -> Pair uses nothing,
   input: [F64; 4],
 ) -> MultiSample<4> {
+  claim identical(result.input, input)
+  claim result.is_reproduced_by(
+    x => function(x[0], x[1], x[2], x[3]),
+    x => reference(x[0], x[1], x[2], x[3]),
+  )
+
   sample.measure(
     x => function(x[0], x[1], x[2], x[3]),
     x => reference(x[0], x[1], x[2], x[3]),

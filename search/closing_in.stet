@@ -54,7 +54,7 @@ internal fn chosen<In: Plain, Radius: Plain>(
   limit: Size,
 ) -> List<Neighborhood<In, Radius>> {
   if candidates.size <= limit { return candidates }
-  candidates.sort_by(candidate => -candidate.worst.rank())
+  candidates.sort_by(candidate => candidate.worst.mildness())
   candidates[limit.ceil_div(2)..].sort_by(candidate => -candidate.prominence)
   candidates.truncate(limit)
   candidates

@@ -59,11 +59,22 @@ pub Array<T: Number, n> is Input {
 
   fn argument(self, axis: Size) -> F64 { F64(self[axis]) }
 
-  fn pairs(self) -> [Pair; n] { arrays.map(self, x => Pair(F64(x))) }
+  fn pairs(self) -> [Pair; n] {
+    claim every axis in 0..n { identical(result[axis], Pair(F64(self[axis]))) }
 
-  fn places(self) -> [Int; n] { arrays.map(self, x => place_of(F64(x))) }
+    arrays.map(self, x => Pair(F64(x)))
+  }
+
+  fn places(self) -> [Int; n] {
+    claim every axis in 0..n { result[axis] == place_of(F64(self[axis])) }
+
+    arrays.map(self, x => place_of(F64(x)))
+  }
 
   fn magnitude(self) -> F64 {
+    claim every x in self { not (F64(x).abs() > result) }
+    claim result == 0.0 or any x in self { F64(x).abs() == result }
+
     var largest = 0.0
     for x in self {
       if F64(x).abs() > largest { largest = F64(x).abs() }

@@ -1,7 +1,7 @@
 // Sums up the samples in each region of the domain.
 
 import ./borders { Grade, grade_of }
-import ./domain { Domain }
+import ./domain { Domain, is_tiled }
 import ./input { Input }
 import ./sample { Sample, is_in_order, is_listed_before }
 
@@ -58,6 +58,11 @@ internal fn tabulate_along<In: Input>(
 ) -> List<Region<In>> {
   require axis < In.arity
 
+  claim result.map(region => region.domain) == parts
+  claim every region in result {
+    region.sums_up(old samples, axis) and region.worst_found.is_among(old samples)
+  }
+
   samples.sort_by_int(sample => sample.place(axis))
   parts.map(domain => region_of(samples, axis, domain))
 }
@@ -69,9 +74,8 @@ fn region_of<In: Input>(samples: [Sample<In>], axis: Size, domain: Domain) -> Re
   claim result.domain == domain and result.worst_found.is_among(samples)
   claim result.sums_up(samples, axis)
 
-  onward = samples[samples.partition_point(sample => sample.place(axis) < domain.first)..]
-  inside = onward[..onward.partition_point(sample => sample.place(axis) <= domain.last)]
-  worst_found = inside.min_by(sample => (-sample.rank(), sample.input.places()))
+  inside = samples_in(samples, axis, domain)
+  worst_found = inside.min_by(sample => (sample.mildness(), sample.input.places()))
     else panic("each region has a sample")
 
   Region {
@@ -80,4 +84,87 @@ fn region_of<In: Input>(samples: [Sample<In>], axis: Size, domain: Domain) -> Re
     tried: inside.size,
     unjudged: inside.count(sample => sample.error() is none),
   }
+}
+
+fn samples_in<In: Input>(samples: [Sample<In>], axis: Size, domain: Domain) -> [Sample<In>] {
+  require axis < In.arity
+  proved require is_sorted_along(samples, axis)
+
+  claim result.size == samples.count(sample => domain.has(sample.input.argument(axis)))
+  claim result.count(sample => sample.expected.is_nan())
+    == samples.count(sample => domain.has(sample.input.argument(axis)) and sample.expected.is_nan())
+
+  claim every sample in result {
+    domain.has(sample.input.argument(axis)) and sample.is_among(samples)
+  }
+
+  claim every sample in samples {
+    if domain.has(sample.input.argument(axis)) { sample.is_among(result) }
+  }
+
+  start = samples.partition_point(sample => sample.place(axis) < domain.first)
+  end = start + samples[start..].partition_point(sample => sample.place(axis) <= domain.last)
+  prove every at in 0..samples.size {
+    domain.has(samples[at].input.argument(axis)) == (start <= at < end)
+  }
+
+  prove samples[..start].count(sample => domain.has(sample.input.argument(axis))) == 0
+  prove samples[end..].count(sample => domain.has(sample.input.argument(axis))) == 0
+  prove samples[..start].count(
+    sample => domain.has(sample.input.argument(axis)) and sample.expected.is_nan()
+  ) == 0
+  prove samples[end..].count(
+    sample => domain.has(sample.input.argument(axis)) and sample.expected.is_nan()
+  ) == 0
+  samples[start..end]
+}
+
+// Rows that cover the domain account for each sample once.
+internal proof fn rows_add_up<In: Input>(
+  table: [Region<In>],
+  samples: [Sample<In>],
+  axis: Size,
+  whole: Domain,
+) {
+  require axis < In.arity, is_tiled(whole, table.map(region => region.domain))
+  require every region in table { region.sums_up(samples, axis) }
+  require every sample in samples { whole.has(sample.input.argument(axis)) }
+
+  claim table.sum(region => region.tried) == samples.size
+  claim table.sum(region => region.unjudged) == samples.count(sample => sample.expected.is_nan())
+  claim every sample in samples {
+    any region in table { not is_listed_before(sample, region.worst_found) }
+  }
+
+  first_rows_add_up(table, samples, axis, whole, table.size)
+}
+
+proof fn first_rows_add_up<In: Input>(
+  table: [Region<In>],
+  samples: [Sample<In>],
+  axis: Size,
+  whole: Domain,
+  count: Int,
+) {
+  require axis < In.arity, is_tiled(whole, table.map(region => region.domain))
+  require every region in table { region.sums_up(samples, axis) }
+  require every sample in samples { whole.has(sample.input.argument(axis)) }
+  require 1 <= count <= table.size
+
+  spec last = table[count - 1].domain.last
+
+  claim table[..count].sum(region => region.tried)
+    == samples.count(sample => sample.place(axis) <= last)
+  claim table[..count].sum(region => region.unjudged)
+    == samples.count(sample => sample.place(axis) <= last and sample.expected.is_nan())
+
+  claim every sample in samples {
+    if sample.place(axis) <= last {
+      any region in table { not is_listed_before(sample, region.worst_found) }
+    }
+  }
+
+  decreases count
+
+  if count > 1 { first_rows_add_up(table, samples, axis, whole, count - 1) }
 }

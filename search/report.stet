@@ -111,7 +111,11 @@ pub NothingJudged is Shown {
 
 // Says that the list has the worst `count` of the samples that could be judged, from the worst
 // down.
-spec fn lists_worst<In: Input>(list: [Sample<In>], samples: [Sample<In>], count: Size) -> Bool {
+internal spec fn lists_worst<In: Input>(
+  list: [Sample<In>],
+  samples: [Sample<In>],
+  count: Size,
+) -> Bool {
   list.size == min(count, samples.count(sample => not sample.expected.is_nan()))
     and (every listed in list { not listed.expected.is_nan() })
     and (every at in 1..list.size { is_listed_before(list[at - 1], list[at]) })
@@ -120,14 +124,17 @@ spec fn lists_worst<In: Input>(list: [Sample<In>], samples: [Sample<In>], count:
     }
 }
 
-spec fn gave_same_infinity<In: Plain>(sample: Sample<In>) -> Bool {
+internal spec fn gave_same_infinity<In: Plain>(sample: Sample<In>) -> Bool {
   (sample.actual == F64.infinity() and sample.expected == F64.infinity())
     or (sample.actual == -F64.infinity() and sample.expected == -F64.infinity())
 }
 
 // Says that of the samples where both functions gave the same infinity, this is the nearest to
 // zero, and the lowest of those that are equally near.
-spec fn is_nearest_same_infinity<In: Input>(nearest: Sample<In>, samples: [Sample<In>]) -> Bool {
+internal spec fn is_nearest_same_infinity<In: Input>(
+  nearest: Sample<In>,
+  samples: [Sample<In>],
+) -> Bool {
   nearest.is_among(samples) and gave_same_infinity(nearest) and every sample in samples {
     if gave_same_infinity(sample) {
       not (sample.input.magnitude() < nearest.input.magnitude())
@@ -214,6 +221,11 @@ internal fn worst_of<In: Input>(samples: [Sample<In>], count: Size) -> List<Samp
   claim lists_worst(result, samples, count)
 
   var judged = samples.filter(sample => sample.error() is not none)
-  judged.sort_by(sample => -sample.rank())
+  prove is_in_order(judged)
+  judged.sort_by(sample => sample.mildness())
+  prove every later in 0..judged.size {
+    every earlier in 0..later { is_listed_before(judged[earlier], judged[later]) }
+  }
+
   copy judged.first_items(count)
 }

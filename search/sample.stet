@@ -74,6 +74,9 @@ pub fn Sample.rank(self) -> i128 {
   if @error() is some(error) { error.rank() } else { -1 }
 }
 
+// The reverse of `rank`, for sorting the worst first.
+internal fn Sample.mildness(self) -> i128 { -1 - @rank() }
+
 // The place of one argument, which is the first unless another is named.
 internal fn Sample.place<In: Input>(self, axis: Size = 0) -> Int {
   require axis < In.arity

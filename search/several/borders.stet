@@ -1,7 +1,8 @@
 // Divides each argument's domain into the rows of its table.
 
-import ../borders { Mark, RegionLimit, grade_of, row_starts }
-import ../domain { Domain, bisect }
+import arrays
+import ../borders { Grade, Mark, RegionLimit, grade_of, row_starts }
+import ../domain { Domain, bisect, is_tiled }
 import ../sample { Sample }
 import ./points { Point, moved, point_of }
 import ./profile { Spot, profile }
@@ -12,6 +13,10 @@ must only panic explicitly
 // The borders of at most this many rows of a table are pushed out. It doesn't depend on the user's
 // limit, so that the borders which a lower limit keeps don't move.
 const most_pushed = 200
+
+// The worse sample at a border, the grade across it, and places that lead to the far end of that
+// row.
+data Push { witness: Size, better: Grade, stops: List<Int> }
 
 // Tries the worse sample at each border further and further into the better row, with its other
 // arguments held, and finds where it stops being worse. Few other samples may have had those.
@@ -24,9 +29,19 @@ internal fn push_borders<n>(
 ) {
   require axis < n
 
-  spots = profile(samples, axis)
+  for Push { witness, better, stops } in pushes(profile(samples, axis), surveyed) {
+    start = samples.get(witness) else panic("a witness is one of the samples")
+    through = point_of(start.input)
+    walk(through[axis], stops, place => {
+      Int(grade_of(visit(moved(through, axis, domain.nearest(place))))) > Int(better)
+    })
+  }
+}
+
+fn pushes(spots: [Spot], surveyed: [Spot]) -> List<Push> {
   marks = marks_of(spots, surveyed)
   starts = row_starts(marks, most_pushed)
+  var found = List<Push>()
   for index, at in starts {
     (rim, near, far) = if is_rising(marks, at) {
       (at, at - 1, starts.get(index - 1) else 0)
@@ -34,14 +49,14 @@ internal fn push_borders<n>(
       (at - 1, at, (starts.get(index + 1) else marks.size) - 1)
     }
 
-    witness = samples.get(spots[rim].witness) else panic("a witness is one of the samples")
-    through = point_of(witness.input)
-    stops = stops_between(marks[rim].position, marks[far].position, surveyed) + [spots[far].place]
-    walk(through[axis], stops, place => {
-      sample = visit(moved(through, axis, domain.nearest(place)))
-      Int(grade_of(sample)) > Int(marks[near].grade)
+    found.push(Push {
+      witness: spots[rim].witness,
+      better: marks[near].grade,
+      stops: stops_between(marks[rim].position, marks[far].position, surveyed) + [spots[far].place],
     })
   }
+
+  found
 }
 
 // Returns places on the way from one position to another, with gaps that are narrow enough to fill.
@@ -70,9 +85,25 @@ fn walk(start: Int, stops: [Int], is_worse: fn(Int) -> Bool) {
   }
 }
 
+// Returns the domain of each row of each table.
+internal fn divide<n>(
+  domains: [Domain; n],
+  samples: [Sample<[F64; n]>],
+  surveyed: [List<Spot>; n],
+  limit: RegionLimit,
+) -> [List<Domain>; n] {
+  claim every axis in 0..n {
+    is_tiled(domains[axis], result[axis]) and result[axis].size <= limit
+  }
+
+  arrays.filled_by(axis => {
+    domains[axis].split(find_borders(profile(samples, axis), surveyed[axis], limit))
+  })
+}
+
 // Returns the place where each row but the first begins, given the profiles of all the samples and
 // of the survey's. The values between two spots go to the worse side.
-internal fn find_borders(spots: [Spot], surveyed: [Spot], limit: RegionLimit) -> List<Int> {
+fn find_borders(spots: [Spot], surveyed: [Spot], limit: RegionLimit) -> List<Int> {
   claim result.size < limit
 
   marks = marks_of(spots, surveyed)

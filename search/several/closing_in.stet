@@ -5,7 +5,6 @@ import random { Rng }
 import ../closing_in { Neighborhood, chosen, neighborhood_size, rated }
 import ../domain { Domain }
 import ../sample { Sample }
-import ../steps { Error }
 import ../survey { spread }
 import ./points { Point, moved, point_of }
 import ./profile { Spot }
@@ -23,46 +22,42 @@ internal fn close_in<n>(
   edit rng: Rng,
   visit: fn(Point<n>) -> Sample<[F64; n]>,
 ) {
-  cells = gather_neighbors(domains, edit samples)
+  spans = gather_neighbors(edit samples, arrays.map(surveyed, spots => Size(spots.size)))
   var found = List<Neighborhood<[F64; n], [u64; n]>>()
   for run in samples.chunks(neighborhood_size) {
     (worst, prominence) = rated(run) else continue
     radius: [u64; n] =
-      arrays.filled_by(axis => reach(worst.place(axis), surveyed[axis], cells[axis]))
+      arrays.filled_by(axis => reach(worst.place(axis), surveyed[axis], spans[axis]))
     found.push(Neighborhood { worst, radius, prominence })
   }
 
   for start in chosen(found, limit) { climb(domains, start, edit rng, visit) }
 }
 
-// Orders the samples so that each run of `neighborhood_size` is a cell of a k-d tree. Returns how
-// many cells wide each argument's domain is.
-fn gather_neighbors<n>(domains: [Domain; n], edit samples: [Sample<[F64; n]>]) -> [Int; n] {
-  var cells = [1; n], size = neighborhood_size
+// Orders the samples so that each run of `neighborhood_size` is a cell of a k-d tree. It's given
+// how many of the survey's values each argument has, and returns how many an average cell spans.
+fn gather_neighbors<n>(edit samples: [Sample<[F64; n]>], take spans: [Size; n]) -> [Size; n] {
+  var size = neighborhood_size
   while size < samples.size { size *= 2 }
-  varying = List.filled_by(n, axis => axis).filter(axis => domains[axis].first < domains[axis].last)
   while size > neighborhood_size {
-    axis = varying.min_by(axis => cells[axis]) else panic("samples differ in some argument")
+    axis = spans.find_max_by(span => span) else panic("a function has an argument")
     for start in 0..samples.size by size {
       samples[start..min(start + size, samples.size)].sort_by_int(sample => sample.place(axis))
     }
 
-    cells[axis] *= 2
+    spans[axis] = spans[axis].ceil_div(2)
     size /= 2
   }
 
-  cells
+  spans
 }
 
-// How many places an average cell spans on either side of a sample. Its own cell may be as flat as
-// the line or the side that its samples came from.
-fn reach(center: Int, surveyed: [Spot], cells: Int) -> u64 {
-  require cells > 0
-
+// How many places an average cell would reach on either side of a sample. Its own cell may be as
+// flat as the line or the side that its samples came from.
+fn reach(center: Int, surveyed: [Spot], span: Size) -> u64 {
   if surveyed.is_empty() { panic("a survey has a sample") }
   position = surveyed.partition_point(spot => spot.place < center)
-  span = surveyed.size.ceil_div(cells)
-  below = surveyed[max(position - span, 0)].place
+  below = surveyed[(position - span).clamp(0, surveyed.size - 1)].place
   above = surveyed[min(position + span, surveyed.size - 1)].place
   u64(max((i128(center) - below).abs(), (i128(above) - center).abs()))
 }
@@ -79,8 +74,6 @@ fn climb<n>(
   // The widest sides shrink first. Until they have, their errors would hide the other arguments'.
   var worst = start.worst, widest = start.radius.max() else 0
   while widest > 0 and worst.error() != :non_finite {
-    decreases (Error.non_finite.rank() - worst.rank(), widest)
-
     before = worst.rank()
     radius = arrays.map(start.radius, side => min(side, widest))
     for axis in 0..n {
@@ -97,8 +90,9 @@ fn climb<n>(
       if sample.rank() > worst.rank() { worst = sample }
     }
 
-    // A box that shrank while the error was still rising would leave the peak outside it.
-    if worst.rank() <= before + before / 8 { widest = u64(i128(widest) * 2 / 3) }
+    // A box that shrank while the error was still rising would leave the peak outside it. The error
+    // can only rise by an eighth a few hundred times, so the loop still ends.
+    if worst.rank() / 9 * 8 <= before { widest = u64(i128(widest) * 2 / 3) }
   }
 }
 

@@ -1,11 +1,16 @@
 // What a search of several arguments found.
 
 import arrays
-import ../domain { Domain }
-import ../regions { Region, tabulate_along }
-import ../report { NothingJudged, findings_text, same_infinities, table_text, worst_of }
-import ../sample { Sample, is_in_order }
+import ../../arithmetic/pair { Pair }
+import ../domain { Domain, is_tiled }
+import ../regions { Region, rows_add_up, tabulate_along }
+import ../report {
+  NothingJudged, findings_text, gave_same_infinity, is_nearest_same_infinity, lists_worst,
+  same_infinities, table_text, worst_of,
+}
+import ../sample { Sample, is_in_order, is_listed_before }
 import ../steps { Error }
+import ./points { is_within }
 
 must only panic explicitly
 
@@ -38,22 +43,98 @@ pub MultiReport<n> is Shown {
   }
 }
 
+// Says that each sample that it shows is from inside the domains, and can be run again.
+pub spec fn MultiReport.is_reproduced_by(
+  self,
+  function: pure fn([F64; n]) -> F64 uses nothing,
+  reference: pure fn([Pair; n]) -> Pair uses nothing,
+  domains: [Domain; n],
+) -> Bool {
+  @shows_only(
+    sample => is_within(sample.input, domains) and sample.is_reproduced_by(function, reference)
+  )
+}
+
+spec fn MultiReport.shows_only(self, is_allowed: fn(Sample<[F64; n]>) -> Bool) -> Bool {
+  is_allowed(@worst_found)
+    and (every listed in @worst_inputs { is_allowed(listed) })
+    and (every table in @tables {
+      every region in table { is_allowed(region.worst_found) }
+    })
+    and if @nearest_same_infinity is some(nearest) { is_allowed(nearest) }
+}
+
+// Says that each table covers its argument's domain, in no more rows than the limit.
+pub spec fn MultiReport.maps(self, domains: [Domain; n], limit: Int) -> Bool {
+  every axis, table in @tables {
+    table.size <= limit and is_tiled(domains[axis], table.map(region => region.domain))
+  }
+}
+
+// Says that each table's counts add up to the report's, and its worst row shows the worst error.
+pub spec fn MultiReport.adds_up(self) -> Bool {
+  every table in @tables {
+    table.sum(region => region.tried) == @tried
+      and table.sum(region => region.unjudged) == @unjudged
+      and (any region in table { region.worst_found.error() == @lower_bound })
+      and every region in table { region.worst_found.rank() <= @lower_bound.rank() }
+  }
+}
+
+// Says that the bound, the list, the counts and each row of each table are right for these samples.
+internal spec fn MultiReport.sums_up(self, samples: [Sample<[F64; n]>], worst_count: Size) -> Bool {
+  (every sample in samples { not is_listed_before(sample, @worst_found) })
+    and lists_worst(@worst_inputs, samples, worst_count)
+    and (every axis in 0..n {
+      every region in @tables[axis] { region.sums_up(samples, axis) }
+    })
+    and @tried == samples.size
+    and @unjudged == samples.count(sample => sample.expected.is_nan())
+    and @same_infinity == samples.count(sample => gave_same_infinity(sample))
+    and if @nearest_same_infinity is some(nearest) { is_nearest_same_infinity(nearest, samples) }
+}
+
 internal fn MultiReport.new(
   samples: [Sample<[F64; n]>],
+  domains: ProofOnly<[Domain; n]>,
   parts: [List<Domain>; n],
   worst_count: Size,
   zeros_skipped: Size,
 ) -> MultiReport<n> fails NothingJudged {
   proved require is_in_order(samples)
+  proved require every axis in 0..n { is_tiled(domains[axis], parts[axis]) }
+  proved require every sample in samples { is_within(sample.input, domains) }
+
+  claim fails == samples.all(sample => sample.error() is none)
+  claim if succeeds { result.shows_only(sample => sample.is_among(samples)) }
+  claim if succeeds {
+    every axis in 0..n {
+      result.tables[axis].map(region => region.domain) == parts[axis]
+    }
+  }
+
+  claim if succeeds { result.sums_up(samples, worst_count) }
+  claim if succeeds { result.adds_up() }
 
   worst_found = samples.max_by(sample => sample.rank()) else fail NothingJudged {}
   lower_bound = worst_found.error() else fail NothingJudged {}
   (same_infinity, nearest_same_infinity) = same_infinities(samples)
+  tables: [List<Region<[F64; n]>>; n] =
+    arrays.filled_by(axis => tabulate_along(samples, axis, parts[axis]))
+  prove every axis in 0..n {
+    tables[axis].sum(region => region.tried) == samples.size
+      and tables[axis].sum(region => region.unjudged)
+        == samples.count(sample => sample.expected.is_nan())
+      and any region in tables[axis] { region.worst_found.rank() == worst_found.rank() }
+  } by {
+    rows_add_up(tables[axis], samples, axis, domains[axis])
+  }
+
   MultiReport {
     lower_bound,
     worst_found,
     worst_inputs: worst_of(samples, worst_count),
-    tables: arrays.filled_by(axis => tabulate_along(samples, axis, parts[axis])),
+    tables,
     tried: samples.size,
     unjudged: samples.count(sample => sample.error() is none),
     same_infinity,

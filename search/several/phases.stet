@@ -6,9 +6,11 @@ import ../../arithmetic/pair { Pair }
 import ../domain { Domain }
 import ../phases { Options }
 import ../report { NothingJudged }
-import ./borders { find_borders, push_borders }
+import ../sample { measure }
+import ./borders { divide, push_borders }
 import ./closing_in { close_in }
 import ./multi_report { MultiReport }
+import ./points { is_within }
 import ./profile { Spot, profile }
 import ./survey { survey, suspects }
 import ./trail { Trail }
@@ -16,29 +18,93 @@ import ./zeros { follow_zeros }
 
 must only panic explicitly
 
-pub fn search<n>(
+// Says that the report accounts for every sample that the search took.
+pub spec fn hides_nothing<n>(report: MultiReport<n>, worst_count: Size) -> Bool {
+  any explore<n>(trail, _, _, _, _) returned _ { report.sums_up(trail.in_order(), worst_count) }
+}
+
+// Says that the reference was NaN for every sample that the search took.
+pub spec fn judged_nothing<n>() -> Bool {
+  any explore<n>(trail, _, _, _, _) returned _ {
+    every _, sample in trail.by_places { sample.expected.is_nan() }
+  }
+}
+
+pub fn search2(
+  function: pure fn(F64, F64) -> F64 uses nothing,
+  reference: pure fn(Pair, Pair) -> Pair uses nothing,
+  domains: [Domain; 2],
+  options: Options,
+) -> MultiReport<2> fails NothingJudged {
+  search(x => function(x[0], x[1]), x => reference(x[0], x[1]), domains, options)
+}
+
+pub fn search3(
+  function: pure fn(F64, F64, F64) -> F64 uses nothing,
+  reference: pure fn(Pair, Pair, Pair) -> Pair uses nothing,
+  domains: [Domain; 3],
+  options: Options,
+) -> MultiReport<3> fails NothingJudged {
+  search(x => function(x[0], x[1], x[2]), x => reference(x[0], x[1], x[2]), domains, options)
+}
+
+pub fn search4(
+  function: pure fn(F64, F64, F64, F64) -> F64 uses nothing,
+  reference: pure fn(Pair, Pair, Pair, Pair) -> Pair uses nothing,
+  domains: [Domain; 4],
+  options: Options,
+) -> MultiReport<4> fails NothingJudged {
+  search(
+    x => function(x[0], x[1], x[2], x[3]),
+    x => reference(x[0], x[1], x[2], x[3]),
+    domains,
+    options,
+  )
+}
+
+// This is private, since a pub function's claims would be proved for other sizes too.
+fn search<n>(
   function: pure fn([F64; n]) -> F64 uses nothing,
   reference: pure fn([Pair; n]) -> Pair uses nothing,
   domains: [Domain; n],
   options: Options,
 ) -> MultiReport<n> fails NothingJudged {
+  claim explore.calls.size == 1
+  claim before explore<n>(trail, _, _, _, _) { trail.is_for(domains) }
+  claim if succeeds { result.is_reproduced_by(function, reference, domains) }
+  claim if succeeds { hides_nothing(result, options.worst_count) } else { judged_nothing<n>() }
+  claim if succeeds { result.maps(domains, options.regions) and result.adds_up() }
+
   var trail = Trail(domains)
-  (borders, zeros_skipped) = explore(edit trail, function, reference, domains, options)
-  parts: [List<Domain>; n] = arrays.filled_by(axis => domains[axis].split(borders[axis]))
-  MultiReport(trail.in_order(), parts, options.worst_count, zeros_skipped)
+  (surveyed, zeros_skipped) = explore(edit trail, function, reference, domains, options)
+
+  // A sample that was taken for one table counts in them all, so the rows are only settled now.
+  samples = trail.in_order()
+  parts = divide(domains, samples, surveyed, options.regions)
+  MultiReport(samples, proof_only(domains), parts, options.worst_count, zeros_skipped)
 }
 
-// Takes all of a search's samples. Returns the borders of each table, and how many zeros it
-// skipped.
+// Takes all of a search's samples. Returns the survey's profile in each argument, and how many
+// zeros it skipped.
 fn explore<n>(
   edit trail: Trail<n>,
   function: pure fn([F64; n]) -> F64 uses nothing,
   reference: pure fn([Pair; n]) -> Pair uses nothing,
   domains: [Domain; n],
   options: Options,
-) -> ([List<Int>; n], Size) {
+) -> ([List<Spot>; n], Size) {
+  proved require trail.is_faithful(domains, function, reference)
+
+  claim trail.is_faithful(domains, function, reference)
+  claim before measure<[F64; n]>(_, _, input) { is_within(input, domains) }
+
+  // Each run of the user's code adds a sample, so none is dropped and no input is run twice.
+  claim trail.by_places.size == old trail.by_places.size + measure.calls.size
+
   var rng = random.new(options.seed)
   for point in survey(domains, options.samples, edit rng) {
+    invariant trail.is_faithful(domains, function, reference)
+
     trail.visit(function, reference, point)
   }
 
@@ -47,28 +113,32 @@ fn explore<n>(
   first = trail.by_places.values()
   surveyed: [List<Spot>; n] = arrays.filled_by(axis => profile(first, axis))
   for point in suspects(domains, options.samples, edit rng) {
+    invariant trail.is_faithful(domains, function, reference)
+
     trail.visit(function, reference, point)
   }
 
   zeros_skipped = follow_zeros(domains, first, options.zeros, edit rng, point => {
+    invariant trail.is_faithful(domains, function, reference)
+
     trail.visit(function, reference, point)
   })
 
   close_in(domains, trail.by_places.values(), surveyed, options.neighborhoods, edit rng, point => {
+    invariant trail.is_faithful(domains, function, reference)
+
     trail.visit(function, reference, point)
   })
 
   for axis in 0..n {
+    invariant trail.is_faithful(domains, function, reference)
+
     push_borders(domains[axis], trail.by_places.values(), surveyed[axis], axis, point => {
+      invariant trail.is_faithful(domains, function, reference)
+
       trail.visit(function, reference, point)
     })
   }
 
-  // A sample that was taken for one table counts in them all, so the rows are only settled now.
-  all = trail.by_places.values()
-  borders: [List<Int>; n] = arrays.filled_by(axis => {
-    find_borders(profile(all, axis), surveyed[axis], options.regions)
-  })
-
-  (borders, zeros_skipped)
+  (surveyed, zeros_skipped)
 }

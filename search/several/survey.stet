@@ -83,13 +83,13 @@ fn spaced(domain: Domain, spacing: Spacing, count: Size, edit rng: Rng) -> List<
     :everyday => spread_over_everyday_sizes(domain, count, edit rng)
   }
 
-  // A domain may have few floats, or few of an everyday size.
-  while found.size < count {
-    found.append(spread(domain.first, domain.last, count - found.size, edit rng))
-  }
-
+  // A domain may have few floats of an everyday size, or so few in all that they have to repeat.
+  found.append(spread(domain.first, domain.last, max(count - found.size, 0), edit rng))
+  if count > 0 and found.is_empty() { panic("a domain has a float") }
   rng.shuffle(edit found)
-  found[..count].map(place => domain.nearest(place))
+  var places = List.filled_by(count, at => domain.nearest(found[at % found.size]))
+  rng.shuffle(edit places)
+  places
 }
 
 // Holds arguments at an end or at zero, in every combination, while the others vary. That takes in

@@ -8,9 +8,24 @@ import ./points { Point, is_within, nearest_input }
 
 must only panic explicitly
 
-internal type Trail<n> {
+pub type Trail<n> {
   internal readonly domains: [Domain; n],
   internal readonly by_places: Map<[Int; n], Sample<[F64; n]>>,
+}
+  claim every places, sample in @by_places { sample.input.places() == places }
+
+pub spec fn Trail.is_for(self, domains: [Domain; n]) -> Bool { @domains == domains }
+
+// Says that every sample is a true one, from inside the domains.
+internal spec fn Trail.is_faithful(
+  self,
+  domains: [Domain; n],
+  function: pure fn([F64; n]) -> F64 uses nothing,
+  reference: pure fn([Pair; n]) -> Pair uses nothing,
+) -> Bool {
+  @is_for(domains) and every _, sample in @by_places {
+    is_within(sample.input, domains) and sample.is_reproduced_by(function, reference)
+  }
 }
 
 internal fn Trail.new(domains: [Domain; n]) -> Trail<n> { Trail { domains, by_places: Map() } }
@@ -23,16 +38,33 @@ internal fn Trail.visit(
   reference: pure fn([Pair; n]) -> Pair uses nothing,
   point: Point<n>,
 ) -> ignorable Sample<[F64; n]> {
-  input = nearest_input(@domains, point)
-  places = input.places()
+  claim before measure<[F64; n]>(_, _, input) { is_within(input, old @domains) }
+  claim before measure<[F64; n]>(_, _, input) { not (old @by_places).has(input.places()) }
+  claim @by_places.size == old @by_places.size + measure.calls.size
+  claim every measure<[F64; n]>(_, _, _) returned sample { identical(sample, result) }
+  claim any _, kept in @by_places { identical(kept, result) }
+  claim every key, kept in old @by_places { identical(@by_places.get(key), some(kept)) }
+  claim if (old self).is_faithful(old @domains, function, reference) {
+    @is_faithful(old @domains, function, reference)
+  }
+
+  nearest = nearest_input(@domains, point)
+  places = nearest.places()
   if @by_places.get(places) is some(known) { return known }
-  sample = measure(function, reference, input)
+  sample = measure(function, reference, nearest)
   @by_places[places] = sample
   sample
 }
 
 // Returns the samples in order of their inputs.
 internal fn Trail.in_order(self) -> List<Sample<[F64; n]>> {
+  claim is_permutation(result, @by_places.values())
+  claim result.size == @by_places.size and is_in_order(result)
+  claim every _, kept in @by_places { kept.is_among(result) }
+  claim every sample in result {
+    any _, kept in @by_places { identical(sample, kept) }
+  }
+
   var samples = @by_places.values()
   samples.sort_by(sample => sample.input.places())
   samples

@@ -60,9 +60,10 @@ fn brackets_along<n>(samples: [Sample<[F64; n]>], axis: Size) -> List<Bracket<[F
 // one argument doesn't need goes to the rest.
 fn fair_shares<n>(needs: [Size; n], limit: Size) -> [Size; n] {
   var shares = [Size(0); n], left = limit
-  for done, axis in List.filled_by(n, axis => axis).sorted_by(axis => needs[axis]) {
-    shares[axis] = min(needs[axis], left / (n - done))
-    left -= shares[axis]
+  for round in 0..(needs.max() else 0) {
+    for axis in 0..n {
+      if round < needs[axis] and left > 0 { (shares[axis], left) = (round + 1, left - 1) }
+    }
   }
 
   shares

@@ -1,4 +1,4 @@
-expect fair_shares([1_000, 5, 1_000, 0], 200) == [97, 5, 98, 0]
+expect fair_shares([1_000, 5, 1_000, 0], 200) == [98, 5, 97, 0]
 
 test "the shares use all of the limit that's needed, and no more" (needs: [u8; 3], limit: u8) {
   shares = fair_shares(arrays.map(needs, need => Size(need)), limit)
