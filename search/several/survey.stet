@@ -184,15 +184,21 @@ fn along_lines<n>(domains: [Domain; n], count: Size, edit rng: Rng) -> List<Poin
   points
 }
 
-// Takes each argument to each of its landmarks, while the others are scattered.
+// Takes each argument to each of its landmarks twice: while the others are scattered, and while
+// they are at landmarks too. The subnormal magnitudes have so few floats that only the second pairs
+// them.
 fn at_landmarks<n>(domains: [Domain; n], edit rng: Rng) -> List<Point<n>> {
-  var points = List<Point<n>>()
+  var alone = List<Point<n>>(), together = List<Point<n>>()
   for axis, domain in domains {
     places = Set.of(landmarks(domain, edit rng).map(place => domain.nearest(place))).keys()
-    for at, point in scatter(domains, places.size, edit rng) {
-      points.push(moved(point, axis, places[at]))
+    others = scatter(domains, places.size, edit rng)
+    together.extend(others[min(together.size, others.size)..])
+    rng.shuffle(edit together)
+    for at, place in places {
+      alone.push(moved(others[at], axis, place))
+      together[at][axis] = place
     }
   }
 
-  points
+  alone + together
 }

@@ -8,8 +8,8 @@ fn surveyed<n>(domains: [Domain; n], count: Size = 30_000) -> List<[F64; n]> {
 }
 
 test "the count is for the whole search, and the widest domains don't overflow it" {
-  // The lines add a third, and each argument has about 200 landmarks.
-  expect 40_000 <= surveyed([Domain(1.0, 2.0); 4]).size <= 41_500
+  // The lines add a third, and each argument has about 200 landmarks, as do all together.
+  expect 40_000 <= surveyed([Domain(1.0, 2.0); 4]).size <= 41_700
   expect has_at_most([Domain(-0.0, 0.0); 4], 16) and not has_at_most([Domain(-0.0, 0.0); 4], 15)
   expect not has_at_most([Domain.all(); 4], 1 << 56)
 }
@@ -31,6 +31,11 @@ fn is_ordinary(x: F64) -> Bool { 0.501 < x.frexp().0.abs() < 0.999 }
 test "all magnitudes are tried in combination, with both signs" {
   tried = surveyed([Domain.all(); 2]).filter(input => input.all(is_ordinary))
   expect Set.of(tried.map(input => (band(input[0]), band(input[1])))).size == 400
+}
+
+test "so are the subnormal ones" {
+  tried = surveyed([Domain(0.0, F64.max_value()); 2])
+  expect tried.count(input => input[0] != input[1] and input.all(x => 0.0 < x < 1e-309)) >= 3
 }
 
 test "four arguments are often all of an everyday size" {
