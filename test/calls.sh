@@ -9,7 +9,7 @@ mkdir -p tmp
 dir=$(mktemp -d tmp/calls.XXXXXX)
 trap 'rm -r "$dir"' EXIT
 
-cat > "$dir/main.stet" <<'END'
+cat > "$dir/one.stet" <<'END'
 import lostdigits { Domain, Options, Pair }
 
 fn formula(x: F64) -> F64 {
@@ -31,17 +31,41 @@ fn main() {
 }
 END
 
-stet build "$dir/main.stet" --dev -o "$dir/search"
-tried=$("$dir/search" 2> "$dir/log")
+cat > "$dir/three.stet" <<'END'
+import lostdigits { Domain, Options, Pair }
 
-for function in formula reference; do
-  sed -n "s/^${function}_input = //p" "$dir/log" | sort > "$dir/$function"
-  calls=$(wc -l < "$dir/$function")
-  inputs=$(uniq "$dir/$function" | wc -l)
-  if [ "$calls" -ne "$tried" ] || [ "$inputs" -ne "$tried" ]; then
-    echo "The report says $tried inputs, but the $function had $calls calls on $inputs." >&2
-    exit 1
-  fi
+fn formula(x: F64, y: F64, z: F64) -> F64 {
+  formula_input = (x.bits(), y.bits(), z.bits())
+  trace(formula_input)
+  x * y - z
+}
+
+fn reference(x: Pair, y: Pair, z: Pair) -> Pair {
+  reference_input = (x.rounded().bits(), y.rounded().bits(), z.rounded().bits())
+  trace(reference_input)
+  x.mul(y).sub(z)
+}
+
+fn main() {
+  domains = [Domain(1.0, 2.0), Domain(1.0, 2.0), Domain(-3.0, 3.0)]
+  options = Options { samples: 3_000, neighborhoods: 5 }
+  Console.print("{lostdigits.search3(formula, reference, domains, options).tried}")
+}
+END
+
+for program in one three; do
+  stet build "$dir/$program.stet" --dev -o "$dir/search"
+  tried=$("$dir/search" 2> "$dir/log")
+
+  for function in formula reference; do
+    sed -n "s/^${function}_input = //p" "$dir/log" | sort > "$dir/$function"
+    calls=$(wc -l < "$dir/$function")
+    inputs=$(uniq "$dir/$function" | wc -l)
+    if [ "$calls" -ne "$tried" ] || [ "$inputs" -ne "$tried" ]; then
+      echo "The report says $tried inputs, but the $function had $calls calls on $inputs." >&2
+      exit 1
+    fi
+  done
+
+  cmp "$dir/formula" "$dir/reference"
 done
-
-cmp "$dir/formula" "$dir/reference"
