@@ -22,6 +22,7 @@ None.
 - The limit on rows is for each table. The other limits are for the whole search.
 - Among equal infinities, the nearest to zero is the input whose largest argument, ignoring signs, is smallest. Of several, it's the lowest input.
 - With several arguments, borders needn't be exact, and bad inputs that are scattered among good ones all along a stretch make one bad row.
+- With several arguments, a better stretch between two bad ones joins them if it's under a 64th of the table's width. Any better stretch, even at an end, joins if five or more such gaps are about as wide. Neither happens if the bad inputs beside it are too dense for it to be luck. Values between two rows that weren't tried go to the worse row.
 - With the defaults, a search of a cheap formula takes two seconds at most.
 - Equal floats are 0 steps apart, and neighbors are 1 apart. As results, the two zeros are the same.
 - An input where both functions give the same infinity is still judged, at 0 steps. Counting it changes nothing else in a search.
@@ -31,10 +32,11 @@ None.
 - Of equal errors, the one with the lowest input comes first.
 - `worst_inputs` leaves out unjudged inputs. Its entries are often neighboring floats, so the table is the place to see separate trouble spots.
 - A row's grade is that of its worst error: under 10 steps, from 10, from 10^8, from 10^15 (which takes in a NaN for an infinity), or non-finite.
-- A very bad input that's met while finding a border sets the grade of its whole row.
+- With one argument, a very bad input that's met while finding a border sets the grade of its whole row.
 - A short stretch of better inputs between two bad ones is shown as part of the bad row. A short stretch of unjudged inputs joins the row around it, even an accurate one, and is counted in its `unjudged`. A bad input is never shown in a better row.
-- When a table is cut down, the first and last rows can give way like any other, and every grade is worse than "unjudged". Of equally wide rows, the one with the lowest inputs gives way first. A joined row is as wide as its parts together, and may give way again. The borders that are left don't move. Those that are dropped aren't searched for, so a table that's cut down comes from fewer inputs.
+- When a table is cut down, the first and last rows can give way like any other, and every grade is worse than "unjudged". Of equally wide rows, the one with the lowest inputs gives way first. A joined row is as wide as its parts together, and may give way again. The borders that are left don't move. With one argument, those that are dropped aren't searched for, so a table that's cut down comes from fewer inputs. With several, the limit doesn't change what's tried.
 - Each end of a stretch where the reference is zero or NaN counts as a zero. So does a pole or a jump where its sign changes.
 - Zeros are looked for once. One that the first samples don't hint at isn't counted in `zeros_skipped`.
 - Any dip of the reference toward zero is a possible zero, and counts toward `Options.zeros` and `zeros_skipped`.
-- If there are more possible zeros than the limit, half of those followed are the nearest in size to 1. The rest are changes of sign, chosen at random, and then the deepest dips.
+- With several arguments, the limit on zeros is divided evenly among them, and what one doesn't need goes to the rest. An argument with fewer than 32 floats has no zeros looked for along it.
+- If there are more possible zeros than the limit, or than an argument's share of it, half of those followed are the nearest in size to 1. The rest are changes of sign, chosen at random, and then the deepest dips.

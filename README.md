@@ -1,5 +1,5 @@
 # lostdigits
-A formula can be accurate almost everywhere and lose every digit near one value. This Stet package searches a function from F64 to F64 for its largest errors against a more precise reference, and maps the regions where its accuracy collapses.
+A formula can be accurate almost everywhere and lose every digit near one value. This Stet package searches a function of one to four F64 arguments for its largest errors against a more precise reference, and maps the regions where its accuracy collapses.
 
 Add it to your program with `stet add PATH/TO/THIS/FOLDER numerics/lostdigits`, and then write:
 
@@ -72,6 +72,67 @@ A domain is `Domain(low, high)`, with finite ends that it includes, or `Domain.a
 
 The defaults try about 100,000 inputs, in a fraction of a second. Ten million took 31 seconds and 1.3 GB, with a cosine as the reference.
 
+## Several arguments
+Holding all but one argument fixed misses the faults that need two at once. `search2`, `search3` and `search4` take a domain for each argument, and give the reference a pair for each. A domain of one float holds its argument fixed. `measure2`, `measure3` and `measure4` run one input again.
+
+```stet
+import numerics/lostdigits { Domain, Pair }
+
+fn formula(x: F64, y: F64) -> F64 { (x + y) / 2.0 }
+
+fn reference(x: Pair, y: Pair) -> Pair { x.div(Pair(2.0)).add(y.div(Pair(2.0))) }
+
+fn main() {
+  domain = Domain(0.0, F64.max_value())
+  report = lostdigits.search2(formula, reference, [domain, domain])
+  Console.print("{report}")
+
+  // This runs the worst input again.
+  Console.print("{lostdigits.measure2(formula, reference, report.worst_found.input)}")
+}
+```
+
+That prints the following, with a few lines left out:
+
+```
+Worst error: at least a non-finite result where the reference is finite
+That's only a lower bound, from 80,422 of the inputs.
+
+Worst inputs found:
+  at (9.9792015476736e+291, 1.7976931348623157e+308), got Infinity for 8.98846567431158e+307 (non-finite)
+
+By argument 1:
+from                  to                       worst found     error at least  at                                                tried  unjudged
+0.0                   9.979201547673598e+291   under 10 steps          1 step  (4.19651810556e-313, 8.093e-321)                 61,261         0
+9.9792015476736e+291  1.7976931348623157e+308  non-finite          non-finite  (9.9792015476736e+291, 1.7976931348623157e+308)  19,161         0
+
+By argument 2:
+from                  to                       worst found     error at least  at                                                tried  unjudged
+0.0                   9.979201547673598e+291   under 10 steps          1 step  (4.19651810556e-313, 8.093e-321)                 61,319         0
+9.9792015476736e+291  1.7976931348623157e+308  non-finite          non-finite  (9.9792015476736e+291, 1.7976931348623157e+308)  19,103         0
+```
+
+demo/several.stet has more, with three and four arguments.
+
+The result is a `MultiReport<n>`, for n arguments. It has a `Report`'s fields, with `tables` in place of `regions`, and holds `MultiSample<n>` and `MultiRegion<n>`.
+- An input is an array, so the one that prints as `(1.0, -0.0)` is `[1.0, -0.0]`. Inputs are ordered by their first argument, then by the second, and so on.
+- `tables[0]` is the first argument's table. A row's `domain` is a range of that argument, and it stands for every tried input whose argument lies there, whatever the others are.
+- `nearest_same_infinity` is the sample whose largest argument, ignoring signs, is smallest. Of several, it's the lowest input.
+- `Options.regions` is for each table, and the other limits are for the whole search. If there are no more possible inputs than `samples`, all are tried.
+
+A larger search goes like this:
+1. It tries every corner of the domains, and spreads samples over all magnitudes in combination. Some hold arguments at zero or an end while the others vary, and some run along one argument while the others are held. A row's width is counted in the values that its argument has in this step.
+2. It makes each two arguments equal, opposite or nearly so, and takes each argument near zero, its ends and each power of two.
+3. It follows the reference's zeros along each argument. The arguments share `Options.zeros` evenly, and a zero counts once for each line of step 1 that meets it.
+4. It closes in on bad neighborhoods in all of the arguments.
+5. It moves the bad input at each border into the better row, for as long as it stays bad.
+
+With the defaults, that's up to about 400,000 inputs, and under a second for a cheap formula. Seven million took 29 seconds and 1.9 GB, with four arguments.
+
+Keep two limits in mind:
+- **A fault along a diagonal makes every row look bad.** x² - y² only cancels where x is near y, but any x has such a y, so each table is one bad row. The worst inputs show what they have in common. Search again with one argument fixed to see the fault's width.
+- **A search in more dimensions is thinner.** 30,000 samples are about 170 each way for two arguments, and 13 for four, so it's likelier to miss a small fault. Borders needn't be exact either. Bad inputs that are scattered along a stretch make one bad row, which can take in a good stretch that's narrow. If only a few dozen were found, a good row may be left between two of them. Raise `samples`, or search a row's domain again.
+
 ## Writing a reference
 A `Pair` is the sum of two floats, and has about 32 digits. It has `add`, `sub`, `mul`, `div`, `neg`, `abs`, `sqrt`, `powi`, `pow`, `exp`, `expm1`, `ln`, `log1p`, `sin`, `cos`, `tan`, `atan`, `rounded`, comparisons and `Pair.pi()`. To use a reference of another kind, pass `x => Pair(other(x.rounded()))`.
 
@@ -87,29 +148,32 @@ About errors:
 - A result counts as non-finite just when it's NaN or infinite and the reference is finite, and that outranks every other error. A NaN for an infinity comes next.
 - An error's grade matches its size, and a worse error never gets a better grade.
 
-About `search` and `measure`:
-- A search only takes samples inside its domain, and never samples an input twice.
+About `search` and `measure`, with any number of arguments:
+- A search only takes samples with each argument inside its domain, and never samples an input twice.
 - Each sample in a report, or from `measure`, is what the two functions give at its input, bit for bit. `measure` keeps the input that it's given, even -0.0.
 - A report is built from every sample that was taken. None has an error above `lower_bound`, which is the error of `worst_found`, and `tried` and `unjudged` count them exactly.
 - `worst_inputs` has the worst `worst_count` of the judged samples, from the worst down. Of equal errors, the lowest input comes first.
-- The table's rows cover the domain in order, with no gap or overlap. Each shows the worst sample that was taken in it, and counts its samples exactly.
-- The table never has more rows than `Options.regions`. That a row can always give way is checked at run time.
+- A table's rows cover its argument's domain in order, with no gap or overlap. Each shows the worst sample that was taken in it, or the lowest input of a tie, and counts its samples exactly.
+- With several arguments, each table's counts add up to the report's, and its worst row shows the report's worst error.
+- A table never has more rows than `Options.regions`. That a row can always give way is checked at run time.
 - The step that chooses the borders keeps their number if the table fits, and otherwise leaves it at most one row short. That each border it chooses reaches the table is only tested.
-- `same_infinity` is the exact count of the samples where both functions gave the same infinity. `nearest_same_infinity` is the one of those that's nearest to zero, or the negative one of two, and is none just when the count is 0.
+- `same_infinity` is the exact count of the samples where both functions gave the same infinity. `nearest_same_infinity` is the one of those that's nearest to zero, or the lowest input of a tie, and is none just when the count is 0.
 - A search fails with `NothingJudged` just when the reference was NaN for every sample.
 - No index or integer sum in the package goes out of range, apart from one sum that's checked at run time.
 
 Where those proofs stop:
-- The claims about a search are checked with the functions that the demo passes to it, and assume that those return.
+- The claims about a search are checked with the functions that the demos pass to it, and assume that those return.
 - They're about samples. That the package calls your functions in no other way is only tested.
 - They don't say that a search ends or has enough memory, or that it finds the worst error there is.
 
 ## What's checked at run time
-Ten assumptions are checked on every call, and would panic if they were false: that the borders rise, that each row has a sample, that an overfull table has a row that can give way, and seven about the big integers that reduce an angle. So is the sum that gives a place in `spread`.
+Sixteen assumptions are checked on every call, and would panic if they were false: that the borders rise, that each row and each neighborhood has a sample, that an overfull table has a row that can give way, five about the samples of a search of several arguments, and seven about the big integers that reduce an angle. So is the sum that gives a place in `spread`.
 
 ## What's only tested
 - The pair arithmetic. One `+`, `-`, `*`, `/` or square root rounds as the processor's does. Each function is compared, at all magnitudes, with a 320-bit model that shares no code with it. It has to round correctly away from a tie, and be right to 101 bits or more, or 92 for `pow` and `powi`. Most are also compared with known values, and with std's by searching all floats.
 - That a search calls each function once for each input, which test/calls.sh counts, and that a domain which starts at 0.0 leaves out -0.0.
 - Where a search looks, that it finds the faults that the tests plant, and that a seed repeats its report.
 - Where the borders between rows fall, which rows give way (against a plain model), that cutting down only joins rows, that a row has the grade of its worst sample, `zeros_skipped`, and the printed text, including the line about infinities. test/paste.sh checks that a printed input is the same float when it's pasted into a program.
+- With several arguments: that small domains are tried in full, that scattered bad inputs make one row, and that the defaults take two seconds at most, which test/two_seconds.sh measures.
+- That the examples above print what's shown, which test/readme.sh checks.
 - That cutting down a table of over 100,000 rows adds little to a search's time, which test/many_rows.sh measures.

@@ -18,11 +18,12 @@ pub data Options {
   samples: Size = 30_000,
   // The most zeros of the reference to find and look around. Each takes about 300 more inputs.
   zeros: Size = 200,
-  // The most bad neighborhoods to close in on. Each takes up to 900 more inputs.
+  // The most bad neighborhoods to close in on. Each takes up to 900 more inputs, or a few
+  // thousand with several arguments.
   neighborhoods: Size = 100,
   // How many of the worst inputs to list.
   worst_count: Size = 5,
-  // The most rows in the table. The narrowest rows join worse neighbors to make it fit.
+  // The most rows in each table. The narrowest rows join worse neighbors to make it fit.
   regions: RegionLimit = 40,
   // The same seed always gives the same report.
   seed: Int = 0,

@@ -1,0 +1,24 @@
+#!/bin/sh
+# Checks that each program in README.md prints the lines that are shown after it.
+set -eu
+
+mkdir -p tmp
+dir=$(mktemp -d tmp/readme.XXXXXX)
+trap 'rm -r "$dir"' EXIT
+
+# The blocks come in pairs: a program, and then what it prints.
+awk -v dir="$dir" '
+  $0 == "```stet" { file = dir "/example" ++count ".stet"; next }
+  $0 == "```" { file = file == "" ? dir "/example" count ".shown" : ""; next }
+  file != "" { sub("numerics/lostdigits", "lostdigits"); print > file }
+' README.md
+
+for program in "$dir"/example*.stet; do
+  example=${program%.stet}
+  stet build "$program" --dev -o "$example"
+  "$example" > "$example.printed"
+
+  # README.md may leave lines out, but can't add or change any.
+  test -s "$example.shown"
+  if diff "$example.printed" "$example.shown" | grep '^>'; then exit 1; fi
+done
