@@ -1,6 +1,5 @@
 // What a function is run on, which is one float or an array of them, with one for each argument.
 
-import arrays
 import type_parts { Array }
 import ../arithmetic/pair { Pair }
 import ./domain { place_of }
@@ -62,13 +61,17 @@ pub Array<T: Number, n> is Input {
   fn pairs(self) -> [Pair; n] {
     claim every axis in 0..n { identical(result[axis], Pair(F64(self[axis]))) }
 
-    arrays.map(self, x => Pair(F64(x)))
+    var pairs = [Pair(0.0); n]
+    for axis in 0..n { pairs[axis] = Pair(F64(self[axis])) }
+    pairs
   }
 
   fn places(self) -> [Int; n] {
     claim every axis in 0..n { result[axis] == place_of(F64(self[axis])) }
 
-    arrays.map(self, x => place_of(F64(x)))
+    var places = [0; n]
+    for axis in 0..n { places[axis] = place_of(F64(self[axis])) }
+    places
   }
 
   fn magnitude(self) -> F64 {

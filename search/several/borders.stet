@@ -1,6 +1,5 @@
 // Divides each argument's domain into the rows of its table.
 
-import arrays
 import ../borders { Grade, Mark, RegionLimit, grade_of, row_starts }
 import ../domain { Domain, bisect, is_tiled }
 import ../sample { Sample }
@@ -96,9 +95,12 @@ internal fn divide<n>(
     is_tiled(domains[axis], result[axis]) and result[axis].size <= limit
   }
 
-  arrays.filled_by(axis => {
-    domains[axis].split(find_borders(profile(samples, axis), surveyed[axis], limit))
-  })
+  var parts = [List<Domain>(); n]
+  for axis in 0..n {
+    parts[axis] = domains[axis].split(find_borders(profile(samples, axis), surveyed[axis], limit))
+  }
+
+  parts
 }
 
 // Returns the place where each row but the first begins, given the profiles of all the samples and

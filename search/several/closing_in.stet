@@ -1,12 +1,11 @@
 // Closes in on the neighborhoods whose samples look worst, in all of the arguments.
 
-import arrays
 import random { Rng }
 import ../closing_in { Neighborhood, chosen, neighborhood_size, rated }
 import ../domain { Domain }
 import ../sample { Sample }
 import ../survey { spread }
-import ./points { Point, moved, point_of }
+import ./points { Point, moved, per_axis, point_of }
 import ./profile { Spot }
 
 must only panic explicitly
@@ -22,12 +21,11 @@ internal fn close_in<n>(
   edit rng: Rng,
   visit: fn(Point<n>) -> Sample<[F64; n]>,
 ) {
-  spans = gather_neighbors(edit samples, arrays.map(surveyed, spots => Size(spots.size)))
+  spans = gather_neighbors(edit samples, per_axis<Size, n>(axis => Size(surveyed[axis].size)))
   var found = List<Neighborhood<[F64; n], [u64; n]>>()
   for run in samples.chunks(neighborhood_size) {
     (worst, prominence) = rated(run) else continue
-    radius: [u64; n] =
-      arrays.filled_by(axis => reach(worst.place(axis), surveyed[axis], spans[axis]))
+    radius: [u64; n] = per_axis(axis => reach(worst.place(axis), surveyed[axis], spans[axis]))
     found.push(Neighborhood { worst, radius, prominence })
   }
 
@@ -75,7 +73,7 @@ fn climb<n>(
   var worst = start.worst, widest = start.radius.max() else 0
   while widest > 0 and worst.error() != :non_finite {
     before = worst.rank()
-    radius = arrays.map(start.radius, side => min(side, widest))
+    radius: [u64; n] = per_axis(axis => min(start.radius[axis], widest))
     for axis in 0..n {
       center = point_of(worst.input)
       (low, high) = (i128(center[axis]) - radius[axis], i128(center[axis]) + radius[axis])
@@ -102,7 +100,7 @@ fn somewhere_near<n>(
   radius: [u64; n],
   edit rng: Rng,
 ) -> Point<n> {
-  arrays.filled_by(axis => {
+  per_axis(axis => {
     offset = i128(rng.next()) % (i128(radius[axis]) * 2 + 1) - radius[axis]
     domains[axis].nearest(center[axis] + offset)
   })

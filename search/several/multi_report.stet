@@ -1,6 +1,5 @@
 // What a search of several arguments found.
 
-import arrays
 import ../../arithmetic/pair { Pair }
 import ../domain { Domain, is_tiled }
 import ../regions { Region, rows_add_up, tabulate_along }
@@ -119,8 +118,17 @@ internal fn MultiReport.new(
   worst_found = samples.max_by(sample => sample.rank()) else fail NothingJudged {}
   lower_bound = worst_found.error() else fail NothingJudged {}
   (same_infinity, nearest_same_infinity) = same_infinities(samples)
-  tables: [List<Region<[F64; n]>>; n] =
-    arrays.filled_by(axis => tabulate_along(samples, axis, parts[axis]))
+  var tables = [List<Region<[F64; n]>>(); n]
+  for axis in 0..n {
+    invariant every done in 0..axis {
+      tables[done].map(region => region.domain) == parts[done] and every region in tables[done] {
+        region.sums_up(samples, done) and region.worst_found.is_among(samples)
+      }
+    }
+
+    tables[axis] = tabulate_along(samples, axis, parts[axis])
+  }
+
   prove every axis in 0..n {
     tables[axis].sum(region => region.tried) == samples.size
       and tables[axis].sum(region => region.unjudged)

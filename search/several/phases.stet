@@ -1,6 +1,5 @@
 // Runs the phases of a search of several arguments.
 
-import arrays
 import random
 import ../../arithmetic/pair { Pair }
 import ../domain { Domain }
@@ -10,7 +9,7 @@ import ../sample { measure }
 import ./borders { divide, push_borders }
 import ./closing_in { close_in }
 import ./multi_report { MultiReport }
-import ./points { is_within }
+import ./points { is_within, per_axis }
 import ./profile { Spot, profile }
 import ./survey { survey, suspects }
 import ./trail { Trail }
@@ -111,7 +110,7 @@ fn explore<n>(
   // Widths are measured before the suspects, whose crowds would look like wide, accurate
   // stretches.
   first = trail.by_places.values()
-  surveyed: [List<Spot>; n] = arrays.filled_by(axis => profile(first, axis))
+  surveyed: [List<Spot>; n] = per_axis(axis => profile(first, axis))
   for point in suspects(domains, options.samples, edit rng) {
     invariant trail.is_faithful(domains, function, reference)
 

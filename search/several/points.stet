@@ -1,11 +1,17 @@
 // A point is an input of several arguments, as the place of each.
 
-import arrays
 import ../domain { Domain, Place, float_at, place_of }
 
 must only panic explicitly
 
 internal type Point<n> = [Place; n]
+
+// Makes an item for each argument, in order.
+internal inline fn per_axis<T: Copy + Owned, n>(make: fn(Int) -> T) -> [T; n] {
+  var items = [make(0); n]
+  for axis in 1..n { items[axis] = make(axis) }
+  items
+}
 
 // Says that each argument is in its own domain.
 pub spec fn is_within<n>(input: [F64; n], domains: [Domain; n]) -> Bool {
@@ -21,7 +27,9 @@ internal fn nearest_input<n>(domains: [Domain; n], point: Point<n>) -> [F64; n] 
   input
 }
 
-internal fn point_of<n>(input: [F64; n]) -> Point<n> { arrays.map(input, place_of_finite) }
+internal fn point_of<n>(input: [F64; n]) -> Point<n> {
+  per_axis(axis => place_of_finite(input[axis]))
+}
 
 internal fn place_of_finite(x: F64) -> Place {
   Place.of(place_of(x)) else panic("a search only tries finite floats")

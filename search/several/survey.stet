@@ -3,11 +3,10 @@
 //
 // The points that it proposes may repeat. The trail deals with that.
 
-import arrays
 import random { Rng }
 import ../domain { Domain, Place, opposite, place_of }
 import ../survey { either_side, landmarks, spread, spread_by_value, spread_over_everyday_sizes }
-import ./points { Point, combinations, moved }
+import ./points { Point, combinations, moved, per_axis }
 
 must only panic explicitly
 
@@ -19,7 +18,10 @@ type Spacing = by_place | by_value | everyday
 // Returns points that give all of each argument's domain a like chance: five sixths of `count`, and
 // another third along lines.
 internal fn survey<n>(domains: [Domain; n], count: Size, edit rng: Rng) -> List<Point<n>> {
-  if has_at_most(domains, count) { return combinations(arrays.map(domains, every_place), 0) }
+  if has_at_most(domains, count) {
+    return combinations(per_axis<List<Place>, n>(axis => every_place(domains[axis])), 0)
+  }
+
   var points = on_sides(domains, count / 6, edit rng)
   points.append(scatter(domains, count / 3 * 2, edit rng))
   points.append(along_lines(domains, count / 3, edit rng))
@@ -95,7 +97,7 @@ fn spaced(domain: Domain, spacing: Spacing, count: Size, edit rng: Rng) -> List<
 // Holds arguments at an end or at zero, in every combination, while the others vary. That takes in
 // every corner.
 fn on_sides<n>(domains: [Domain; n], count: Size, edit rng: Rng) -> List<Point<n>> {
-  sides = combinations(arrays.map(domains, ways_to_hold), none)
+  sides = combinations(per_axis<List<Place?>, n>(axis => ways_to_hold(domains[axis])), none)
   var points = List<Point<n>>()
 
   // The sides that hold one argument are few and wide, so they get as many as those that hold more.
@@ -104,7 +106,7 @@ fn on_sides<n>(domains: [Domain; n], count: Size, edit rng: Rng) -> List<Point<n
     for side in alike {
       share = if varying == 0 { 1 } else { (count / (n - 1)).ceil_div(alike.size) }
       for point in scatter(domains, share, edit rng) {
-        points.push(arrays.filled_by(axis => side[axis] else point[axis]))
+        points.push(per_axis(axis => side[axis] else point[axis]))
       }
     }
   }

@@ -1,9 +1,9 @@
-import ../domain { float_at }
+import ./points { nearest_input }
 
 fn surveyed<n>(domains: [Domain; n], count: Size = 30_000) -> List<[F64; n]> {
   var rng = random.new(0)
   (survey(domains, count, edit rng) + suspects(domains, count, edit rng)).map(
-    point => arrays.map(point, float_at)
+    point => nearest_input([Domain.all(); n], point)
   )
 }
 
@@ -15,10 +15,10 @@ test "the count is for the whole search, and the widest domains don't overflow i
 }
 
 test "every corner is tried, with both zeros, however few samples there are" {
-  tried = Set.of(surveyed([Domain(-3.0, 5.0); 4], 0).map(input => arrays.map(input, x => x.bits())))
+  tried = Set.of(surveyed([Domain(-3.0, 5.0); 4], 0).map(input => input.map(x => x.bits())))
   stops = [-3.0, -0.0, 0.0, 5.0].map(x => x.bits())
   for corner in 0..256 {
-    expect tried.has(arrays.map([0, 2, 4, 6], at => stops[(corner >> at) % 4]))
+    expect tried.has([0, 2, 4, 6].map(at => stops[(corner >> at) % 4]))
   }
 }
 

@@ -1,12 +1,11 @@
 // Finds where the reference is zero along each argument, while the others are held.
 
-import arrays
 import random { Rng }
 import ../domain { Domain }
 import ../input { Input }
 import ../sample { Sample }
 import ../zeros { Bracket, brackets, chosen, follow }
-import ./points { Point, moved, point_of }
+import ./points { Point, moved, per_axis, point_of }
 
 must only panic explicitly
 
@@ -21,8 +20,8 @@ internal fn follow_zeros<n>(
   edit rng: Rng,
   visit: fn(Point<n>) -> Sample<[F64; n]>,
 ) -> Size {
-  found: [List<Bracket<[F64; n]>>; n] = arrays.filled_by(axis => brackets_along(samples, axis))
-  shares = fair_shares(arrays.map(found, all => Size(all.size)), limit)
+  found: [List<Bracket<[F64; n]>>; n] = per_axis(axis => brackets_along(samples, axis))
+  shares = fair_shares(per_axis<Size, n>(axis => Size(found[axis].size)), limit)
   var skipped: Size = 0
   for axis in 0..n {
     skipped += max(found[axis].size - shares[axis], 0)
