@@ -1,7 +1,7 @@
 # Notes
 
 ## Open questions about the spec
-None.
+- What should happen to a known input that's outside the domain? The ticket says that known inputs are tried, but rule 5 forbids trying that one. For now it's neither tried nor listed, and the report says how many were left out. The search doesn't fail, so one list can serve a closer look at a single row.
 
 ## Rules that must always hold
 1. An error is the exact number of steps from my result to the rounded reference, and it's 0 only if they're equal.
@@ -15,6 +15,8 @@ None.
 9. Cutting down never puts a bad input in a better row.
 10. If both functions gave the same infinity at an input that was tried, the report says so, and its count is exact.
 11. Every table accounts for every input that was tried. Its counts add up to the report's, and its worst row shows the report's worst error.
+12. Each known input that's inside the domain is tried, whatever the options are, and listed once, where I first gave it.
+13. The report's worst error is never milder than that of a known input that it lists, and neither is any row that holds that input.
 
 ## Other rules
 - A function has one to four F64 arguments, and F32 isn't supported. Every rule holds for any number of them, unless it says otherwise.
@@ -40,3 +42,8 @@ None.
 - Any dip of the reference toward zero is a possible zero, and counts toward `Options.zeros` and `zeros_skipped`.
 - With several arguments, the limit on zeros is divided evenly among them, and what one doesn't need goes to the rest. An argument with fewer than 32 floats has no zeros looked for along it.
 - If there are more possible zeros than the limit, or than an argument's share of it, half of those followed are the nearest in size to 1. The rest are changes of sign, chosen at random, and then the deepest dips.
+- A known input counts like any other tried input, and only once if the search meets it too. Accurate and unjudged ones are listed, and `worst_count` doesn't shorten the list.
+- A known input is outside if any argument is outside its domain, as a NaN or an infinity always is. One that's given twice counts once in `known_outside`. A search that fails with `NothingJudged` has no report, so it lists and counts nothing.
+- Known inputs don't hint at zeros, and add nothing to a row's width. Their neighborhoods compete with the others for `Options.neighborhoods`, so a list can change where the search closes in.
+- The list prints between the worst inputs and the tables, under `Known inputs:`, unless it's empty.
+- 100,000 known inputs add two seconds at most to a search of a cheap formula.
