@@ -32,12 +32,14 @@ pub type Report = report.Report
 pub type Sample = sample.Sample<F64>
 
 // Looks for the inputs at which `function` is furthest from `reference`. The reference is given
-// each input as a pair, and its answer is rounded to the nearest float.
+// each input as a pair, and its answer is rounded to the nearest float. The `known` inputs are
+// tried as well, and listed in the report, apart from any that are outside the domain.
 pub fn search(
   function: pure fn(F64) -> F64 uses nothing,
   reference: pure fn(Pair) -> Pair uses nothing,
   domain: Domain,
   options: Options = Options {},
+  known: [F64] = [],
 ) -> Report fails NothingJudged {
   // It only takes samples in one call of `explore`, which keeps them all and repeats no input.
   claim never uses sample.measure except [phases.explore]
@@ -72,7 +74,7 @@ pub fn search(
 
   claim if succeeds { result.regions.size <= options.regions }
 
-  phases.search(function, reference, domain, options)
+  phases.search(function, reference, domain, options, known)
 }
 
 // Runs both functions at one input, as a search does. Use it to reproduce what a search found.

@@ -8,7 +8,7 @@ must only panic explicitly
 
 pub trait Input: Plain {
   type Pairs
-  type Places: Ordered + Plain
+  type Places: Key + Ordered + Plain
   const arity: Size
 
   // An axis is an argument's position, from 0.

@@ -4,7 +4,8 @@ import random
 import ../arithmetic/pair { Pair }
 import ./borders { RegionLimit, find_borders }
 import ./closing_in { close_in }
-import ./domain { Domain }
+import ./domain { Domain, place_of }
+import ./known { without_repeats }
 import ./report { NothingJudged, Report }
 import ./sample { measure }
 import ./survey { survey }
@@ -31,12 +32,12 @@ pub data Options {
 
 // Says that the report accounts for every sample that the search took.
 pub spec fn hides_nothing(report: Report, worst_count: Size) -> Bool {
-  any explore(trail, _, _, _, _) returned _ { report.sums_up(trail.in_order(), worst_count) }
+  any explore(trail, _, _, _, _, _) returned _ { report.sums_up(trail.in_order(), worst_count) }
 }
 
 // Says that the reference was NaN for every sample that the search took.
 pub spec fn judged_nothing() -> Bool {
-  any explore(trail, _, _, _, _) returned _ {
+  any explore(trail, _, _, _, _, _) returned _ {
     every _, sample in trail.by_place { sample.expected.is_nan() }
   }
 }
@@ -46,10 +47,13 @@ pub fn search(
   reference: pure fn(Pair) -> Pair uses nothing,
   domain: Domain,
   options: Options,
+  known: [F64],
 ) -> Report fails NothingJudged {
+  inside = without_repeats(known).filter(input => domain.has(input))
   var trail = Trail(domain)
-  (borders, zeros_skipped) = explore(edit trail, function, reference, domain, options)
-  Report(trail.in_order(), domain.split(borders), options.worst_count, zeros_skipped)
+  (borders, zeros_skipped) = explore(edit trail, function, reference, domain, options, inside)
+  listed = inside.map(input => trail.sample_at(input))
+  Report(trail.in_order(), domain.split(borders), options.worst_count, zeros_skipped, listed)
 }
 
 // Takes all of a search's samples. Returns the borders of the table, and how many zeros it skipped.
@@ -59,6 +63,7 @@ fn explore(
   reference: pure fn(Pair) -> Pair uses nothing,
   domain: Domain,
   options: Options,
+  known: [F64],
 ) -> (List<Int>, Size) {
   proved require trail.is_faithful(domain, function, reference)
 
@@ -82,6 +87,13 @@ fn explore(
 
     trail.visit(function, reference, place)
   })
+
+  // These stay out of the survey, where a crowd of them would look like a wide stretch.
+  for input in known {
+    invariant trail.is_faithful(domain, function, reference)
+
+    trail.visit(function, reference, place_of(input))
+  }
 
   close_in(trail.in_order(), options.neighborhoods, edit rng, place => {
     invariant trail.is_faithful(domain, function, reference)

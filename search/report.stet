@@ -16,6 +16,8 @@ pub type Report {
   pub readonly worst_found: Sample,
   // The worst few samples, beginning with that one.
   pub readonly worst_inputs: List<Sample>,
+  // What happened at each known input in the domain, in the order in which they were first given.
+  pub readonly known_inputs: List<Sample>,
   // The table of errors, which covers the domain from its low end to its high end.
   pub readonly regions: List<Region>,
   // The number of different inputs that were tried, and of those whose reference was NaN.
@@ -40,11 +42,11 @@ pub Report is Shown {
       @zeros_skipped,
     )
 
-    findings + "\n" + table_text(@regions)
+    findings + known_text(@known_inputs) + "\n" + table_text(@regions)
   }
 }
 
-// All that a report prints above its tables.
+// A report's text, down to the end of its worst inputs.
 internal fn findings_text<In: Input>(
   lower_bound: Error,
   worst_inputs: [Sample<In>],
@@ -71,6 +73,13 @@ internal fn findings_text<In: Input>(
 
   text.add("\nWorst inputs found:\n")
   for sample in worst_inputs { text.add("  {sample}\n") }
+  text
+}
+
+internal fn known_text<In: Input>(known_inputs: [Sample<In>]) -> Text {
+  if known_inputs.is_empty() { return "" }
+  var text = "\nKnown inputs:\n"
+  for sample in known_inputs { text.add("  {sample}\n") }
   text
 }
 
@@ -160,6 +169,7 @@ internal fn Report.new(
   parts: [Domain],
   worst_count: Size,
   zeros_skipped: Size,
+  take known_inputs: List<Sample>,
 ) -> Report fails NothingJudged {
   proved require is_in_order(samples)
 
@@ -192,6 +202,7 @@ internal fn Report.new(
     lower_bound,
     worst_found,
     worst_inputs: worst_of(samples, worst_count),
+    known_inputs,
     regions: tabulate(samples, parts),
     tried: samples.size,
     unjudged: samples.count(sample => sample.error() is none),

@@ -51,6 +51,10 @@ internal fn Trail.visit(
   sample
 }
 
+internal fn Trail.sample_at(self, input: F64) -> Sample {
+  @by_place.get(place_of(input)) else panic("the input was tried")
+}
+
 // Returns the samples in order of their inputs.
 internal fn Trail.in_order(self) -> List<Sample> {
   claim is_permutation(result, @by_place.values())

@@ -1,0 +1,164 @@
+// Searches of one argument that are given known inputs.
+
+import lostdigits { Domain, Grade, NothingJudged, Options, Pair, Report, measure, search }
+
+const no_effort = Options { samples: 0, zeros: 0, neighborhoods: 0, worst_count: 0 }
+
+fn listed(report: Report) -> List<Text> { report.known_inputs.map(sample => "{sample}") }
+
+fn grade_at(report: Report, x: F64) -> Grade? {
+  report.regions.first_where(row => row.domain.has(x))?.grade()
+}
+
+fn nan_at_one_input(x: F64) -> F64 {
+  if x == 0.7 { F64.nan() } else { x }
+}
+
+test "a known input counts in the worst error, the worst inputs and the table" {
+  report = search(nan_at_one_input, x => x, Domain(0.0, 1.0), known: [0.7])
+  line = "at 0.7, got NaN for 0.7 (non-finite)"
+  expect report.lower_bound == :non_finite and "{report.worst_inputs[0]}" == line
+  expect "{report}".contains(" (0 steps)\n\nKnown inputs:\n  {line}\n\nfrom ")
+  expect grade_at(report, 0.7) == :non_finite
+  expect grade_at(report, 0.5) == :slight and grade_at(report, 0.9) == :slight
+}
+
+test "an empty list changes nothing" {
+  report = search(nan_at_one_input, x => x, Domain(0.0, 1.0), known: [])
+  expect report.lower_bound == :steps(0) and not "{report}".contains("Known")
+  expect "{report}" == "{search(nan_at_one_input, x => x, Domain(0.0, 1.0))}"
+}
+
+test "known inputs are listed in the user's order, and a repeat only where it first came" {
+  report = search(
+    x => (x + 1.0).sqrt() - x.sqrt(),
+    x => Pair(1.0).div(x.add(Pair(1.0)).sqrt().add(x.sqrt())),
+    Domain(0.0, 1e20),
+    known: [3.0, 1e16, 3.0, 0.0],
+  )
+
+  expect listed(report) == [
+    "at 3.0, got 0.2679491924311228 for 0.2679491924311227 (2 steps)",
+    "at 10000000000000000.0, got 0.0 for 5e-9 (4,482,622,658,704,346,170 steps)",
+    "at 0.0, got 1.0 for 1.0 (0 steps)",
+  ]
+}
+
+test "accurate and unjudged inputs and both zeros are listed, whatever the limit on worst inputs" {
+  options = Options { worst_count: 1 }
+  report = search(x => x.sqrt(), x => x.sqrt(), Domain(-2.0, 5.0), options, [4.0, -1.0, 0.0, -0.0])
+  expect report.worst_inputs.size == 1
+  expect listed(report) == [
+    "at 4.0, got 2.0 for 2.0 (0 steps)",
+    "at -1.0, got NaN for NaN (unjudged)",
+    "at 0.0, got 0.0 for 0.0 (0 steps)",
+    "at -0.0, got -0.0 for -0.0 (0 steps)",
+  ]
+}
+
+fn judges_one_input(x: Pair) -> Pair {
+  if x == Pair(0.7) { x } else { Pair(F64.nan()) }
+}
+
+test "a search succeeds if only a known input can be judged" {
+  domain = Domain(0.0, 1.0)
+  expect search(x => x, judges_one_input, domain) fails NothingJudged {}
+  expect search(x => x, judges_one_input, domain, known: [0.6]) fails NothingJudged {}
+  report = search(x => x, judges_one_input, domain, known: [0.7])
+  expect report.lower_bound == :steps(0) and report.worst_found.input == 0.7
+  expect report.unjudged == report.tried - 1
+}
+
+test "known inputs are tried on top of the rest, even if the options ask for nothing" {
+  options = each(no_effort, Options { samples: 300 })
+  without = search(x => x, x => x, Domain(0.0, 1.0), options)
+
+  // Every search tries the end of its domain anyway.
+  report = search(x => x, x => x, Domain(0.0, 1.0), options, [0.7, 1.0, 0.3, 0.7])
+  expect report.tried == without.tried + 2 and report.known_inputs.size == 3
+}
+
+test "a known input where both functions overflow is counted as one" {
+  report = search(
+    x => if x == 0.7 { F64.infinity() } else { x },
+    x => if x == Pair(0.7) { Pair(F64.infinity()) } else { x },
+    Domain(0.0, 1.0),
+    no_effort,
+    [0.7],
+  )
+
+  expect report.same_infinity == 1 and report.nearest_same_infinity?.input == 0.7
+}
+
+// Its error is 1,000 steps at 0.7, and a step less for each billion floats from there.
+fn narrow_peak(x: F64) -> F64 {
+  distance = (Int(x.bits()) - Int(0.7.bits())).abs() / 1_000_000_000
+  F64.from_bits(x.bits() + u64(max(1_000 - distance, 0)))
+}
+
+test "the search closes in around a known input that's bad" {
+  (domain, options) = (Domain(0.0, 1.0), Options { samples: 3_000 })
+  expect search(narrow_peak, x => x, domain, options).lower_bound == :steps(0)
+  report = search(narrow_peak, x => x, domain, options, [0.70011])
+  expect report.known_inputs[0].error() == :steps(10) and report.lower_bound == :steps(1_000)
+}
+
+test "a crowd of accurate known inputs doesn't split a bad row" {
+  crowd = List.filled_by(500, at => F64.from_bits(0.7.bits() + u64(at)))
+  report = search(
+    x => if crowd[0] <= x <= crowd[499] { x } else { -x },
+    x => x,
+    Domain(0.5, 1.0),
+    Options { samples: 300, neighborhoods: 0 },
+    crowd,
+  )
+
+  expect report.regions.map(row => row.grade()) == [:all_lost]
+}
+
+// Each of these is an input's error in steps, unless it makes the input unjudged.
+fn planted(x: F64) -> u64? {
+  if x.bits() % 5 == 1 { none } else { (x.bits() % 251).pow(7) }
+}
+
+fn planted_result(x: F64) -> F64 { F64.from_bits(planted(x) else 0) }
+
+fn planted_reference(x: Pair) -> Pair {
+  Pair(if planted(x.high) is none { F64.nan() } else { 0.0 })
+}
+
+test "no listed input is worse than the report or than its row, in a table that's cut down" (
+  picks: [i8],
+  seed: Int,
+) {
+  known = picks.map(pick => F64(pick) / 7.0)
+  options = Options { ..no_effort, regions: 11, seed }
+  report = search(planted_result, planted_reference, Domain(-20.0, 20.0), options, known)
+
+  var firsts = List<u64>()
+  for input in known { firsts.push_unique(input.bits()) }
+  expect report.known_inputs.map(sample => sample.input.bits()) == firsts
+  for sample in report.known_inputs {
+    expect "{sample}" == "{measure(planted_result, planted_reference, sample.input)}"
+    expect sample.rank() <= report.lower_bound.rank()
+    rows = report.regions.filter(row => row.domain.has(sample.input))
+    expect rows.size == 1 and sample.rank() <= rows[0].worst_found.rank()
+  }
+}
+
+fn only_from_0_to_1(x: F64) -> F64 {
+  if x.bits() <= 1.0.bits() { x } else { panic("{x} is outside") }
+}
+
+test "a known input outside the domain is neither tried nor listed" {
+  outside = each(-0.0, -1.0, 1.0000000000000002, F64.infinity(), -F64.infinity(), F64.nan())
+  report = search(
+    only_from_0_to_1,
+    x => Pair(only_from_0_to_1(x.high)),
+    Domain(0.0, 1.0),
+    no_effort,
+    [0.7, outside, 0.3],
+  )
+
+  expect report.known_inputs.map(sample => sample.input) == [0.7, 0.3]
+}
