@@ -5,7 +5,7 @@ import ../arithmetic/pair { Pair }
 import ./borders { RegionLimit, find_borders }
 import ./closing_in { close_in }
 import ./domain { Domain, place_of }
-import ./known { without_repeats }
+import ./known { sift }
 import ./report { NothingJudged, Report }
 import ./sample { measure }
 import ./survey { survey }
@@ -49,11 +49,12 @@ pub fn search(
   options: Options,
   known: [F64],
 ) -> Report fails NothingJudged {
-  inside = without_repeats(known).filter(input => domain.has(input))
+  (inside, known_outside) = sift(known, input => domain.has(input))
   var trail = Trail(domain)
   (borders, zeros_skipped) = explore(edit trail, function, reference, domain, options, inside)
   listed = inside.map(input => trail.sample_at(input))
-  Report(trail.in_order(), domain.split(borders), options.worst_count, zeros_skipped, listed)
+  parts = domain.split(borders)
+  Report(trail.in_order(), parts, options.worst_count, zeros_skipped, listed, known_outside)
 }
 
 // Takes all of a search's samples. Returns the borders of the table, and how many zeros it skipped.

@@ -31,6 +31,8 @@ pub type Report {
   // How many possible zeros of the reference were seen but not followed, because of
   // `Options.zeros`.
   pub readonly zeros_skipped: Size,
+  // How many different known inputs were outside the domain, and so weren't tried or listed.
+  pub readonly known_outside: Size,
 }
   claim @worst_found.error() == @lower_bound
   claim (@nearest_same_infinity is none) == (@same_infinity == 0)
@@ -39,7 +41,7 @@ pub Report is Shown {
   fn text(self) -> Text {
     findings = findings_text(
       @lower_bound, @worst_inputs, @tried, @unjudged, @same_infinity, @nearest_same_infinity,
-      @zeros_skipped,
+      @zeros_skipped, @known_outside,
     )
 
     findings + known_text(@known_inputs) + "\n" + table_text(@regions)
@@ -55,6 +57,7 @@ internal fn findings_text<In: Input>(
   same_infinity: Size,
   nearest_same_infinity: Sample<In>?,
   zeros_skipped: Size,
+  known_outside: Size,
 ) -> Text {
   var text = "Worst error: at least {as_bound(lower_bound)}\n"
   text.add("That's only a lower bound, from {tried.with_commas()} of the inputs.\n")
@@ -69,6 +72,10 @@ internal fn findings_text<In: Input>(
 
   if zeros_skipped > 0 {
     text.add("The limit on zeros left {zeros_skipped.with_noun("possible zero")} unexplored.\n")
+  }
+
+  if known_outside > 0 {
+    text.add("The search skipped {known_outside.with_noun("known input")} outside the domain.\n")
   }
 
   text.add("\nWorst inputs found:\n")
@@ -170,6 +177,7 @@ internal fn Report.new(
   worst_count: Size,
   zeros_skipped: Size,
   take known_inputs: List<Sample>,
+  known_outside: Size,
 ) -> Report fails NothingJudged {
   proved require is_in_order(samples)
 
@@ -209,6 +217,7 @@ internal fn Report.new(
     same_infinity,
     nearest_same_infinity,
     zeros_skipped,
+    known_outside,
   }
 }
 

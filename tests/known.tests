@@ -161,4 +161,15 @@ test "a known input outside the domain is neither tried nor listed" {
   )
 
   expect report.known_inputs.map(sample => sample.input) == [0.7, 0.3]
+  expect report.known_outside == 1
+  expect "{report}".contains("\nThe search skipped 1 known input outside the domain.\n\nWorst")
+}
+
+test "if every known input is outside, the report only says how many different ones there were" {
+  known = [2.0, F64.nan(), -0.0, 2.0, F64.nan()]
+  report = search(x => x, x => x, Domain(0.0, 1.0), no_effort, known)
+  without = search(x => x, x => x, Domain(0.0, 1.0), no_effort)
+  line = "The search skipped 3 known inputs outside the domain."
+  expect report.known_outside == 3 and without.known_outside == 0
+  expect "{report}" == "{without}".replace("\nWorst inputs", "{line}\n\nWorst inputs")
 }

@@ -33,8 +33,14 @@ pub type MultiReport<n> {
 pub MultiReport<n> is Shown {
   fn text(self) -> Text {
     var text = findings_text(
-      @lower_bound, @worst_inputs, @tried, @unjudged, @same_infinity, @nearest_same_infinity,
+      @lower_bound,
+      @worst_inputs,
+      @tried,
+      @unjudged,
+      @same_infinity,
+      @nearest_same_infinity,
       @zeros_skipped,
+      0,
     )
 
     for axis, table in @tables { text.add("\nBy argument {axis + 1}:\n{table_text(table)}\n") }
