@@ -94,12 +94,13 @@ pub fn search2(
   reference: pure fn(Pair, Pair) -> Pair uses nothing,
   domains: [Domain; 2],
   options: Options = Options {},
+  known: [[F64; 2]] = [],
 ) -> MultiReport<2> fails NothingJudged {
   // It only takes samples in one call of `explore`, which keeps them all, repeats no input, and
   // stays in the domains that it's given.
   claim never uses sample.measure except [several.explore]
   claim several.explore.calls.size == 1
-  claim before several.explore<2>(trail, _, _, _, _) { trail.is_for(domains) }
+  claim before several.explore<2>(trail, _, _, _, _, _) { trail.is_for(domains) }
 
   claim if succeeds {
     result.is_reproduced_by(x => function(x[0], x[1]), x => reference(x[0], x[1]), domains)
@@ -113,7 +114,7 @@ pub fn search2(
 
   claim if succeeds { result.maps(domains, options.regions) and result.adds_up() }
 
-  several.search2(function, reference, domains, options)
+  several.search2(function, reference, domains, options, known)
 }
 
 // The same, for three arguments.
@@ -122,10 +123,11 @@ pub fn search3(
   reference: pure fn(Pair, Pair, Pair) -> Pair uses nothing,
   domains: [Domain; 3],
   options: Options = Options {},
+  known: [[F64; 3]] = [],
 ) -> MultiReport<3> fails NothingJudged {
   claim never uses sample.measure except [several.explore]
   claim several.explore.calls.size == 1
-  claim before several.explore<3>(trail, _, _, _, _) { trail.is_for(domains) }
+  claim before several.explore<3>(trail, _, _, _, _, _) { trail.is_for(domains) }
 
   claim if succeeds {
     result.is_reproduced_by(
@@ -143,7 +145,7 @@ pub fn search3(
 
   claim if succeeds { result.maps(domains, options.regions) and result.adds_up() }
 
-  several.search3(function, reference, domains, options)
+  several.search3(function, reference, domains, options, known)
 }
 
 // The same, for four arguments.
@@ -152,10 +154,11 @@ pub fn search4(
   reference: pure fn(Pair, Pair, Pair, Pair) -> Pair uses nothing,
   domains: [Domain; 4],
   options: Options = Options {},
+  known: [[F64; 4]] = [],
 ) -> MultiReport<4> fails NothingJudged {
   claim never uses sample.measure except [several.explore]
   claim several.explore.calls.size == 1
-  claim before several.explore<4>(trail, _, _, _, _) { trail.is_for(domains) }
+  claim before several.explore<4>(trail, _, _, _, _, _) { trail.is_for(domains) }
 
   claim if succeeds {
     result.is_reproduced_by(
@@ -173,7 +176,7 @@ pub fn search4(
 
   claim if succeeds { result.maps(domains, options.regions) and result.adds_up() }
 
-  several.search4(function, reference, domains, options)
+  several.search4(function, reference, domains, options, known)
 }
 
 // Runs both functions at one input, as `search2` does.

@@ -4,8 +4,8 @@ import ../../arithmetic/pair { Pair }
 import ../domain { Domain, is_tiled }
 import ../regions { Region, rows_add_up, tabulate_along }
 import ../report {
-  NothingJudged, findings_text, gave_same_infinity, is_nearest_same_infinity, lists_worst,
-  same_infinities, table_text, worst_of,
+  NothingJudged, findings_text, gave_same_infinity, is_nearest_same_infinity, known_text,
+  lists_worst, same_infinities, table_text, worst_of,
 }
 import ../sample { Sample, is_in_order, is_listed_before }
 import ../steps { Error }
@@ -18,6 +18,7 @@ pub type MultiReport<n> {
   pub readonly lower_bound: Error,
   pub readonly worst_found: Sample<[F64; n]>,
   pub readonly worst_inputs: List<Sample<[F64; n]>>,
+  pub readonly known_inputs: List<Sample<[F64; n]>>,
   // A table for each argument, which covers its domain and accounts for every input that was tried.
   pub readonly tables: [List<Region<[F64; n]>>; n],
   pub readonly tried: Size,
@@ -26,6 +27,8 @@ pub type MultiReport<n> {
   // The one whose largest argument, ignoring signs, is smallest. Of several, it's the lowest input.
   pub readonly nearest_same_infinity: Sample<[F64; n]>?,
   pub readonly zeros_skipped: Size,
+  // An input is outside if any of its arguments is.
+  pub readonly known_outside: Size,
 }
   claim @worst_found.error() == @lower_bound
   claim (@nearest_same_infinity is none) == (@same_infinity == 0)
@@ -33,16 +36,11 @@ pub type MultiReport<n> {
 pub MultiReport<n> is Shown {
   fn text(self) -> Text {
     var text = findings_text(
-      @lower_bound,
-      @worst_inputs,
-      @tried,
-      @unjudged,
-      @same_infinity,
-      @nearest_same_infinity,
-      @zeros_skipped,
-      0,
+      @lower_bound, @worst_inputs, @tried, @unjudged, @same_infinity, @nearest_same_infinity,
+      @zeros_skipped, @known_outside,
     )
 
+    text.add(known_text(@known_inputs))
     for axis, table in @tables { text.add("\nBy argument {axis + 1}:\n{table_text(table)}\n") }
     text.trim_end()
   }
@@ -105,6 +103,8 @@ internal fn MultiReport.new(
   parts: [List<Domain>; n],
   worst_count: Size,
   zeros_skipped: Size,
+  take known_inputs: List<Sample<[F64; n]>>,
+  known_outside: Size,
 ) -> MultiReport<n> fails NothingJudged {
   proved require is_in_order(samples)
   proved require every axis in 0..n { is_tiled(domains[axis], parts[axis]) }
@@ -148,11 +148,13 @@ internal fn MultiReport.new(
     lower_bound,
     worst_found,
     worst_inputs: worst_of(samples, worst_count),
+    known_inputs,
     tables,
     tried: samples.size,
     unjudged: samples.count(sample => sample.error() is none),
     same_infinity,
     nearest_same_infinity,
     zeros_skipped,
+    known_outside,
   }
 }

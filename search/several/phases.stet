@@ -3,13 +3,14 @@
 import random
 import ../../arithmetic/pair { Pair }
 import ../domain { Domain }
+import ../known { sift }
 import ../phases { Options }
 import ../report { NothingJudged }
 import ../sample { measure }
 import ./borders { divide, push_borders }
 import ./closing_in { close_in }
 import ./multi_report { MultiReport }
-import ./points { is_within, per_axis }
+import ./points { is_inside, is_within, per_axis, point_of }
 import ./profile { Spot, profile }
 import ./survey { survey, suspects }
 import ./trail { Trail }
@@ -19,12 +20,12 @@ must only panic explicitly
 
 // Says that the report accounts for every sample that the search took.
 pub spec fn hides_nothing<n>(report: MultiReport<n>, worst_count: Size) -> Bool {
-  any explore<n>(trail, _, _, _, _) returned _ { report.sums_up(trail.in_order(), worst_count) }
+  any explore<n>(trail, _, _, _, _, _) returned _ { report.sums_up(trail.in_order(), worst_count) }
 }
 
 // Says that the reference was NaN for every sample that the search took.
 pub spec fn judged_nothing<n>() -> Bool {
-  any explore<n>(trail, _, _, _, _) returned _ {
+  any explore<n>(trail, _, _, _, _, _) returned _ {
     every _, sample in trail.by_places { sample.expected.is_nan() }
   }
 }
@@ -34,8 +35,9 @@ pub fn search2(
   reference: pure fn(Pair, Pair) -> Pair uses nothing,
   domains: [Domain; 2],
   options: Options,
+  known: [[F64; 2]],
 ) -> MultiReport<2> fails NothingJudged {
-  search(x => function(x[0], x[1]), x => reference(x[0], x[1]), domains, options)
+  search(x => function(x[0], x[1]), x => reference(x[0], x[1]), domains, options, known)
 }
 
 pub fn search3(
@@ -43,8 +45,9 @@ pub fn search3(
   reference: pure fn(Pair, Pair, Pair) -> Pair uses nothing,
   domains: [Domain; 3],
   options: Options,
+  known: [[F64; 3]],
 ) -> MultiReport<3> fails NothingJudged {
-  search(x => function(x[0], x[1], x[2]), x => reference(x[0], x[1], x[2]), domains, options)
+  search(x => function(x[0], x[1], x[2]), x => reference(x[0], x[1], x[2]), domains, options, known)
 }
 
 pub fn search4(
@@ -52,12 +55,14 @@ pub fn search4(
   reference: pure fn(Pair, Pair, Pair, Pair) -> Pair uses nothing,
   domains: [Domain; 4],
   options: Options,
+  known: [[F64; 4]],
 ) -> MultiReport<4> fails NothingJudged {
   search(
     x => function(x[0], x[1], x[2], x[3]),
     x => reference(x[0], x[1], x[2], x[3]),
     domains,
     options,
+    known,
   )
 }
 
@@ -67,20 +72,31 @@ fn search<n>(
   reference: pure fn([Pair; n]) -> Pair uses nothing,
   domains: [Domain; n],
   options: Options,
+  known: [[F64; n]],
 ) -> MultiReport<n> fails NothingJudged {
   claim explore.calls.size == 1
-  claim before explore<n>(trail, _, _, _, _) { trail.is_for(domains) }
+  claim before explore<n>(trail, _, _, _, _, _) { trail.is_for(domains) }
   claim if succeeds { result.is_reproduced_by(function, reference, domains) }
   claim if succeeds { hides_nothing(result, options.worst_count) } else { judged_nothing<n>() }
   claim if succeeds { result.maps(domains, options.regions) and result.adds_up() }
 
+  (inside, known_outside) = sift(known, input => is_inside(input, domains))
   var trail = Trail(domains)
-  (surveyed, zeros_skipped) = explore(edit trail, function, reference, domains, options)
+  (surveyed, zeros_skipped) = explore(edit trail, function, reference, domains, options, inside)
 
   // A sample that was taken for one table counts in them all, so the rows are only settled now.
   samples = trail.in_order()
   parts = divide(domains, samples, surveyed, options.regions)
-  MultiReport(samples, proof_only(domains), parts, options.worst_count, zeros_skipped)
+  listed = inside.map(input => trail.sample_at(input))
+  MultiReport(
+    samples,
+    proof_only(domains),
+    parts,
+    options.worst_count,
+    zeros_skipped,
+    listed,
+    known_outside,
+  )
 }
 
 // Takes all of a search's samples. Returns the survey's profile in each argument, and how many
@@ -91,6 +107,7 @@ fn explore<n>(
   reference: pure fn([Pair; n]) -> Pair uses nothing,
   domains: [Domain; n],
   options: Options,
+  known: [[F64; n]],
 ) -> ([List<Spot>; n], Size) {
   proved require trail.is_faithful(domains, function, reference)
 
@@ -122,6 +139,12 @@ fn explore<n>(
 
     trail.visit(function, reference, point)
   })
+
+  for input in known {
+    invariant trail.is_faithful(domains, function, reference)
+
+    trail.visit(function, reference, point_of(input))
+  }
 
   close_in(domains, trail.by_places.values(), surveyed, options.neighborhoods, edit rng, point => {
     invariant trail.is_faithful(domains, function, reference)

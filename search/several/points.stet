@@ -18,6 +18,14 @@ pub spec fn is_within<n>(input: [F64; n], domains: [Domain; n]) -> Bool {
   every axis in 0..n { domains[axis].has(input[axis]) }
 }
 
+internal fn is_inside<n>(input: [F64; n], domains: [Domain; n]) -> Bool {
+  for axis in 0..n {
+    if not domains[axis].has(input[axis]) { return false }
+  }
+
+  true
+}
+
 // Returns the input at a point, with any argument that's outside its domain at the nearer end.
 internal fn nearest_input<n>(domains: [Domain; n], point: Point<n>) -> [F64; n] {
   claim is_within(result, domains)

@@ -56,6 +56,10 @@ internal fn Trail.visit(
   sample
 }
 
+internal fn Trail.sample_at(self, input: [F64; n]) -> Sample<[F64; n]> {
+  @by_places.get(input.places()) else panic("the input was tried")
+}
+
 // Returns the samples in order of their inputs.
 internal fn Trail.in_order(self) -> List<Sample<[F64; n]>> {
   claim is_permutation(result, @by_places.values())
