@@ -24,9 +24,11 @@ fn reference(x: Pair) -> Pair {
   Pair(1.0).sub(x.cos())
 }
 
-// This has a zero to follow, neighborhoods to close in on and borders to find.
+// This has a zero to follow, neighborhoods to close in on and borders to find. Of its known inputs,
+// one is repeated, one is tried anyway and one is outside.
 fn main() {
-  report = lostdigits.search(formula, reference, Domain(0.0, 7.0), Options { samples: 3_000 })
+  (options, known) = (Options { samples: 3_000 }, [0.7, 0.7, 7.0, 8.0])
+  report = lostdigits.search(formula, reference, Domain(0.0, 7.0), options, known)
   Console.print("{report.tried}")
 }
 END
@@ -49,7 +51,8 @@ fn reference(x: Pair, y: Pair, z: Pair) -> Pair {
 fn main() {
   domains = [Domain(1.0, 2.0), Domain(1.0, 2.0), Domain(-3.0, 3.0)]
   options = Options { samples: 3_000, neighborhoods: 5 }
-  Console.print("{lostdigits.search3(formula, reference, domains, options).tried}")
+  known = [[1.1, 1.2, 1.3], [1.1, 1.2, 1.3], [1.0, 2.0, 3.0], [1.1, 1.2, 4.0]]
+  Console.print("{lostdigits.search3(formula, reference, domains, options, known).tried}")
 }
 END
 
