@@ -6,6 +6,7 @@ pub module
 import ./arithmetic/pair
 import ./search/borders
 import ./search/domain { is_tiled }
+import ./search/known { lists_known }
 import ./search/phases { hides_nothing, judged_nothing }
 import ./search/regions
 import ./search/report
@@ -74,6 +75,24 @@ pub fn search(
 
   claim if succeeds { result.regions.size <= options.regions }
 
+  claim if succeeds {
+    lists_known(result.known_inputs, result.known_outside, known, input => domain.has(input))
+      and every listed in result.known_inputs { listed.is_reproduced_by(function, reference) }
+  }
+
+  // No known input looks better than it is, whether by the bound, its row or a failure.
+  claim if succeeds {
+    every listed in result.known_inputs {
+      listed.rank() <= result.lower_bound.rank() and every region in result.regions {
+        if region.domain.has(listed.input) { listed.rank() <= region.worst_found.rank() }
+      }
+    }
+  } else {
+    every input in known {
+      if domain.has(input) { reference(Pair(input)).high.is_nan() }
+    }
+  }
+
   phases.search(function, reference, domain, options, known)
 }
 
@@ -114,6 +133,12 @@ pub fn search2(
 
   claim if succeeds { result.maps(domains, options.regions) and result.adds_up() }
 
+  claim if succeeds {
+    result.answers_for(known, domains)
+  } else {
+    several.judges_none(x => reference(x[0], x[1]), known, domains)
+  }
+
   several.search2(function, reference, domains, options, known)
 }
 
@@ -145,6 +170,12 @@ pub fn search3(
 
   claim if succeeds { result.maps(domains, options.regions) and result.adds_up() }
 
+  claim if succeeds {
+    result.answers_for(known, domains)
+  } else {
+    several.judges_none(x => reference(x[0], x[1], x[2]), known, domains)
+  }
+
   several.search3(function, reference, domains, options, known)
 }
 
@@ -175,6 +206,12 @@ pub fn search4(
   }
 
   claim if succeeds { result.maps(domains, options.regions) and result.adds_up() }
+
+  claim if succeeds {
+    result.answers_for(known, domains)
+  } else {
+    several.judges_none(x => reference(x[0], x[1], x[2], x[3]), known, domains)
+  }
 
   several.search4(function, reference, domains, options, known)
 }

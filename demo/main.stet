@@ -20,5 +20,7 @@ fn main() {
   Console.print("Before the rewrite: {lostdigits.measure(textbook, reference, input)}")
   Console.print("After the rewrite: {lostdigits.measure(rewritten, reference, input)}\n")
 
-  Console.print("2 sin^2 (x / 2)\n\n{lostdigits.search(rewritten, reference, domain)}")
+  // As a known input, it's tried in the next search too, which shows that it stays mended.
+  mended = lostdigits.search(rewritten, reference, domain, known: [input])
+  Console.print("2 sin^2 (x / 2)\n\n{mended}")
 }

@@ -50,9 +50,21 @@ pub fn search(
   known: [F64],
 ) -> Report fails NothingJudged {
   (inside, known_outside) = sift(known, input => domain.has(input))
+  prove every input in known {
+    if domain.has(input) {
+      any kept in inside { identical(kept, input) }
+    }
+  }
+
   var trail = Trail(domain)
   (borders, zeros_skipped) = explore(edit trail, function, reference, domain, options, inside)
-  listed = inside.map(input => trail.sample_at(input))
+  listed = trail.samples_at(inside)
+  prove every input in known {
+    if domain.has(input) {
+      any sample in listed { identical(sample.input, input) }
+    }
+  }
+
   parts = domain.split(borders)
   Report(trail.in_order(), parts, options.worst_count, zeros_skipped, listed, known_outside)
 }
@@ -67,8 +79,10 @@ fn explore(
   known: [F64],
 ) -> (List<Int>, Size) {
   proved require trail.is_faithful(domain, function, reference)
+  proved require every input in known { domain.has(input) }
 
   claim trail.is_faithful(domain, function, reference)
+  claim trail.has_tried(known)
   claim result.0.size < options.regions
   claim before measure<F64>(_, _, input) { domain.has(input) }
 
@@ -90,20 +104,20 @@ fn explore(
   })
 
   // These stay out of the survey, where a crowd of them would look like a wide stretch.
-  for input in known {
-    invariant trail.is_faithful(domain, function, reference)
+  for at, input in known {
+    invariant trail.is_faithful(domain, function, reference) and trail.has_tried(known[..at])
 
     trail.visit(function, reference, place_of(input))
   }
 
   close_in(trail.in_order(), options.neighborhoods, edit rng, place => {
-    invariant trail.is_faithful(domain, function, reference)
+    invariant trail.is_faithful(domain, function, reference) and trail.has_tried(known)
 
     trail.visit(function, reference, place)
   })
 
   borders = find_borders(trail.in_order(), surveyed, options.regions, place => {
-    invariant trail.is_faithful(domain, function, reference)
+    invariant trail.is_faithful(domain, function, reference) and trail.has_tried(known)
 
     trail.visit(function, reference, place)
   })

@@ -160,10 +160,11 @@ internal spec fn is_nearest_same_infinity<In: Input>(
   }
 }
 
-// Says that the bound, the list, the counts and each row are right for these samples.
+// Says that the bound, the lists, the counts and each row are right for these samples.
 internal spec fn Report.sums_up(self, samples: [Sample], worst_count: Size) -> Bool {
   (every sample in samples { not is_listed_before(sample, @worst_found) })
     and lists_worst(@worst_inputs, samples, worst_count)
+    and (every listed in @known_inputs { listed.is_among(samples) })
     and (every region in @regions { region.sums_up(samples, 0) })
     and @tried == samples.size
     and @unjudged == samples.count(sample => sample.expected.is_nan())
@@ -180,6 +181,7 @@ internal fn Report.new(
   known_outside: Size,
 ) -> Report fails NothingJudged {
   proved require is_in_order(samples)
+  proved require every listed in known_inputs { listed.is_among(samples) }
 
   claim fails == samples.all(sample => sample.error() is none)
   claim if succeeds {
@@ -198,6 +200,10 @@ internal fn Report.new(
   }
 
   claim if succeeds { result.regions.map(region => region.domain) == parts }
+  claim if succeeds {
+    identical(result.known_inputs, old known_inputs) and result.known_outside == known_outside
+  }
+
   claim if succeeds { result.sums_up(samples, worst_count) }
   claim if succeeds and worst_count > 0 {
     result.worst_inputs.size > 0 and identical(result.worst_inputs[0], result.worst_found)

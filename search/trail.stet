@@ -24,6 +24,10 @@ internal spec fn Trail.is_faithful(
   }
 }
 
+internal spec fn Trail.has_tried(self, inputs: [F64]) -> Bool {
+  every input in inputs { @by_place.has(place_of(input)) }
+}
+
 internal fn Trail.new(domain: Domain) -> Trail { Trail { domain, by_place: Map() } }
 
 // Samples the domain's nearest input to a place. A search runs the user's code only through this,
@@ -39,6 +43,7 @@ internal fn Trail.visit(
   claim @by_place.size == old @by_place.size + measure.calls.size
   claim every measure<F64>(_, _, _) returned sample { identical(sample, result) }
   claim any _, kept in @by_place { identical(kept, result) }
+  claim @by_place.has((old @domain).nearest(place))
   claim every key, kept in old @by_place { identical(@by_place.get(key), some(kept)) }
   claim if (old self).is_faithful(old @domain, function, reference) {
     @is_faithful(old @domain, function, reference)
@@ -51,8 +56,16 @@ internal fn Trail.visit(
   sample
 }
 
-internal fn Trail.sample_at(self, input: F64) -> Sample {
-  @by_place.get(place_of(input)) else panic("the input was tried")
+internal fn Trail.samples_at(self, inputs: [F64]) -> List<Sample> {
+  proved require @has_tried(inputs)
+
+  claim result.size == inputs.size
+  claim every at in 0..inputs.size { identical(result[at].input, inputs[at]) }
+  claim every sample in result {
+    any _, kept in @by_place { identical(sample, kept) }
+  }
+
+  inputs.map(input => @by_place[place_of(input)])
 }
 
 // Returns the samples in order of their inputs.

@@ -2,6 +2,7 @@
 
 import ../../arithmetic/pair { Pair }
 import ../domain { Domain, is_tiled }
+import ../known { lists_known }
 import ../regions { Region, rows_add_up, tabulate_along }
 import ../report {
   NothingJudged, findings_text, gave_same_infinity, is_nearest_same_infinity, known_text,
@@ -61,6 +62,7 @@ pub spec fn MultiReport.is_reproduced_by(
 spec fn MultiReport.shows_only(self, is_allowed: fn(Sample<[F64; n]>) -> Bool) -> Bool {
   is_allowed(@worst_found)
     and (every listed in @worst_inputs { is_allowed(listed) })
+    and (every listed in @known_inputs { is_allowed(listed) })
     and (every table in @tables {
       every region in table { is_allowed(region.worst_found) }
     })
@@ -84,10 +86,23 @@ pub spec fn MultiReport.adds_up(self) -> Bool {
   }
 }
 
-// Says that the bound, the list, the counts and each row of each table are right for these samples.
+// Says that it lists the known inputs, and that none is worse than the bound or its rows.
+pub spec fn MultiReport.answers_for(self, known: [[F64; n]], domains: [Domain; n]) -> Bool {
+  lists_known(@known_inputs, @known_outside, known, input => is_within(input, domains))
+    and every listed in @known_inputs {
+      listed.rank() <= @lower_bound.rank() and every axis in 0..n {
+        every region in @tables[axis] {
+          if region.domain.has(listed.input[axis]) { listed.rank() <= region.worst_found.rank() }
+        }
+      }
+    }
+}
+
+// Says that the bound, the lists, the counts and each table's rows are right for these samples.
 internal spec fn MultiReport.sums_up(self, samples: [Sample<[F64; n]>], worst_count: Size) -> Bool {
   (every sample in samples { not is_listed_before(sample, @worst_found) })
     and lists_worst(@worst_inputs, samples, worst_count)
+    and (every listed in @known_inputs { listed.is_among(samples) })
     and (every axis in 0..n {
       every region in @tables[axis] { region.sums_up(samples, axis) }
     })
@@ -109,6 +124,7 @@ internal fn MultiReport.new(
   proved require is_in_order(samples)
   proved require every axis in 0..n { is_tiled(domains[axis], parts[axis]) }
   proved require every sample in samples { is_within(sample.input, domains) }
+  proved require every listed in known_inputs { listed.is_among(samples) }
 
   claim fails == samples.all(sample => sample.error() is none)
   claim if succeeds { result.shows_only(sample => sample.is_among(samples)) }
@@ -116,6 +132,10 @@ internal fn MultiReport.new(
     every axis in 0..n {
       result.tables[axis].map(region => region.domain) == parts[axis]
     }
+  }
+
+  claim if succeeds {
+    identical(result.known_inputs, old known_inputs) and result.known_outside == known_outside
   }
 
   claim if succeeds { result.sums_up(samples, worst_count) }

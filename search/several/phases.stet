@@ -3,6 +3,7 @@
 import random
 import ../../arithmetic/pair { Pair }
 import ../domain { Domain }
+import ../input { Input }
 import ../known { sift }
 import ../phases { Options }
 import ../report { NothingJudged }
@@ -27,6 +28,17 @@ pub spec fn hides_nothing<n>(report: MultiReport<n>, worst_count: Size) -> Bool 
 pub spec fn judged_nothing<n>() -> Bool {
   any explore<n>(trail, _, _, _, _, _) returned _ {
     every _, sample in trail.by_places { sample.expected.is_nan() }
+  }
+}
+
+// Says that the reference is NaN at each known input that's inside the domains.
+pub spec fn judges_none<n>(
+  reference: pure fn([Pair; n]) -> Pair uses nothing,
+  known: [[F64; n]],
+  domains: [Domain; n],
+) -> Bool {
+  every input in known {
+    if is_within(input, domains) { reference(input.pairs()).high.is_nan() }
   }
 }
 
@@ -79,15 +91,32 @@ fn search<n>(
   claim if succeeds { result.is_reproduced_by(function, reference, domains) }
   claim if succeeds { hides_nothing(result, options.worst_count) } else { judged_nothing<n>() }
   claim if succeeds { result.maps(domains, options.regions) and result.adds_up() }
+  claim if succeeds {
+    result.answers_for(known, domains)
+  } else {
+    judges_none(reference, known, domains)
+  }
 
   (inside, known_outside) = sift(known, input => is_inside(input, domains))
+  prove every input in known {
+    if is_within(input, domains) {
+      any kept in inside { identical(kept, input) }
+    }
+  }
+
   var trail = Trail(domains)
   (surveyed, zeros_skipped) = explore(edit trail, function, reference, domains, options, inside)
 
   // A sample that was taken for one table counts in them all, so the rows are only settled now.
   samples = trail.in_order()
   parts = divide(domains, samples, surveyed, options.regions)
-  listed = inside.map(input => trail.sample_at(input))
+  listed = trail.samples_at(inside)
+  prove every input in known {
+    if is_within(input, domains) {
+      any sample in listed { identical(sample.input, input) }
+    }
+  }
+
   MultiReport(
     samples,
     proof_only(domains),
@@ -110,8 +139,10 @@ fn explore<n>(
   known: [[F64; n]],
 ) -> ([List<Spot>; n], Size) {
   proved require trail.is_faithful(domains, function, reference)
+  proved require every input in known { is_within(input, domains) }
 
   claim trail.is_faithful(domains, function, reference)
+  claim trail.has_tried(known)
   claim before measure<[F64; n]>(_, _, input) { is_within(input, domains) }
 
   // Each run of the user's code adds a sample, so none is dropped and no input is run twice.
@@ -140,23 +171,23 @@ fn explore<n>(
     trail.visit(function, reference, point)
   })
 
-  for input in known {
-    invariant trail.is_faithful(domains, function, reference)
+  for at, input in known {
+    invariant trail.is_faithful(domains, function, reference) and trail.has_tried(known[..at])
 
     trail.visit(function, reference, point_of(input))
   }
 
   close_in(domains, trail.by_places.values(), surveyed, options.neighborhoods, edit rng, point => {
-    invariant trail.is_faithful(domains, function, reference)
+    invariant trail.is_faithful(domains, function, reference) and trail.has_tried(known)
 
     trail.visit(function, reference, point)
   })
 
   for axis in 0..n {
-    invariant trail.is_faithful(domains, function, reference)
+    invariant trail.is_faithful(domains, function, reference) and trail.has_tried(known)
 
     push_borders(domains[axis], trail.by_places.values(), surveyed[axis], axis, point => {
-      invariant trail.is_faithful(domains, function, reference)
+      invariant trail.is_faithful(domains, function, reference) and trail.has_tried(known)
 
       trail.visit(function, reference, point)
     })

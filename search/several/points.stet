@@ -19,6 +19,8 @@ pub spec fn is_within<n>(input: [F64; n], domains: [Domain; n]) -> Bool {
 }
 
 internal fn is_inside<n>(input: [F64; n], domains: [Domain; n]) -> Bool {
+  claim result == is_within(input, domains)
+
   for axis in 0..n {
     if not domains[axis].has(input[axis]) { return false }
   }
@@ -29,6 +31,7 @@ internal fn is_inside<n>(input: [F64; n], domains: [Domain; n]) -> Bool {
 // Returns the input at a point, with any argument that's outside its domain at the nearer end.
 internal fn nearest_input<n>(domains: [Domain; n], point: Point<n>) -> [F64; n] {
   claim is_within(result, domains)
+  claim every axis in 0..n { place_of(result[axis]) == domains[axis].nearest(point[axis]) }
 
   var input = [0.0; n]
   for axis in 0..n { input[axis] = float_at(domains[axis].nearest(point[axis])) }
@@ -36,6 +39,8 @@ internal fn nearest_input<n>(domains: [Domain; n], point: Point<n>) -> [F64; n] 
 }
 
 internal fn point_of<n>(input: [F64; n]) -> Point<n> {
+  claim every axis in 0..n { result[axis] == place_of(input[axis]) }
+
   per_axis(axis => place_of_finite(input[axis]))
 }
 

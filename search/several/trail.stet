@@ -28,6 +28,10 @@ internal spec fn Trail.is_faithful(
   }
 }
 
+internal spec fn Trail.has_tried(self, inputs: [[F64; n]]) -> Bool {
+  every input in inputs { @by_places.has(input.places()) }
+}
+
 internal fn Trail.new(domains: [Domain; n]) -> Trail<n> { Trail { domains, by_places: Map() } }
 
 // Samples the domains' nearest input to a point. A search runs the user's code only through this,
@@ -43,6 +47,7 @@ internal fn Trail.visit(
   claim @by_places.size == old @by_places.size + measure.calls.size
   claim every measure<[F64; n]>(_, _, _) returned sample { identical(sample, result) }
   claim any _, kept in @by_places { identical(kept, result) }
+  claim @by_places.has(nearest_input(old @domains, point).places())
   claim every key, kept in old @by_places { identical(@by_places.get(key), some(kept)) }
   claim if (old self).is_faithful(old @domains, function, reference) {
     @is_faithful(old @domains, function, reference)
@@ -56,8 +61,16 @@ internal fn Trail.visit(
   sample
 }
 
-internal fn Trail.sample_at(self, input: [F64; n]) -> Sample<[F64; n]> {
-  @by_places.get(input.places()) else panic("the input was tried")
+internal fn Trail.samples_at(self, inputs: [[F64; n]]) -> List<Sample<[F64; n]>> {
+  proved require @has_tried(inputs)
+
+  claim result.size == inputs.size
+  claim every at in 0..inputs.size { identical(result[at].input, inputs[at]) }
+  claim every sample in result {
+    any _, kept in @by_places { identical(sample, kept) }
+  }
+
+  inputs.map(input => @by_places.get(input.places()) else panic("callers prove that it was tried"))
 }
 
 // Returns the samples in order of their inputs.
