@@ -2,6 +2,7 @@
 
 ## Open questions about the spec
 - What should happen to a known input that's outside the domain? The ticket says that known inputs are tried, but rule 5 forbids trying that one. For now it's neither tried nor listed, and the report says how many were left out. The search doesn't fail, so one list can serve a closer look at a single row.
+- Is it all right that reports have two more fields? The ticket wants the list in the report, and old programs to build. One that takes a whole report apart, with a pattern that names every field and has no `..`, now has to name `known_inputs` and `known_outside` too.
 
 ## Rules that must always hold
 1. An error is the exact number of steps from my result to the rounded reference, and it's 0 only if they're equal.

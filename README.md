@@ -47,6 +47,7 @@ An error is the number of steps, from one float to the next, between the result 
 |-|-|
 | `lower_bound` | The worst `Error` found: `:steps(n)`, `:nan_for_infinity` or `:non_finite`. Compare errors by their `rank()`. |
 | `worst_found`, `worst_inputs` | The worst `Sample`, and the worst few. Each has `input`, `actual`, `expected` and `error()`. |
+| `known_inputs`, `known_outside` | The `Sample` at each [known input](#known-inputs), and how many were skipped for being outside the domain. |
 | `regions` | The table. Each `Region` has `domain`, `worst_found`, `grade()`, `tried` and `unjudged`. Search its domain again for a closer look. |
 | `tried`, `unjudged`, `zeros_skipped` | How much the search covered. |
 | `same_infinity`, `nearest_same_infinity` | How many of the tried inputs gave the same infinity in both functions, and the `Sample` among them that's nearest to zero, or none. Of two that are equally near, it's the negative one. |
@@ -133,6 +134,45 @@ Keep two limits in mind:
 - **A fault along a diagonal makes every row look bad.** x² - y² only cancels where x is near y, but any x has such a y, so each table is one bad row. The worst inputs show what they have in common. Search again with one argument fixed to see the fault's width.
 - **A search in more dimensions is thinner.** 30,000 samples are about 170 each way for two arguments, and 13 for four, so it's likelier to miss a small fault. Borders needn't be exact either. Bad inputs that are scattered along a stretch make one bad row, which can take in a good stretch that's narrow. If only a few dozen were found, a good row may be left between two of them. Raise `samples`, or search a row's domain again.
 
+## Known inputs
+A search won't meet one bad input by luck. If you have some from bug reports or earlier searches, pass them as `known`, which comes after the options:
+
+```stet
+import numerics/lostdigits { Domain }
+
+fn formula(x: F64) -> F64 { if x == 0.7 { F64.nan() } else { x } }
+
+fn main() {
+  report = lostdigits.search(formula, x => x, Domain(0.0, 1.0), known: [0.7, 0.1, 2.0])
+  Console.print("{report}")
+
+  // A program can read the list too.
+  for sample in report.known_inputs {
+    if sample.error() != :steps(0) { Console.print("Not fixed: {sample.input}") }
+  }
+}
+```
+
+That prints the following, with a few lines left out:
+
+```
+Worst error: at least a non-finite result where the reference is finite
+The search skipped 1 known input outside the domain.
+
+Known inputs:
+  at 0.7, got NaN for 0.7 (non-finite)
+  at 0.1, got 0.1 for 0.1 (0 steps)
+
+Not fixed: 0.7
+```
+
+With several arguments, each input is an array, as in `known: [[0.1, 10.0], [0.7, -0.0]]`.
+- They're tried on top of what the options ask for, even if those are all 0, and count like any other tried input. The search may close in around a bad one, which uses one of `Options.neighborhoods`.
+- `known_inputs` lists them in your order, even the accurate and unjudged ones, and `worst_count` doesn't shorten it. One that you give twice is listed where it first came. -0.0 and 0.0 are different inputs.
+- **One that's outside the domain is neither tried nor listed,** since your function is never called there. That takes in a NaN, an infinity, and -0.0 if the domain starts at 0.0. The report says how many there were, and `known_outside` is 0 if none was skipped.
+
+A list of 100,000 added under 0.1 seconds to a cheap formula's search, or 0.5 with four arguments.
+
 ## Writing a reference
 A `Pair` is the sum of two floats, and has about 32 digits. It has `add`, `sub`, `mul`, `div`, `neg`, `abs`, `sqrt`, `powi`, `pow`, `exp`, `expm1`, `ln`, `log1p`, `sin`, `cos`, `tan`, `atan`, `rounded`, comparisons and `Pair.pi()`. To use a reference of another kind, pass `x => Pair(other(x.rounded()))`.
 
@@ -158,7 +198,9 @@ About `search` and `measure`, with any number of arguments:
 - A table never has more rows than `Options.regions`. That a row can always give way is checked at run time.
 - The step that chooses the borders keeps their number if the table fits, and otherwise leaves it at most one row short. That each border it chooses reaches the table is only tested.
 - `same_infinity` is the exact count of the samples where both functions gave the same infinity. `nearest_same_infinity` is the one of those that's nearest to zero, or the lowest input of a tie, and is none just when the count is 0.
-- A search fails with `NothingJudged` just when the reference was NaN for every sample.
+- Each known input that's inside the domain is among the samples. `known_inputs` has just those, once each and in the order in which they were first given, and `known_outside` counts the other ones exactly.
+- No listed known input has a worse error than `lower_bound`, or than any row that holds it.
+- A search fails with `NothingJudged` just when the reference was NaN for every sample, so never if a known input in the domain can be judged.
 - No index or integer sum in the package goes out of range, apart from one sum that's checked at run time.
 
 Where those proofs stop:
@@ -175,5 +217,6 @@ Sixteen assumptions are checked on every call, and would panic if they were fals
 - Where a search looks, that it finds the faults that the tests plant, and that a seed repeats its report.
 - Where the borders between rows fall, which rows give way (against a plain model), that cutting down only joins rows, that a row has the grade of its worst sample, `zeros_skipped`, and the printed text, including the line about infinities. test/paste.sh checks that a printed input is the same float when it's pasted into a program.
 - With several arguments: that small domains are tried in full, that scattered bad inputs make one row, and that the defaults take two seconds at most, which test/two_seconds.sh measures.
+- That a search closes in around a bad known input, how the list prints, and that 100,000 of them add two seconds at most, which test/many_known.sh measures.
 - That the examples above print what's shown, which test/readme.sh checks.
 - That cutting down a table of over 100,000 rows adds little to a search's time, which test/many_rows.sh measures.
