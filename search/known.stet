@@ -45,6 +45,7 @@ fn without_repeats<In: Input>(inputs: [In]) -> List<In> {
 
   var seen = Set<In.Places>(), kept = List<In>()
   for at, input in inputs {
+    // What's kept is right for the inputs so far, and `seen` has just their places.
     invariant identical(kept, firsts(inputs[..at]))
     invariant every earlier in inputs[..at] { seen.has(earlier.places()) }
     invariant every places in seen {

@@ -50,6 +50,8 @@ pub fn search(
   known: [F64],
 ) -> Report fails NothingJudged {
   (inside, known_outside) = sift(known, input => domain.has(input))
+
+  // These two steps are for the claim in lostdigits.stet that a failure hides no known input.
   prove every input in known {
     if domain.has(input) {
       any kept in inside { identical(kept, input) }
