@@ -188,28 +188,29 @@ About errors:
 - A result counts as non-finite just when it's NaN or infinite and the reference is finite, and that outranks every other error. A NaN for an infinity comes next.
 - An error's grade matches its size, and a worse error never gets a better grade.
 
-About `search` and `measure`, with any number of arguments:
+About `search` and `measure`, with one to four arguments. A *sample* is an input that was tried, with what both functions gave there.
 - A search only takes samples with each argument inside its domain, and never samples an input twice.
 - Each sample in a report, or from `measure`, is what the two functions give at its input, bit for bit. `measure` keeps the input that it's given, even -0.0.
 - A report is built from every sample that was taken. None has an error above `lower_bound`, which is the error of `worst_found`, and `tried` and `unjudged` count them exactly.
 - `worst_inputs` has the worst `worst_count` of the judged samples, from the worst down. Of equal errors, the lowest input comes first.
 - A table's rows cover its argument's domain in order, with no gap or overlap. Each shows the worst sample that was taken in it, or the lowest input of a tie, and counts its samples exactly.
 - With several arguments, each table's counts add up to the report's, and its worst row shows the report's worst error.
-- A table never has more rows than `Options.regions`. That a row can always give way is checked at run time.
-- The step that chooses the borders keeps their number if the table fits, and otherwise leaves it at most one row short. That each border it chooses reaches the table is only tested.
+- A table never has more rows than `Options.regions`. That it can always be cut down that far is checked at run time.
+- Cutting down drops no row if they all fit, and otherwise stops at the limit or one row short of it. That the report shows every row that's left is only tested.
 - `same_infinity` is the exact count of the samples where both functions gave the same infinity. `nearest_same_infinity` is the one of those that's nearest to zero, or the lowest input of a tie, and is none just when the count is 0.
-- Each known input that's inside the domain is among the samples. `known_inputs` has just those, once each and in the order in which they were first given, and `known_outside` counts the other ones exactly.
+- Each known input that's inside the domain is among the samples. `known_inputs` has just those, once each and in the order in which they were first given, and `known_outside` counts the other ones, also once each.
 - No listed known input has a worse error than `lower_bound`, or than any row that holds it.
 - A search fails with `NothingJudged` just when the reference was NaN for every sample, so never if a known input in the domain can be judged.
 - No index or integer sum in the package goes out of range, apart from one sum that's checked at run time.
 
 Where those proofs stop:
-- The claims about a search are checked with the functions that the demos pass to it, and assume that those return.
+- The rules about `search` and `measure` are proved for the demos' functions, assuming that those return. Your functions go through the same code, but the proofs don't cover them.
 - They're about samples. That the package calls your functions in no other way is only tested.
 - They don't say that a search ends or has enough memory, or that it finds the worst error there is.
+- They don't compare one search with another. Adding known inputs can make a search miss an error that it found without them. With one argument, so can lowering `Options.regions`.
 
 ## What's checked at run time
-Sixteen assumptions are checked on every call, and would panic if they were false: that the borders rise, that each row and each neighborhood has a sample, that an overfull table has a row that can give way, five about the samples of a search of several arguments, and seven about the big integers that reduce an angle. So is the sum that gives a place in `spread`.
+Seventeen assumptions are checked on every call, and would panic if they were false: that the borders rise, that each row and each neighborhood has a sample, that an overfull table has a row that can give way, six about the samples of a search of several arguments, and seven about the big integers that reduce an angle. So is the sum that gives a place in `spread`.
 
 ## What's only tested
 - The pair arithmetic. One `+`, `-`, `*`, `/` or square root rounds as the processor's does. Each function is compared, at all magnitudes, with a 320-bit model that shares no code with it. It has to round correctly away from a tie, and be right to 101 bits or more, or 92 for `pow` and `powi`. Most are also compared with known values, and with std's by searching all floats.
