@@ -4,14 +4,11 @@ import lostdigits { Domain, Grade, Options, Pair, Report, search }
 import math { pi }
 import random
 
+fn versine_in_pairs(x: Pair) -> Pair { x.div(Pair(2.0)).sin().powi(2).mul(Pair(2.0)) }
+
 // This collapses at every multiple of 2π, and is accurate halfway between them.
 fn search_versine(options: Options) -> Report {
-  search(
-    x => 1.0 - x.cos(),
-    x => x.div(Pair(2.0)).sin().powi(2).mul(Pair(2.0)),
-    Domain(0.0, 100.0),
-    options,
-  )
+  search(x => 1.0 - x.cos(), versine_in_pairs, Domain(0.0, 100.0), options)
 }
 
 fn grade_at(report: Report, input: F64) -> Grade? {
@@ -110,5 +107,30 @@ test "narrow rows give way to the milder of their worse neighbors, until the tab
   whole = table_of(stretches, 50)
   for limit in 11..=whole.size {
     expect table_of(stretches, limit) == plainly_cut_down(whole, limit)
+  }
+}
+
+// It switches to a stable form just past the collapse at 30π, and misses the case at the switch.
+fn switched_versine(x: F64) -> F64 {
+  if x < 94.25 {
+    1.0 - x.cos()
+  } else if x > 94.25 {
+    2.0 * (x / 2.0).sin().powi(2)
+  } else {
+    F64.nan()
+  }
+}
+
+test "a shorter table doesn't hide a NaN at a border that it drops" {
+  found = [11, 40, 200].map(regions => {
+    search(switched_versine, versine_in_pairs, Domain(0.0, 100.0), Options { regions })
+  })
+
+  expect 10 <= found[0].regions.size <= 11
+  for report in found {
+    expect report.lower_bound == :non_finite and report.worst_found.input == 94.25
+    expect grade_at(report, 94.25) == :non_finite
+    expect report.tried == found[0].tried
+    expect "{report.worst_inputs}" == "{found[0].worst_inputs}"
   }
 }
