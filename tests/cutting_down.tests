@@ -134,3 +134,33 @@ test "a shorter table doesn't hide a NaN at a border that it drops" {
     expect "{report.worst_inputs}" == "{found[0].worst_inputs}"
   }
 }
+
+// Every other stretch between the switches is bad, and each switch is a case that was missed.
+fn with_switches(x: F64, switches: [F64]) -> F64 {
+  passed = switches.partition_point(switch => switch < x)
+  if switches.get(passed) == x { return -x * F64(passed) }
+  if passed % 2 == 0 { x } else { x * 1.001 }
+}
+
+test "up to 200 rows, the limit changes nothing in a report but its table" (seed: Int) {
+  var rng = random.new(seed)
+  switches = List.filled_by(rng.between(12, 60), _ => 1.1 + rng.float() * 0.8).sorted()
+  known = List.filled_by(rng.below(3), _ => 1.1 + rng.float() * 0.8)
+  findings = [rng.between(11, 20), rng.between(21, 199), 200].map(regions => {
+    options = Options { samples: 3_000, neighborhoods: 1, worst_count: 60, regions, seed }
+    report = search(x => with_switches(x, switches), x => x, Domain(1.1, 1.9), options, known)
+    copy "{report}".cut_text("\nfrom ").0
+  })
+
+  expect findings[0] == findings[2] and findings[1] == findings[2]
+}
+
+test "if even 200 rows are too few, only a higher limit tries more" {
+  switches = List.filled_by(300, at => 1.1 + F64(at + 1) * 0.0026)
+  tried = [11, 199, 200, 1_000].map(regions => {
+    options = Options { neighborhoods: 0, regions }
+    search(x => with_switches(x, switches), x => x, Domain(1.1, 1.9), options).tried
+  })
+
+  expect tried[0] == tried[2] and tried[1] == tried[2] and tried[2] < tried[3]
+}
