@@ -18,6 +18,7 @@
 11. Every table accounts for every input that was tried. Its counts add up to the report's, and its worst row shows the report's worst error.
 12. Each known input that's inside the domain is tried, whatever the options are, and listed once, where I first gave it.
 13. The report's worst error is never milder than that of a known input that it lists, and neither is any row that holds that input.
+14. Up to 200 rows, the limit on rows never changes what a search finds.
 
 ## Other rules
 - A function has one to four F64 arguments, and F32 isn't supported. Every rule holds for any number of them, unless it says otherwise.
@@ -37,7 +38,7 @@
 - A row's grade is that of its worst error: under 10 steps, from 10, from 10^8, from 10^15 (which takes in a NaN for an infinity), or non-finite.
 - With one argument, a very bad input that's met while finding a border sets the grade of its whole row.
 - A short stretch of better inputs between two bad ones is shown as part of the bad row. A short stretch of unjudged inputs joins the row around it, even an accurate one, and is counted in its `unjudged`. A bad input is never shown in a better row.
-- When a table is cut down, the first and last rows can give way like any other, and every grade is worse than "unjudged". Of equally wide rows, the one with the lowest inputs gives way first. A joined row is as wide as its parts together, and may give way again. The borders that are left don't move. With one argument, those that are dropped aren't searched for, so a table that's cut down comes from fewer inputs. With several, the limit doesn't change what's tried.
+- When a table is cut down, the first and last rows can give way like any other, and every grade is worse than "unjudged". Of equally wide rows, the one with the lowest inputs gives way first. A joined row is as wide as its parts together, and may give way again. The borders that are left don't move.
 - Each end of a stretch where the reference is zero or NaN counts as a zero. So does a pole or a jump where its sign changes.
 - Zeros are looked for once. One that the first samples don't hint at isn't counted in `zeros_skipped`.
 - Any dip of the reference toward zero is a possible zero, and counts toward `Options.zeros` and `zeros_skipped`.

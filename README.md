@@ -54,6 +54,8 @@ An error is the number of steps, from one float to the next, between the result 
 
 If the table would have more rows than `Options.regions`, the narrowest give way first. A row gives way by joining a worse neighbor, the milder one if both are worse. That stops as soon as the table fits, so it then has as many rows as the limit, or one fewer. Width is counted in the samples of step 1 below, and not in units.
 
+All limits up to 200 try the same inputs, so their reports differ only in the table. With one argument, a higher limit may try more, since it has more borders to find.
+
 ## How it searches
 1. It spreads samples over every magnitude and over the domain's width, and tries the inputs near zero, the domain's ends and each power of two.
 2. It finds where the reference crosses or touches zero, or starts or stops being zero or NaN, and tries the inputs around there. It looks only once, so of two zeros with no sample between them, it may find only one.
@@ -207,7 +209,7 @@ Where those proofs stop:
 - The rules about `search` and `measure` are proved for the demos' functions, assuming that those return. Your functions go through the same code, but the proofs don't cover them.
 - They're about samples. That the package calls your functions in no other way is only tested.
 - They don't say that a search ends or has enough memory, or that it finds the worst error there is.
-- They don't compare one search with another. Adding known inputs can make a search miss an error that it found without them. With one argument, so can lowering `Options.regions`.
+- They don't compare one search with another. Adding known inputs can make a search miss an error that it found without them.
 
 ## What's checked at run time
 Seventeen assumptions are checked on every call, and would panic if they were false: that the borders rise, that each row and each neighborhood has a sample, that an overfull table has a row that can give way, six about the samples of a search of several arguments, and seven about the big integers that reduce an angle. So is the sum that gives a place in `spread`.
@@ -216,6 +218,7 @@ Seventeen assumptions are checked on every call, and would panic if they were fa
 - The pair arithmetic. One `+`, `-`, `*`, `/` or square root rounds as the processor's does. Each function is compared, at all magnitudes, with a 320-bit model that shares no code with it. It has to round correctly away from a tie, and be right to 101 bits or more, or 92 for `pow` and `powi`. Most are also compared with known values, and with std's by searching all floats.
 - That a search calls each function once for each input, which test/calls.sh counts, and that a domain which starts at 0.0 leaves out -0.0.
 - Where a search looks, that it finds the faults that the tests plant, and that a seed repeats its report.
+- That limits of up to 200 rows all try the same inputs.
 - Where the borders between rows fall, which rows give way (against a plain model), that cutting down only joins rows, that a row has the grade of its worst sample, `zeros_skipped`, and the printed text, including the line about infinities. test/paste.sh checks that a printed input is the same float when it's pasted into a program.
 - With several arguments: that small domains are tried in full, that scattered bad inputs make one row, and that the defaults take two seconds at most, which test/two_seconds.sh measures.
 - That a search closes in around a bad known input, how the list prints, and that 100,000 of them add two seconds at most, which test/many_known.sh measures.

@@ -19,6 +19,10 @@ pub table Grade | label: Str {
 // This leaves room for one peak with all six grades on both sides.
 pub type RegionLimit = Int where it >= 11
 
+// A search looks for the borders of this many rows even if the limit is lower, so that a shorter
+// table comes from the same inputs.
+internal const searched_rows = 200
+
 // Rounding errors are noisy, so this many better samples in a row may be no more than luck.
 internal const lucky_streak = 32
 
@@ -87,20 +91,29 @@ internal fn find_borders(
 ) -> List<Int> {
   claim result.size < limit
 
-  var borders = List<Int>()
-  for gap in gaps_between_rows(samples, surveyed, limit) {
-    // An input between the two samples goes to the worse side, unless it's as good as the better.
-    better = min(Int(gap.before), Int(gap.after))
-    borders.push(bisect(gap.low, gap.high, place => {
-      (Int(grade_of(visit(place))) <= better) == (Int(gap.before) == better)
-    }))
+  marks = smoothed(samples.map(sample => mark_of(sample, surveyed)))
+
+  // A fault often sits right at a border, so those that a shorter table drops are searched for too.
+  if limit < searched_rows {
+    for gap in gaps_between_rows(samples, marks, searched_rows) { _ = border_in(gap, visit) }
   }
 
+  var borders = List<Int>()
+  for gap in gaps_between_rows(samples, marks, limit) { borders.push(border_in(gap, visit)) }
   borders
 }
 
-fn gaps_between_rows(samples: [Sample], surveyed: [Sample], limit: RegionLimit) -> List<Gap> {
-  marks = smoothed(samples.map(sample => mark_of(sample, surveyed)))
+// An input between the two samples goes to the worse side, unless it's as good as the better.
+fn border_in(gap: Gap, visit: fn(i128) -> Sample) -> Int {
+  better = min(Int(gap.before), Int(gap.after))
+  bisect(gap.low, gap.high, place => {
+    (Int(grade_of(visit(place))) <= better) == (Int(gap.before) == better)
+  })
+}
+
+fn gaps_between_rows(samples: [Sample], marks: [Mark], limit: RegionLimit) -> List<Gap> {
+  require marks.size == samples.size
+
   row_starts(marks, limit).map(at => Gap {
     low: samples[at - 1].place(),
     high: samples[at].place(),

@@ -24,7 +24,8 @@ pub data Options {
   neighborhoods: Size = 100,
   // How many of the worst inputs to list.
   worst_count: Size = 5,
-  // The most rows in each table. The narrowest rows join worse neighbors to make it fit.
+  // The most rows in each table. The narrowest rows join worse neighbors to make it fit. Up to 200,
+  // it doesn't change which inputs are tried.
   regions: RegionLimit = 40,
   // The same seed always gives the same report.
   seed: Int = 0,

@@ -1,6 +1,6 @@
 // Divides each argument's domain into the rows of its table.
 
-import ../borders { Grade, Mark, RegionLimit, grade_of, row_starts }
+import ../borders { Grade, Mark, RegionLimit, grade_of, row_starts, searched_rows }
 import ../domain { Domain, bisect, is_tiled }
 import ../sample { Sample }
 import ./points { Point, moved, point_of }
@@ -8,10 +8,6 @@ import ./profile { Spot, profile }
 import ./valleys { filled, narrow_width }
 
 must only panic explicitly
-
-// The borders of at most this many rows of a table are pushed out. It doesn't depend on the user's
-// limit, so that the borders which a lower limit keeps don't move.
-const most_pushed = 200
 
 // The worse sample at a border, the grade across it, and places that lead to the far end of that
 // row.
@@ -39,7 +35,7 @@ internal fn push_borders<n>(
 
 fn pushes(spots: [Spot], surveyed: [Spot]) -> List<Push> {
   marks = marks_of(spots, surveyed)
-  starts = row_starts(marks, most_pushed)
+  starts = row_starts(marks, searched_rows)
   var found = List<Push>()
   for index, at in starts {
     (rim, near, far) = if is_rising(marks, at) {
