@@ -173,3 +173,23 @@ test "if every known input is outside, the report only says how many different o
   expect report.known_outside == 3 and without.known_outside == 0
   expect "{report}" == "{without}".replace("\nWorst inputs", "{line}\n\nWorst inputs")
 }
+
+// The slope of ln from 7.3 to x, which is NaN at 7.3. It has an old bug at each large whole number.
+fn slope(x: F64) -> F64 {
+  if x >= 100.0 and x == x.floor() { 0.0 } else { (x.ln() - 7.3.ln()) / (x - 7.3) }
+}
+
+fn precise_slope(x: Pair) -> Pair {
+  start = Pair(7.3)
+  if x == start { Pair(1.0).div(x) } else { x.div(start).ln().div(x.sub(start)) }
+}
+
+test "a list of old bugs doesn't hide a worse new one" {
+  (domain, options) = (Domain(1.0, 1e6), Options { seed: each(0..10) })
+  old_bugs = List.filled_by(100, at => F64(at + 1) * 5_000.0)
+  report = search(slope, precise_slope, domain, options, old_bugs)
+  expect report.lower_bound == :non_finite and report.worst_found.input == 7.3
+  expect grade_at(report, 7.3) == :non_finite
+  expect report.known_inputs.map(sample => sample.input) == old_bugs
+  expect report.tried >= search(slope, precise_slope, domain, options).tried
+}
