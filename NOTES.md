@@ -1,8 +1,7 @@
 # Notes
 
 ## Open questions about the spec
-- What should happen to a known input that's outside the domain? The ticket says that known inputs are tried, but rule 5 forbids trying that one. For now it's neither tried nor listed, and the report says how many were left out. The search doesn't fail, so one list can serve a closer look at a single row.
-- Is it all right that reports have two more fields? The ticket wants the list in the report, and old programs to build. One that takes a whole report apart, with a pattern that names every field and has no `..`, now has to name `known_inputs` and `known_outside` too.
+None.
 
 ## Rules that must always hold
 1. An error is the exact number of steps from my result to the rounded reference, and it's 0 only if they're equal.
@@ -19,6 +18,7 @@
 12. Each known input that's inside the domain is tried, whatever the options are, and listed once, where I first gave it.
 13. The report's worst error is never milder than that of a known input that it lists, and neither is any row that holds that input.
 14. Up to 200 rows, the limit on rows never changes what a search finds.
+15. A list of known inputs never makes a search find less. It tries every input that it would without the list, so its worst error is never milder.
 
 ## Other rules
 - A function has one to four F64 arguments, and F32 isn't supported. Every rule holds for any number of them, unless it says otherwise.
@@ -46,6 +46,7 @@
 - If there are more possible zeros than the limit, or than an argument's share of it, half of those followed are the nearest in size to 1. The rest are changes of sign, chosen at random, and then the deepest dips.
 - A known input counts like any other tried input, and only once if the search meets it too. Accurate and unjudged ones are listed, and `worst_count` doesn't shorten the list.
 - A known input is outside if any argument is outside its domain, as a NaN or an infinity always is. One that's given twice counts once in `known_outside`. A search that fails with `NothingJudged` has no report, so it lists and counts nothing.
-- Known inputs don't hint at zeros, and add nothing to a row's width. Their neighborhoods compete with the others for `Options.neighborhoods`, so a list can change where the search closes in.
+- Known inputs don't hint at zeros, and add nothing to a row's width. Each one with an error of a step or more is a neighborhood of its own, unless it's non-finite and so can't get worse. If there are too many, half of those chosen have the largest errors, and the rest stand out most.
+- If a list adds any input, the borders are found again from all of the samples. So a very bad input that set the grade of a whole row may then get a row of its own.
 - The list prints between the worst inputs and the tables, under `Known inputs:`, unless it's empty.
 - 100,000 known inputs add two seconds at most to a search of a cheap formula.

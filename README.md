@@ -68,7 +68,7 @@ A domain is `Domain(low, high)`, with finite ends that it includes, or `Domain.a
 |-|-|-|
 | `samples` | 30,000 | Inputs to spread in step 1. A domain with no more floats than this is tried in full. |
 | `zeros` | 200 | The most zeros to follow. |
-| `neighborhoods` | 100 | The most neighborhoods to close in on. |
+| `neighborhoods` | 100 | The most neighborhoods to close in on, besides as many around known inputs. |
 | `worst_count` | 5 | How many inputs to list. |
 | `regions` | 40 | The most rows in the table, which can't be set below 11. |
 | `seed` | 0 | The same seed gives the same report. |
@@ -169,7 +169,8 @@ Not fixed: 0.7
 ```
 
 With several arguments, each input is an array, as in `known: [[0.1, 10.0], [0.7, -0.0]]`.
-- They're tried on top of what the options ask for, even if those are all 0, and count like any other tried input. The search may close in around a bad one, which uses one of `Options.neighborhoods`.
+- They're tried on top of what the options ask for, even if those are all 0, and count like any other tried input. A search with a list tries every input that it tries without one.
+- The search closes in around the bad ones too. They have an allowance of their own, which is as large as `Options.neighborhoods`.
 - `known_inputs` lists them in your order, even the accurate and unjudged ones, and `worst_count` doesn't shorten it. One that you give twice is listed where it first came. -0.0 and 0.0 are different inputs.
 - **One that's outside the domain is neither tried nor listed,** since your function is never called there. That takes in a NaN, an infinity, and -0.0 if the domain starts at 0.0. The report says how many there were, and `known_outside` is 0 if none was skipped.
 
@@ -209,7 +210,7 @@ Where those proofs stop:
 - The rules about `search` and `measure` are proved for the demos' functions, assuming that those return. Your functions go through the same code, but the proofs don't cover them.
 - They're about samples. That the package calls your functions in no other way is only tested.
 - They don't say that a search ends or has enough memory, or that it finds the worst error there is.
-- They don't compare one search with another. Adding known inputs can make a search miss an error that it found without them.
+- They don't compare one search with another.
 
 ## What's checked at run time
 Seventeen assumptions are checked on every call, and would panic if they were false: that the borders rise, that each row and each neighborhood has a sample, that an overfull table has a row that can give way, six about the samples of a search of several arguments, and seven about the big integers that reduce an angle. So is the sum that gives a place in `spread`.
@@ -218,7 +219,7 @@ Seventeen assumptions are checked on every call, and would panic if they were fa
 - The pair arithmetic. One `+`, `-`, `*`, `/` or square root rounds as the processor's does. Each function is compared, at all magnitudes, with a 320-bit model that shares no code with it. It has to round correctly away from a tie, and be right to 101 bits or more, or 92 for `pow` and `powi`. Most are also compared with known values, and with std's by searching all floats.
 - That a search calls each function once for each input, which test/calls.sh counts, and that a domain which starts at 0.0 leaves out -0.0.
 - Where a search looks, that it finds the faults that the tests plant, and that a seed repeats its report.
-- That limits of up to 200 rows all try the same inputs.
+- That limits of up to 200 rows all try the same inputs, and that a list of known inputs only adds to those tried.
 - Where the borders between rows fall, which rows give way (against a plain model), that cutting down only joins rows, that a row has the grade of its worst sample, `zeros_skipped`, and the printed text, including the line about infinities. test/paste.sh checks that a printed input is the same float when it's pasted into a program.
 - With several arguments: that small domains are tried in full, that scattered bad inputs make one row, and that the defaults take two seconds at most, which test/two_seconds.sh measures.
 - That a search closes in around a bad known input, how the list prints, and that 100,000 of them add two seconds at most, which test/many_known.sh measures.

@@ -9,42 +9,63 @@ must only panic explicitly
 internal const neighborhood_size = 32
 const samples_per_round = 8
 
-// A run of consecutive samples.
+// A sample to climb from, in a run of consecutive samples.
 internal data Neighborhood<In: Plain = F64, Radius: Plain = u64> {
   worst: Sample<In>,
   // How far the run reaches from that sample, in places, for each argument.
   radius: Radius,
-  // The worst error as a multiple of the median one.
+  // Its error as a multiple of the run's median one.
   prominence: F64,
 }
 
 // Climbs from up to `limit` neighborhoods of the samples, which must be in order of input.
 internal fn close_in(samples: [Sample], limit: Size, edit rng: Rng, visit: fn(i128) -> Sample) {
-  for start in chosen(neighborhoods(samples), limit) { climb(start, edit rng, visit) }
+  for start in chosen(neighborhoods(samples, worst_in), limit) { climb(start, edit rng, visit) }
 }
 
-fn neighborhoods(samples: [Sample]) -> List<Neighborhood> {
+// Climbs from up to `limit` of the known inputs.
+internal fn close_in_on_known(
+  known: [Sample],
+  surveyed: [Sample],
+  limit: Size,
+  edit rng: Rng,
+  visit: fn(i128) -> Sample,
+) {
+  if known.is_empty() { return }
+  places = Set.of(known.map(sample => sample.place()))
+  var samples = surveyed.filter(sample => not places.has(sample.place())) + known
+  samples.sort_by_int(sample => sample.place())
+  found = neighborhoods(samples, run => run.filter(sample => places.has(sample.place())))
+  for start in chosen(found, limit) { climb(start, edit rng, visit) }
+}
+
+fn neighborhoods(samples: [Sample], starts_in: fn([Sample]) -> List<Sample>) -> List<Neighborhood> {
   var found = List<Neighborhood>()
   for start in 0..samples.size by neighborhood_size {
     run = samples[start..min(start + neighborhood_size, samples.size)]
-    (worst, prominence) = rated(run) else continue
-
-    // The peak may lie just outside the run, so the radius takes in one more sample on each side.
-    below = worst.distance_to(samples[max(start - 1, 0)])
-    above = worst.distance_to(samples[min(start + run.size, samples.size - 1)])
-    found.push(Neighborhood { worst, radius: max(below, above), prominence })
+    for (worst, prominence) in rated(starts_in(run), run) {
+      // The peak may lie just outside the run, so the radius takes in one more sample on each side.
+      below = worst.distance_to(samples[max(start - 1, 0)])
+      above = worst.distance_to(samples[min(start + run.size, samples.size - 1)])
+      found.push(Neighborhood { worst, radius: max(below, above), prominence })
+    }
   }
 
   found
 }
 
-// Returns a run's worst sample and its prominence, or none if it has no error to follow, or one
-// that can't get any worse.
-internal fn rated<In: Plain>(run: [Sample<In>]) -> (Sample<In>, F64)? {
-  worst = run.max_by(sample => sample.rank()) else panic("a run isn't empty")
-  if worst.rank() <= 0 or worst.error() == :non_finite { return none }
-  median = run.map(sample => sample.rank()).sorted()[run.size / 2]
-  (worst, F64(worst.rank()) / (F64(median) + 2.0))
+internal fn worst_in<In: Plain>(run: [Sample<In>]) -> List<Sample<In>> {
+  [run.max_by(sample => sample.rank()) else panic("a run isn't empty")]
+}
+
+// Returns each of the starts with its prominence in the run, unless it has no error to follow, or
+// one that can't get any worse.
+internal fn rated<In: Plain>(starts: [Sample<In>], run: [Sample<In>]) -> List<(Sample<In>, F64)> {
+  bad = starts.filter(start => start.rank() > 0 and start.error() != :non_finite)
+  if bad.is_empty() { return [] }
+  median =
+    run.map(sample => sample.rank()).sorted().get(run.size / 2) else panic("a run isn't empty")
+  bad.map(start => (start, F64(start.rank()) / (F64(median) + 2.0)))
 }
 
 // Half of the limit goes to the largest errors. The rest goes to those that stand out most from

@@ -3,7 +3,7 @@
 import random
 import ../arithmetic/pair { Pair }
 import ./borders { RegionLimit, find_borders }
-import ./closing_in { close_in }
+import ./closing_in { close_in, close_in_on_known }
 import ./domain { Domain, place_of }
 import ./known { sift }
 import ./report { NothingJudged, Report }
@@ -20,7 +20,7 @@ pub data Options {
   // The most zeros of the reference to find and look around. Each takes about 300 more inputs.
   zeros: Size = 200,
   // The most bad neighborhoods to close in on. Each takes up to 900 more inputs, or a few
-  // thousand with several arguments.
+  // thousand with several arguments. As many again may be around known inputs.
   neighborhoods: Size = 100,
   // How many of the worst inputs to list.
   worst_count: Size = 5,
@@ -106,24 +106,39 @@ fn explore(
     trail.visit(function, reference, place)
   })
 
-  // These stay out of the survey, where a crowd of them would look like a wide stretch.
+  close_in(trail.in_order(), options.neighborhoods, edit rng, place => {
+    invariant trail.is_faithful(domain, function, reference)
+
+    trail.visit(function, reference, place)
+  })
+
+  var borders = find_borders(trail.in_order(), surveyed, options.regions, place => {
+    invariant trail.is_faithful(domain, function, reference)
+
+    trail.visit(function, reference, place)
+  })
+
+  // The known inputs come last, so that they can't change where the rest of the search looks.
+  tried_without = trail.by_place.size
   for at, input in known {
     invariant trail.is_faithful(domain, function, reference) and trail.has_tried(known[..at])
 
     trail.visit(function, reference, place_of(input))
   }
 
-  close_in(trail.in_order(), options.neighborhoods, edit rng, place => {
+  close_in_on_known(trail.samples_at(known), surveyed, options.neighborhoods, edit rng, place => {
     invariant trail.is_faithful(domain, function, reference) and trail.has_tried(known)
 
     trail.visit(function, reference, place)
   })
 
-  borders = find_borders(trail.in_order(), surveyed, options.regions, place => {
-    invariant trail.is_faithful(domain, function, reference) and trail.has_tried(known)
+  if trail.by_place.size > tried_without {
+    borders = find_borders(trail.in_order(), surveyed, options.regions, place => {
+      invariant trail.is_faithful(domain, function, reference) and trail.has_tried(known)
 
-    trail.visit(function, reference, place)
-  })
+      trail.visit(function, reference, place)
+    })
+  }
 
   (borders, zeros_skipped)
 }

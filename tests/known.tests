@@ -193,3 +193,43 @@ test "a list of old bugs doesn't hide a worse new one" {
   expect report.known_inputs.map(sample => sample.input) == old_bugs
   expect report.tried >= search(slope, precise_slope, domain, options).tried
 }
+
+// The peak at each whole number is 1,000 steps high, and a step lower for each billion floats.
+fn peaks(x: F64) -> F64 {
+  distance = (Int(x.bits()) - Int(x.round().bits())).abs() / 1_000_000_000
+  F64.from_bits(x.bits() + u64(max(1_000 - distance, 0)))
+}
+
+test "as many known inputs are closed in on as the limit on neighborhoods, and no more" {
+  neighborhoods = each(0, 3, 6, 100)
+  known = [9.0005, 10.0005, 11.0005, 12.0005, 13.0005, 14.0005]
+  options = Options { samples: 3_000, neighborhoods, worst_count: 100_000 }
+
+  // The search's own neighborhoods go to the far larger errors below 5.
+  report =
+    search(x => if x < 5.0 { -x } else { peaks(x) }, x => x, Domain(1.0, 14.5), options, known)
+  tops =
+    report.worst_inputs.filter(sample => sample.input > 8.5 and sample.error() == :steps(1_000))
+  expect Set.of(tops.map(sample => sample.input.round().bits())).size == min(neighborhoods, 6)
+}
+
+test "a bad known input's row has exact borders, and the other rows keep theirs" {
+  report = search(
+    x => if x < 0.6 or 0.7 <= x <= 0.7000001 { -x } else { x },
+    x => x,
+    Domain(0.5, 1.0),
+    Options { samples: 3_000 },
+    [0.70000005],
+  )
+
+  expect report.regions.map(row => row.domain.low()) == [0.5, 0.6, 0.7, 0.7000001.nextafter(1.0)]
+}
+
+test "an accurate input that's tried anyway only adds its list" {
+  (domain, options) = (Domain(1.0, 100.0), Options { samples: 3_000 })
+  without = search(slope, precise_slope, domain, options)
+  accurate = [1.0, 2.0, 16.0, 32.0, 64.0].filter(x => measure(slope, precise_slope, x).rank() == 0)
+  report = search(slope, precise_slope, domain, options, accurate[..1])
+  list = "\nKnown inputs:\n  {report.known_inputs[0]}\n"
+  expect "{report}" == "{without}".replace("\nfrom ", "{list}\nfrom ")
+}

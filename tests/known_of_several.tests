@@ -135,3 +135,40 @@ test "each known input inside is listed once, and is no worse than the report or
     }
   }
 }
+
+// There's a peak like that one wherever both arguments are whole.
+fn peaks(x: F64, y: F64) -> F64 {
+  distance = [x, y].sum(z => (Int(z.bits()) - Int(z.round().bits())).abs())
+  F64.from_bits(x.bits() + u64(max(1_000 - distance / 1_000_000_000, 0)))
+}
+
+test "as many known inputs are closed in on as the limit on neighborhoods, and no more" {
+  neighborhoods = each(0, 2, 4, 10)
+  known = [[9.0003, 9.0003], [10.0003, 9.0003], [11.0003, 12.0003], [13.0003, 14.0003]]
+
+  // The search's own neighborhoods go to the far larger errors below 5.
+  report = search2(
+    (x, y) => if x < 5.0 { -x } else { peaks(x, y) },
+    (x, _) => x,
+    [Domain(1.0, 14.5), Domain(8.5, 14.5)],
+    Options { samples: 3_000, neighborhoods, worst_count: 100_000 },
+    known,
+  )
+
+  tops = report.worst_inputs.filter(sample => sample.error() == :steps(1_000))
+  expect Set.of(tops.map(sample => sample.input[0].round().bits())).size == min(neighborhoods, 4)
+}
+
+test "the borders of a bad known input's rows are found" {
+  report = search2(
+    (x, y) => if 0.7 <= x <= 0.7000001 and 0.6 <= y <= 0.6000001 { -x } else { x },
+    (x, _) => x,
+    [Domain(0.5, 1.0); 2],
+    Options { samples: 3_000 },
+    [[0.70000005, 0.60000005]],
+  )
+
+  bad = report.tables.flat_map(table => table.filter(row => row.grade() == :all_lost))
+  expect bad.map(row => (row.domain.low(), row.domain.high()))
+    == [(0.7, 0.7000001), (0.6, 0.6000001)]
+}

@@ -9,7 +9,7 @@ import ../phases { Options }
 import ../report { NothingJudged }
 import ../sample { measure }
 import ./borders { divide, push_borders }
-import ./closing_in { close_in }
+import ./closing_in { close_in, close_in_on_known }
 import ./multi_report { MultiReport }
 import ./points { is_inside, is_within, per_axis, point_of }
 import ./profile { Spot, profile }
@@ -171,27 +171,57 @@ fn explore<n>(
     trail.visit(function, reference, point)
   })
 
+  close_in(domains, trail.by_places.values(), surveyed, options.neighborhoods, edit rng, point => {
+    invariant trail.is_faithful(domains, function, reference)
+
+    trail.visit(function, reference, point)
+  })
+
+  push_all_borders(edit trail, function, reference, domains, surveyed)
+
+  // The known inputs come last, so that they can't change where the rest of the search looks.
+  tried_without = trail.by_places.size
   for at, input in known {
     invariant trail.is_faithful(domains, function, reference) and trail.has_tried(known[..at])
 
     trail.visit(function, reference, point_of(input))
   }
 
-  close_in(domains, trail.by_places.values(), surveyed, options.neighborhoods, edit rng, point => {
+  listed = trail.samples_at(known)
+  close_in_on_known(domains, listed, first, surveyed, options.neighborhoods, edit rng, point => {
     invariant trail.is_faithful(domains, function, reference) and trail.has_tried(known)
 
     trail.visit(function, reference, point)
   })
 
+  if trail.by_places.size > tried_without {
+    push_all_borders(edit trail, function, reference, domains, surveyed)
+  }
+
+  (surveyed, zeros_skipped)
+}
+
+fn push_all_borders<n>(
+  edit trail: Trail<n>,
+  function: pure fn([F64; n]) -> F64 uses nothing,
+  reference: pure fn([Pair; n]) -> Pair uses nothing,
+  domains: [Domain; n],
+  surveyed: [List<Spot>; n],
+) {
+  proved require trail.is_faithful(domains, function, reference)
+
+  claim trail.is_faithful(domains, function, reference)
+  claim every places, _ in old trail.by_places { trail.by_places.has(places) }
+  claim before measure<[F64; n]>(_, _, input) { is_within(input, domains) }
+  claim trail.by_places.size == old trail.by_places.size + measure.calls.size
+
   for axis in 0..n {
-    invariant trail.is_faithful(domains, function, reference) and trail.has_tried(known)
+    invariant trail.is_faithful(domains, function, reference)
 
     push_borders(domains[axis], trail.by_places.values(), surveyed[axis], axis, point => {
-      invariant trail.is_faithful(domains, function, reference) and trail.has_tried(known)
+      invariant trail.is_faithful(domains, function, reference)
 
       trail.visit(function, reference, point)
     })
   }
-
-  (surveyed, zeros_skipped)
 }
