@@ -1,6 +1,7 @@
 // Well-known formulas of several arguments, searched with the default options.
 
 import lostdigits { Domain, Grade, MultiRegion, Options, Pair, measure4, search2, search3, search4 }
+import math { pi }
 
 const two = Pair(2.0)
 
@@ -113,4 +114,22 @@ test "a domain of one float holds its argument fixed" {
   expect report.lower_bound is :steps(count) and count > 4_000_000_000_000_000_000
   expect report.tables[0].map(row => (row.domain.low(), row.domain.high(), row.tried))
     == [(1.0, 1.0, report.tried)]
+}
+
+fn total_width<n>(table: [MultiRegion<n>], grade: Grade) -> F64 {
+  table.filter(row => row.grade() == grade).sum(row => row.domain.high() - row.domain.low())
+}
+
+test "a sine of πx is accurate between the whole numbers at which it collapses" {
+  report = search2(
+    (x, a) => a * (pi * x).sin(),
+    (x, a) => a.mul(Pair.pi().mul(x).sin()),
+    [Domain(0.5, 7.5), Domain(1.0, 2.0)],
+    Options { seed: each(0..10) },
+  )
+
+  by_x = report.tables[0]
+  for x in [1.5, 2.5, 3.5, 4.5] { expect grades(by_x, x, x) == [:slight] }
+  for whole in 1..=7 { expect grades(by_x, F64(whole), F64(whole)) == [:all_lost] }
+  expect total_width(by_x, :all_lost) < 1.0
 }
