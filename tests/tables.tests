@@ -2,6 +2,7 @@
 
 import lostdigits { Domain, Grade, MultiReport, Options, Pair, search2 }
 import math { pi }
+import random
 
 // A number from 0 to 1 that looks random, and that any change in the input changes.
 fn noise(x: F64, y: F64) -> F64 {
@@ -53,6 +54,54 @@ test "a good stretch between two scattered ones keeps its row" {
   expect grades(report, 0) == [:all_lost, :slight, :all_lost] and grades(report, 1) == [:all_lost]
   good = report.tables[0][1].domain
   expect 1.28 < good.low() <= 1.3000000000000003 and 1.5999999999999999 <= good.high() < 1.62
+}
+
+// The first half of each period is bad. The share of bad inputs is `peak` in the middle of that
+// half, and falls to nothing at its edges, unless `thinning` is 0.
+data Stripes { count: Int, peak: F64, thinning: i32 }
+
+fn Stripes.rate_at(self, x: F64) -> F64 {
+  phase = x * F64(@count) % 1.0
+  if phase < 0.5 { @peak * (1.0 - (phase * 4.0 - 1.0).abs()).powi(@thinning) } else { 0.0 }
+}
+
+test "each good stretch between thickly bad ones keeps its row, whatever their edges are like" (
+  seed: Int,
+) {
+  var rng = random.new(seed)
+  stripes = Stripes {
+    count: rng.between(2, 12),
+    peak: 0.5 + rng.float() / 2.0,
+    thinning: i32(rng.below(4)),
+  }
+
+  options = Options { samples: stripes.count * 700, neighborhoods: 0, seed }
+  report = planted((x, y) => noise(x, y) < stripes.rate_at(x), [Domain(1.0, 2.0); 2], options)
+  for stripe in 0..stripes.count {
+    found = [0.25, 0.75].map(phase => {
+      x = 1.0 + (F64(stripe) + phase) / F64(stripes.count)
+      report.tables[0].first_where(row => row.domain.has(x))?.grade()
+    })
+
+    expect found == [:all_lost, :slight]
+  }
+}
+
+test "so does each of a hundred, and with more samples too" {
+  stripes = Stripes { count: 100, peak: 1.0, thinning: 2 }
+  options = Options { samples: each(Size(30_000), 100_000), neighborhoods: 0, regions: 1_000 }
+  report = planted((x, y) => noise(x, y) < stripes.rate_at(x), [Domain(1.0, 2.0); 2], options)
+  expect grades(report, 0).count(grade => grade == :all_lost) == 100
+}
+
+test "bad inputs that are scattered all along make one row, at any rate that's well sampled" (
+  seed: Int,
+) {
+  var rng = random.new(seed)
+  rate = 0.03 * 30.0.pow(rng.float())
+  options = Options { samples: 3_000, neighborhoods: 0, seed }
+  report = planted((x, y) => noise(x, y) < rate, [Domain(1.0, 2.0); 2], options)
+  expect grades(report, 0) == [:all_lost] and grades(report, 1) == [:all_lost]
 }
 
 test "a few lone faults aren't taken for a scatter" {
