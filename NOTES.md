@@ -26,7 +26,7 @@ None.
 - The limit on rows is for each table. The other limits are for the whole search.
 - Among equal infinities, the nearest to zero is the input whose largest argument, ignoring signs, is smallest. Of several, it's the lowest input.
 - With several arguments, borders needn't be exact, and bad inputs that are scattered among good ones all along a stretch make one bad row.
-- With several arguments, a better stretch between two bad ones joins them if it's under a 64th of the table's width. Any better stretch, even at an end, joins if five or more such gaps are about as wide. Neither happens if the bad inputs beside it are too dense for it to be luck. Values between two rows that weren't tried go to the worse row.
+- With several arguments, a better stretch between two bad ones joins them if it's under a 64th of the table's width. Any better stretch, even at an end, joins if five or more such gaps are about as wide. Neither happens if it's more than 32 samples wide and the stretches beside it are thickly bad, by README.md's rule. Values between two rows that weren't tried go to the worse row.
 - With the defaults, a search of a cheap formula takes two seconds at most.
 - Equal floats are 0 steps apart, and neighbors are 1 apart. As results, the two zeros are the same.
 - An input where both functions give the same infinity is still judged, at 0 steps. Counting it changes nothing else in a search.

@@ -132,9 +132,10 @@ A larger search goes like this:
 
 With the defaults, that's up to about 400,000 inputs, and under a second for a cheap formula. Seven million took 29 seconds and 1.9 GB, with four arguments.
 
-Keep two limits in mind:
+Keep three limits in mind:
 - **A fault along a diagonal makes every row look bad.** x² - y² only cancels where x is near y, but any x has such a y, so each table is one bad row. The worst inputs show what they have in common. Search again with one argument fixed to see the fault's width.
-- **A search in more dimensions is thinner.** 30,000 samples are about 170 each way for two arguments, and 13 for four, so it's likelier to miss a small fault. Borders needn't be exact either. Bad inputs that are scattered along a stretch make one bad row, which can take in a good stretch that's narrow. If only a few dozen were found, a good row may be left between two of them. Raise `samples`, or search a row's domain again.
+- **A search in more dimensions is thinner.** 30,000 samples are about 170 each way for two arguments, and 13 for four, so it's likelier to miss a small fault. Borders needn't be exact either.
+- **Samples can't always tell an accurate stretch from a gap between scattered bad inputs.** Scattered ones make one bad row. A stretch that's more than 32 samples wide keeps its row if both sides are *thickly bad*. That means that out to some distance, no more than its own width, step 1 met bad inputs at a rate that would have put 20 in the stretch, not counting the first three. So 23 on each side are always enough, and three never are. Bad stretches that got too few samples can be taken for a scatter, and joined with the accurate ones between them, as a·(1 - cos x) from 0 to 100 is with 3,000 samples. And if a scatter has only a few dozen, a good row may be left between two of them. For either, raise `samples`, or search a row's domain again.
 
 ## Known inputs
 A search won't meet one bad input by luck. If you have some from bug reports or earlier searches, pass them as `known`, which comes after the options:
@@ -221,7 +222,7 @@ Seventeen assumptions are checked on every call, and would panic if they were fa
 - Where a search looks, that it finds the faults that the tests plant, and that a seed repeats its report.
 - That limits of up to 200 rows all try the same inputs, and that a list of known inputs only adds to those tried.
 - Where the borders between rows fall, which rows give way (against a plain model), that cutting down only joins rows, that a row has the grade of its worst sample, `zeros_skipped`, and the printed text, including the line about infinities. test/paste.sh checks that a printed input is the same float when it's pasted into a program.
-- With several arguments: that small domains are tried in full, that scattered bad inputs make one row, and that the defaults take two seconds at most, which test/two_seconds.sh measures.
+- With several arguments: that small domains are tried in full, that scattered bad inputs make one row, that a good stretch between thickly bad ones keeps its own, and that the defaults take two seconds at most, which test/two_seconds.sh measures.
 - That a search closes in around a bad known input, how the list prints, and that 100,000 of them add two seconds at most, which test/many_known.sh measures.
 - That the examples above print what's shown, which test/readme.sh checks.
 - That cutting down a table of over 100,000 rows adds little to a search's time, which test/many_rows.sh measures.

@@ -16,6 +16,9 @@ const narrow_share = 64
 const fewest_alike = 5
 const alike_factor = 5
 
+// A valley isn't luck if it would have this many bad samples, at the rate that's seen beside it.
+const telling_count = 20
+
 // The marks in `start..end`, whose grades are below a level.
 data Valley {
   start: Size,
@@ -73,16 +76,16 @@ fn valleys(marks: [Mark], level: Grade, surveyed: [Grade]) -> List<Valley> {
       (has_low_rim, has_high_rim) = (start > 0, end < marks.size)
       low = marks[max(start - 1, 0)].position
       high = marks[min(end, marks.size - 1)].position
-      below = surveyed.first_items(low).last_items(lucky_streak)
-      above = surveyed[min(high, surveyed.size)..].first_items(lucky_streak)
+      width = high - low
       found.push(Valley {
         start,
         end,
-        width: high - low,
+        width,
         is_inner: has_low_rim and has_high_rim,
-        is_sure: high - low > lucky_streak
-          and (not has_low_rim or rules_out_luck(below, level, high - low))
-          and (not has_high_rim or rules_out_luck(above, level, high - low)),
+        is_sure: width > lucky_streak
+          and (not has_low_rim
+            or rules_out_luck(width, level, away => surveyed.get(low - 1 - away)))
+          and (not has_high_rim or rules_out_luck(width, level, away => surveyed.get(high + away))),
       })
     }
 
@@ -92,9 +95,16 @@ fn valleys(marks: [Mark], level: Grade, surveyed: [Grade]) -> List<Valley> {
   found
 }
 
-// Says that at the rate at which these samples reach the level, a dozen would have in this width.
-// The first three don't count, since that many can come together by chance.
-fn rules_out_luck(beside: [Grade], level: Grade, width: Int) -> Bool {
-  hits = beside.count(grade => Int(grade) >= Int(level))
-  (hits - 3) * i128(width) >= 12 * lucky_streak
+// Says that the samples on one side of a valley reach the level at a telling rate. The first three
+// don't count, since that many can come together by chance. Bad inputs often thin out toward the
+// edge of their stretch, so the rate is taken out to each distance, up to the valley's own width.
+fn rules_out_luck(width: Int, level: Grade, beside: fn(Size) -> Grade?) -> Bool {
+  var hits: Size = 0
+  for away in 0..width {
+    grade = beside(away) else break
+    if Int(grade) >= Int(level) { hits += 1 }
+    if (hits - 3) * i128(width) >= telling_count * i128(away + 1) { return true }
+  }
+
+  false
 }
