@@ -133,3 +133,21 @@ test "a sine of πx is accurate between the whole numbers at which it collapses"
   for whole in 1..=7 { expect grades(by_x, F64(whole), F64(whole)) == [:all_lost] }
   expect total_width(by_x, :all_lost) < 1.0
 }
+
+test "more samples don't hide a versine's collapses, or the accurate stretches between them" {
+  set_time_limit(120s)
+  report = search2(
+    (x, a) => a * (1.0 - x.cos()),
+    (x, a) => a.mul(two).mul(x.div(two).sin().powi(2)),
+    [Domain(0.0, 100.0), Domain(1.0, 2.0)],
+    Options { samples: each(Size(30_000), 300_000, 1_000_000) },
+  )
+
+  by_x = report.tables[0]
+  for half_turns in 1..=31 {
+    x = F64(half_turns) * pi
+    expect grades(by_x, x, x) == [if half_turns % 2 == 0 { :all_lost } else { :slight }]
+  }
+
+  expect total_width(by_x, :slight) > 85.0
+}
