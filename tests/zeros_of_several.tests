@@ -2,6 +2,7 @@
 // it.
 
 import lostdigits { Domain, Options, Pair, search2, search3 }
+import random
 
 const options = Options { samples: 3_000, neighborhoods: 0 }
 
@@ -53,4 +54,47 @@ test "one argument's many zeros don't crowd out another's, and the limit is for 
   expect found[1].lower_bound == :non_finite
   expect found[1].zeros_skipped == found[0].zeros_skipped - 4
   expect "{found[1]}".contains("The limit on zeros left {found[1].zeros_skipped} possible zeros")
+}
+
+// It's zero at each root, whatever the scale is.
+fn polynomial(x: Pair, scale: Pair, roots: [F64], power: i32) -> Pair {
+  var product = scale
+  for root in roots { product = product.mul(x.sub(Pair(root)).powi(power)) }
+  product
+}
+
+test "no zero is followed twice while another is left, so a limit of one for each is enough" (
+  seed: Int,
+) {
+  var rng = random.new(seed)
+  roots = List.filled_by(rng.between(2, 8), at => 1.2 + F64(at) * 1.2 + rng.float() * 0.5)
+  (axis, power, zeros) = (rng.below(2), i32(rng.between(1, 2)), Size(rng.between(0, 10)))
+  report = search2(
+    (x, y) => {
+      (along, scale) = if axis == 0 { (x, y) } else { (y, x) }
+      is_spoiled = roots.any(root => along.nextafter(root) == root)
+      if is_spoiled {
+        F64.nan()
+      } else {
+        polynomial(Pair(along), Pair(scale), roots, power).rounded()
+      }
+    },
+    (x, y) => if axis == 0 {
+      polynomial(x, y, roots, power)
+    } else {
+      polynomial(y, x, roots, power)
+    },
+    [Domain(0.5, 11.0); 2],
+    Options {
+      samples: [1_000, 3_000][rng.below(2)],
+      zeros,
+      neighborhoods: 0,
+      worst_count: 1_000,
+      seed,
+    },
+  )
+
+  spoiled = report.worst_inputs.filter(sample => sample.error() == :non_finite)
+  found = roots.count(root => spoiled.any(sample => sample.input[axis] == root))
+  expect found == min(zeros, roots.size) and report.zeros_skipped == roots.size - found
 }
