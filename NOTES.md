@@ -42,7 +42,7 @@ None.
 - Each end of a stretch where the reference is zero or NaN counts as a zero. So does a pole or a jump where its sign changes.
 - Zeros are looked for once. One that the first samples don't hint at isn't counted in `zeros_skipped`.
 - Any dip of the reference toward zero is a possible zero, and counts toward `Options.zeros` and `zeros_skipped`.
-- With several arguments, the limit on zeros is divided evenly among them, and what one doesn't need goes to the rest. An argument with fewer than 32 floats has no zeros looked for along it.
+- With several arguments, the limit on zeros is divided evenly among them, and what one doesn't need goes to the rest. Only when no argument has a different zero left is one followed again, which goes on until the limit or the hints run out. An argument with fewer than 32 floats has no zeros looked for along it.
 - If there are more possible zeros than the limit, or than an argument's share of it, half of those followed are the nearest in size to 1. The rest are changes of sign, chosen at random, and then the deepest dips.
 - A known input counts like any other tried input, and only once if the search meets it too. Accurate and unjudged ones are listed, and `worst_count` doesn't shorten the list.
 - A known input is outside if any argument is outside its domain, as a NaN or an infinity always is. One that's given twice counts once in `known_outside`. A search that fails with `NothingJudged` has no report, so it lists and counts nothing.

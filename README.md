@@ -126,9 +126,11 @@ The result is a `MultiReport<n>`, for n arguments. It has a `Report`'s fields, w
 A larger search goes like this:
 1. It tries every corner of the domains, and spreads samples over all magnitudes in combination. Some hold arguments at zero or an end while the others vary, and some run along one argument while the others are held. A row's width is counted in the values that its argument has in this step.
 2. It makes each two arguments equal, opposite or nearly so, and takes each argument near zero, its ends and each power of two.
-3. It follows the reference's zeros along each argument. The arguments share `Options.zeros` evenly, and a zero counts once for each line of step 1 that meets it.
+3. It follows the reference's zeros along each argument. The arguments share `Options.zeros` evenly.
 4. It closes in on bad neighborhoods in all of the arguments.
 5. It moves the bad input at each border into the better row, for as long as it stays bad.
+
+A line of step 1 hints at a zero somewhere between two values of its argument. Two hints are *the same zero* if those ranges overlap, whatever the other arguments are, and once a zero is found, it's the same as each hint whose range holds it. Every different zero is followed before any is followed again on another line, and each time uses one of `Options.zeros`. `zeros_skipped` counts the different ones that were left, once each. So it counts too few, or none, of zeros that move with another argument or lie closer together than a line's 64 samples.
 
 With the defaults, that's up to about 400,000 inputs, and under a second for a cheap formula. Seven million took 29 seconds and 1.9 GB, with four arguments.
 
@@ -222,7 +224,7 @@ Seventeen assumptions are checked on every call, and would panic if they were fa
 - Where a search looks, that it finds the faults that the tests plant, and that a seed repeats its report.
 - That limits of up to 200 rows all try the same inputs, and that a list of known inputs only adds to those tried.
 - Where the borders between rows fall, which rows give way (against a plain model), that cutting down only joins rows, that a row has the grade of its worst sample, `zeros_skipped`, and the printed text, including the line about infinities. test/paste.sh checks that a printed input is the same float when it's pasted into a program.
-- With several arguments: that small domains are tried in full, that scattered bad inputs make one row, that a good stretch between thickly bad ones keeps its own, and that the defaults take two seconds at most, which test/two_seconds.sh measures.
+- With several arguments: that small domains are tried in full, that scattered bad inputs make one row, that a good stretch between thickly bad ones keeps its own, that no zero is followed again while another is left, and that the defaults take two seconds at most, which test/two_seconds.sh measures.
 - That a search closes in around a bad known input, how the list prints, and that 100,000 of them add two seconds at most, which test/many_known.sh measures.
 - That the examples above print what's shown, which test/readme.sh checks.
 - That cutting down a table of over 100,000 rows adds little to a search's time, which test/many_rows.sh measures.

@@ -33,12 +33,13 @@ internal fn follow_zeros(
 }
 
 // Finds a zero along one argument, and tries the inputs around it. `visit` takes that one's place.
+// Returns the place of the zero.
 internal fn follow<In: Input>(
   bracket: Bracket<In>,
   axis: Size,
   edit rng: Rng,
   visit: fn(i128) -> Sample<In>,
-) {
+) -> ignorable Int {
   require axis < In.arity
 
   (low, high) = (bracket.low.place(axis), bracket.high.place(axis))
@@ -49,6 +50,7 @@ internal fn follow<In: Input>(
   }
 
   for place in ladder(center, edit rng) { _ = visit(place) }
+  center
 }
 
 // Zero and NaN count as signs of their own, since a clamp or a square root reaches zero at the end

@@ -98,3 +98,20 @@ test "no zero is followed twice while another is left, so a limit of one for eac
   found = roots.count(root => spoiled.any(sample => sample.input[axis] == root))
   expect found == min(zeros, roots.size) and report.zeros_skipped == roots.size - found
 }
+
+test "with limit to spare, a zero is followed again on other lines" {
+  report = search2(
+    (x, y) => if 1.5 < y < 1.9 { spoiled_at(0.7, x, Pair(x - 0.7)) } else { x - 0.7 },
+    (x, _) => x.sub(Pair(0.7)),
+    [Domain(0.1, 10.0), Domain(1.0, 2.0)],
+    Options { ..options, samples: 10_000, seed: each(0..10) },
+  )
+
+  expect report.lower_bound == :non_finite and report.zeros_skipped == 0
+}
+
+test "a report still owns up to zeros that are far too many to follow" {
+  report =
+    search2((x, y) => x.sin() * y, (x, y) => Pair(x.high.sin()).mul(y), [Domain(1.0, 1e6); 2])
+  expect report.zeros_skipped > 0
+}

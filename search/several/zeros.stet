@@ -12,6 +12,9 @@ must only panic explicitly
 // Fewer samples than this only share their other arguments by accident, as corners do.
 const shortest_line = 32
 
+// A list of brackets for each argument.
+type Brackets<n> = [List<Bracket<[F64; n]>>; n]
+
 // Follows up to `limit` of the zeros that the samples hint at. Returns how many it had to skip.
 internal fn follow_zeros<n>(
   domains: [Domain; n],
@@ -20,20 +23,65 @@ internal fn follow_zeros<n>(
   edit rng: Rng,
   visit: fn(Point<n>) -> Sample<[F64; n]>,
 ) -> Size {
-  found: [List<Bracket<[F64; n]>>; n] = per_axis(axis => brackets_along(samples, axis))
-  shares = fair_shares(per_axis<Size, n>(axis => Size(found[axis].size)), limit)
-  var skipped: Size = 0
-  for axis in 0..n {
-    skipped += max(found[axis].size - shares[axis], 0)
-    for bracket in chosen(found[axis], axis, shares[axis], edit rng) {
-      through = point_of(bracket.low.input)
-      follow(bracket, axis, edit rng, place => {
-        visit(moved(through, axis, domains[axis].nearest(place)))
-      })
+  var waiting: Brackets<n> = per_axis(axis => brackets_along(samples, axis))
+  var reached = [List<Int>(); n], left = limit
+
+  // Brackets that overlap may yet hold different zeros, so those left out of a round get another.
+  loop {
+    decreases left
+
+    fresh: Brackets<n> = per_axis(axis => new_zeros(waiting[axis], reached[axis], axis))
+    count = fresh.sum(found => found.size)
+
+    // What's left goes to other lines, where the same zero may do more harm, or may have moved.
+    next = if count > 0 { fresh } else { waiting }
+    shares = fair_shares(per_axis<Size, n>(axis => Size(next[axis].size)), left)
+    for axis in 0..n {
+      var followed = Set<[Int; n]>()
+      for bracket in chosen(next[axis], axis, shares[axis], edit rng) {
+        through = point_of(bracket.low.input)
+        zero = follow(bracket, axis, edit rng, place => {
+          visit(moved(through, axis, domains[axis].nearest(place)))
+        })
+
+        reached[axis].push(zero)
+        followed.add(bracket.low.input.places())
+      }
+
+      waiting[axis].retain(bracket => not followed.has(bracket.low.input.places()))
     }
+
+    if count == 0 { return 0 }
+    if count > left { return count - left }
+    left -= count
+  }
+}
+
+// Returns one bracket for each zero but those at the places that were reached. Brackets have the
+// same zero if they overlap in this argument, whatever the others are.
+fn new_zeros<n>(
+  waiting: [Bracket<[F64; n]>],
+  reached: [Int],
+  axis: Size,
+) -> List<Bracket<[F64; n]>> {
+  require axis < n
+
+  // A dip may be a mere ripple, and a wide bracket is likelier to overlap those of other zeros.
+  best_first = waiting.sorted_by(bracket => {
+    (bracket.clearance > 0.0, bracket.low.distance_to(bracket.high, axis))
+  })
+
+  // `taken` has the first and last place of each zero so far, in order.
+  var taken = reached.sorted().map(place => (place, place)), kept = List<Bracket<[F64; n]>>()
+  for bracket in best_first {
+    (low, high) = (bracket.low.place(axis), bracket.high.place(axis))
+    at = taken.partition_point(((_, last)) => last < low)
+    if taken.get(at) is some((first, _)) and first <= high { continue }
+    taken.insert(at, (low, high))
+    kept.push(bracket)
   }
 
-  skipped
+  kept
 }
 
 // Looks along each line of samples that differ only in this argument.
