@@ -16,20 +16,22 @@ data Push { witness: Size, better: Grade, stops: List<Int> }
 // Tries the worse sample at each border further and further into the better row, with its other
 // arguments held, and finds where it stops being worse. Few other samples may have had those.
 internal fn push_borders<n>(
-  domain: Domain,
-  samples: [Sample<[F64; n]>],
-  surveyed: [Spot],
-  axis: Size,
+  domains: [Domain; n],
+  take samples: List<Sample<[F64; n]>>,
+  surveyed: [List<Spot>; n],
   visit: fn(Point<n>) -> Sample<[F64; n]>,
 ) {
-  require axis < n
+  for axis in 0..n {
+    for Push { witness, better, stops } in pushes(profile(samples, axis), surveyed[axis]) {
+      through = point_of(samples.get(witness)?.input else panic("a witness is one of the samples"))
+      walk(through[axis], stops, place => {
+        sample = visit(moved(through, axis, domains[axis].nearest(place)))
 
-  for Push { witness, better, stops } in pushes(profile(samples, axis), surveyed) {
-    start = samples.get(witness) else panic("a witness is one of the samples")
-    through = point_of(start.input)
-    walk(through[axis], stops, place => {
-      Int(grade_of(visit(moved(through, axis, domain.nearest(place))))) > Int(better)
-    })
+        // It may make a border in a later argument's table.
+        samples.push(sample)
+        Int(grade_of(sample)) > Int(better)
+      })
+    }
   }
 }
 

@@ -177,7 +177,11 @@ fn explore<n>(
     trail.visit(function, reference, point)
   })
 
-  push_all_borders(edit trail, function, reference, domains, surveyed)
+  push_borders(domains, trail.by_places.values(), surveyed, point => {
+    invariant trail.is_faithful(domains, function, reference)
+
+    trail.visit(function, reference, point)
+  })
 
   // The known inputs come last, so that they can't change where the rest of the search looks.
   tried_without = trail.by_places.size
@@ -195,33 +199,12 @@ fn explore<n>(
   })
 
   if trail.by_places.size > tried_without {
-    push_all_borders(edit trail, function, reference, domains, surveyed)
-  }
-
-  (surveyed, zeros_skipped)
-}
-
-fn push_all_borders<n>(
-  edit trail: Trail<n>,
-  function: pure fn([F64; n]) -> F64 uses nothing,
-  reference: pure fn([Pair; n]) -> Pair uses nothing,
-  domains: [Domain; n],
-  surveyed: [List<Spot>; n],
-) {
-  proved require trail.is_faithful(domains, function, reference)
-
-  claim trail.is_faithful(domains, function, reference)
-  claim every places, _ in old trail.by_places { trail.by_places.has(places) }
-  claim before measure<[F64; n]>(_, _, input) { is_within(input, domains) }
-  claim trail.by_places.size == old trail.by_places.size + measure.calls.size
-
-  for axis in 0..n {
-    invariant trail.is_faithful(domains, function, reference)
-
-    push_borders(domains[axis], trail.by_places.values(), surveyed[axis], axis, point => {
-      invariant trail.is_faithful(domains, function, reference)
+    push_borders(domains, trail.by_places.values(), surveyed, point => {
+      invariant trail.is_faithful(domains, function, reference) and trail.has_tried(known)
 
       trail.visit(function, reference, point)
     })
   }
+
+  (surveyed, zeros_skipped)
 }
