@@ -34,6 +34,11 @@ pub spec fn lists_known<In: Input>(
 
 // Returns the inputs that a search may try, and how many others there are. Repeats don't count.
 internal fn sift<In: Input>(known: [In], is_inside: fn(In) -> Bool) -> (List<In>, Size) {
+  // Without a claim here, `stet add` would try those below for any Input, even one whose places
+  // don't tell inputs apart.
+  claim identical(result.0, firsts(known).filter(is_inside))
+  claim result.1 == firsts(known).size - result.0.size
+
   different = without_repeats(known)
   inside = different.filter(is_inside)
   (inside, different.size - inside.size)
