@@ -184,7 +184,7 @@ A `Pair` is the sum of two floats, and has about 32 digits. It has `add`, `sub`,
 
 The search trusts the reference, so take care with these:
 - **A pair can cancel too.** If the reference loses its 32 digits where the formula loses its 16, they agree and nothing is reported. Use a stable form if you know one.
-- **A pair overflows and underflows where an F64 does,** and its extra digits fade below about 1e-292. If the formula and the reference both overflow, as they do in sqrt(x * x + 1) at 1e200, they agree and the error is 0 steps. The report counts those inputs in `same_infinity`, and prints a line about them, since it can't know whether the infinity is true. If both underflow to zero, that can't be told from a true zero, so nothing is reported.
+- **A pair overflows and underflows where an F64 does,** and its extra digits fade below about 1e-292. If the formula and the reference both overflow, as they do in sqrt(x * x + 1) at 1e200, they agree and the error is 0 steps. The report counts those inputs in `same_infinity`, and prints a line about them, since it can't know whether the infinity is true. **It only counts an overflow in both functions if the infinity reaches the result.** x / sqrt(x * x + 1) is 0 in both at 1e200, where the answer is 1, and nothing is reported. Nor is anything if both underflow to zero, which can't be told from a true zero.
 - **`Pair(0.1)` is the float 0.1.** A tenth is `Pair(1.0).div(Pair(10.0))`.
 - **A true value that's within about 30 digits of halfway between two floats may be rounded the wrong way,** as e^(2^-53) is. That changes an error by one step. `pow` and `powi` can have as few as 28 right digits.
 

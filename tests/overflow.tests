@@ -96,3 +96,14 @@ test "the count and the sample are right, whatever each function gives at each i
     == same.find(true).map(index => input_at(index).bits())
   expect "{report}".contains("Both gave the same infinity") == same.has(true)
 }
+
+test "an overflow in both functions isn't counted if the infinity doesn't reach the result" {
+  report = search(
+    x => x / (x * x + 1.0).sqrt(),
+    x => x.div(x.mul(x).add(Pair(1.0)).sqrt()),
+    Domain(1e200, 1e200),
+  )
+
+  expect "{report.worst_found}" == "at 1e+200, got 0.0 for 0.0 (0 steps)"
+  expect report.same_infinity == 0
+}
