@@ -143,10 +143,12 @@ fn explore<n>(
 
   claim trail.is_faithful(domains, function, reference)
   claim trail.has_tried(known)
-  claim before measure<[F64; n]>(_, _, input) { is_within(input, domains) }
 
-  // Each run of the user's code adds a sample, so none is dropped and no input is run twice.
-  claim trail.by_places.size == old trail.by_places.size + measure.calls.size
+  // It only takes samples by visiting the one trail that it's given, which stays in its domains,
+  // drops no sample and repeats no input. A claim about these calls themselves would be too long a
+  // proof for `stet add`, which can't use the saved ones.
+  claim never uses measure except [Trail.visit]
+  claim never uses Trail.new
 
   var rng = random.new(options.seed)
   for point in survey(domains, options.samples, edit rng) {

@@ -8,11 +8,16 @@ import ./points { Point, is_within, nearest_input }
 
 must only panic explicitly
 
-pub type Trail<n> {
+// It's unique, so that no sample can be taken on a copy and then forgotten.
+pub unique type Trail<n> {
   internal readonly domains: [Domain; n],
   internal readonly by_places: Map<[Int; n], Sample<[F64; n]>>,
 }
   claim every places, sample in @by_places { sample.input.places() == places }
+  claim every method {
+    @domains == old @domains
+      and every key, kept in old @by_places { identical(@by_places.get(key), some(kept)) }
+  }
 
 pub spec fn Trail.is_for(self, domains: [Domain; n]) -> Bool { @domains == domains }
 
