@@ -33,7 +33,9 @@ internal spec fn Trail.is_faithful(
   }
 }
 
+// It's opaque so that a search's loops can carry it from `visit`'s claim, without looking inside.
 internal spec fn Trail.has_tried(self, inputs: [[F64; n]]) -> Bool {
+  opaque
   every input in inputs { @by_places.has(input.places()) }
 }
 
@@ -54,6 +56,10 @@ internal fn Trail.visit(
   claim any _, kept in @by_places { identical(kept, result) }
   claim @by_places.has(nearest_input(old @domains, point).places())
   claim every key, kept in old @by_places { identical(@by_places.get(key), some(kept)) }
+  claim every inputs: List<[F64; n]> {
+    if (old self).has_tried(inputs) { @has_tried(inputs) }
+  }
+
   claim if (old self).is_faithful(old @domains, function, reference) {
     @is_faithful(old @domains, function, reference)
   }
