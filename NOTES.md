@@ -19,6 +19,7 @@ None.
 13. The report's worst error is never milder than that of a known input that it lists, and neither is any row that holds that input.
 14. Up to 200 rows, the limit on rows never changes what a search finds.
 15. A list of known inputs never makes a search find less. It tries every input that it would without the list, so its worst error is never milder.
+16. Adding the package as README.md says succeeds.
 
 ## Other rules
 - A function has one to four F64 arguments, and F32 isn't supported. Every rule holds for any number of them, unless it says otherwise.

@@ -1,7 +1,7 @@
 # lostdigits
 A formula can be accurate almost everywhere and lose every digit near one value. This Stet package searches a function of one to four F64 arguments for its largest errors against a more precise reference, and maps the regions where its accuracy collapses.
 
-Add it to your program with `stet add PATH/TO/THIS/FOLDER numerics/lostdigits`, and then write:
+Add it to your program with `stet add PATH/TO/THIS/FOLDER numerics/lostdigits`, which proves it again and takes a few minutes. Then write:
 
 ```stet
 import numerics/lostdigits { Domain, Pair }
@@ -226,5 +226,6 @@ Seventeen assumptions are checked on every call, and would panic if they were fa
 - Where the borders between rows fall, which rows give way (against a plain model), that cutting down only joins rows, that a row has the grade of its worst sample, `zeros_skipped`, and the printed text, including the line about infinities. test/paste.sh checks that a printed input is the same float when it's pasted into a program.
 - With several arguments: that small domains are tried in full, that scattered bad inputs make one row, that a good stretch between thickly bad ones keeps its own, that no zero is followed again while another is left, and that the defaults take two seconds at most, which test/two_seconds.sh measures.
 - That a search closes in around a bad known input, how the list prints, and that 100,000 of them add two seconds at most, which test/many_known.sh measures.
+- That a new program can add the package, which slow/add.sh checks. Run that after changing the search, since `stet add` doesn't use the saved proofs, and `stet test --scripts` doesn't run it.
 - That the examples above print what's shown, which test/readme.sh checks.
 - That cutting down a table of over 100,000 rows adds little to a search's time, which test/many_rows.sh measures.
