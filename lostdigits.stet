@@ -42,10 +42,11 @@ pub fn search(
   options: Options = Options {},
   known: [F64] = [],
 ) -> Report fails NothingJudged {
-  // It only takes samples in one call of `explore`, which keeps them all and repeats no input.
+  // It only takes samples in one call of `explore`, which keeps them all, repeats no input, and
+  // stays in the domain that it's given.
   claim never uses sample.measure except [phases.explore]
   claim phases.explore.calls.size == 1
-  claim before sample.measure<F64>(_, _, input) { domain.has(input) }
+  claim before phases.explore(trail, _, _, _, _, _) { trail.is_for(domain) }
 
   // Whatever it reports can be run again.
   claim if succeeds {

@@ -87,10 +87,11 @@ fn explore(
   claim trail.is_faithful(domain, function, reference)
   claim trail.has_tried(known)
   claim result.0.size < options.regions
-  claim before measure<F64>(_, _, input) { domain.has(input) }
 
-  // Each run of the user's code adds a sample, so none is dropped and no input is run twice.
-  claim trail.by_place.size == old trail.by_place.size + measure.calls.size
+  // It only takes samples by visiting the one trail that it's given, which stays in its domain,
+  // drops no sample and repeats no input.
+  claim never uses measure except [Trail.visit]
+  claim never uses Trail.new
 
   var rng = random.new(options.seed)
   for place in survey(domain, options.samples, edit rng) {

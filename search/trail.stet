@@ -6,11 +6,18 @@ import ./sample { Sample, is_in_order, measure }
 
 must only panic explicitly
 
-internal type Trail {
+// It's unique, so that no sample can be taken on a copy and then forgotten.
+pub unique type Trail {
   internal readonly domain: Domain,
   internal readonly by_place: Map<Int, Sample>,
 }
   claim every place, sample in @by_place { sample.place() == place }
+  claim every method {
+    @domain == old @domain
+      and every key, kept in old @by_place { identical(@by_place.get(key), some(kept)) }
+  }
+
+pub spec fn Trail.is_for(self, domain: Domain) -> Bool { @domain == domain }
 
 // Says that every sample is a true one, from inside the domain.
 internal spec fn Trail.is_faithful(
@@ -19,12 +26,14 @@ internal spec fn Trail.is_faithful(
   function: pure fn(F64) -> F64 uses nothing,
   reference: pure fn(Pair) -> Pair uses nothing,
 ) -> Bool {
-  @domain == domain and every _, sample in @by_place {
+  @is_for(domain) and every _, sample in @by_place {
     domain.has(sample.input) and sample.is_reproduced_by(function, reference)
   }
 }
 
+// It's opaque so that a search's loops can carry it from `visit`'s claim, without looking inside.
 internal spec fn Trail.has_tried(self, inputs: [F64]) -> Bool {
+  opaque
   every input in inputs { @by_place.has(place_of(input)) }
 }
 
@@ -45,6 +54,10 @@ internal fn Trail.visit(
   claim any _, kept in @by_place { identical(kept, result) }
   claim @by_place.has((old @domain).nearest(place))
   claim every key, kept in old @by_place { identical(@by_place.get(key), some(kept)) }
+  claim every inputs: List<F64> {
+    if (old self).has_tried(inputs) { @has_tried(inputs) }
+  }
+
   claim if (old self).is_faithful(old @domain, function, reference) {
     @is_faithful(old @domain, function, reference)
   }
