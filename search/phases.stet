@@ -95,6 +95,7 @@ fn explore(
 
   var rng = random.new(options.seed)
   for place in survey(domain, options.samples, edit rng) {
+    // Each phase keeps every sample true and inside the domain, wherever it asks to look.
     invariant trail.is_faithful(domain, function, reference)
 
     trail.visit(function, reference, place)
