@@ -177,7 +177,7 @@ With several arguments, each input is an array, as in `known: [[0.1, 10.0], [0.7
 - `known_inputs` lists them in your order, even the accurate and unjudged ones, and `worst_count` doesn't shorten it. One that you give twice is listed where it first came. -0.0 and 0.0 are different inputs.
 - **One that's outside the domain is neither tried nor listed,** since your function is never called there. That takes in a NaN, an infinity, and -0.0 if the domain starts at 0.0. The report says how many there were, and `known_outside` is 0 if none was skipped.
 
-A list of 100,000 added under 0.1 seconds to a cheap formula's search, or 0.5 with four arguments.
+A list of 100,000 added about 0.1 seconds to a cheap formula's search, or 0.6 with four arguments.
 
 ## Writing a reference
 A `Pair` is the sum of two floats, and has about 32 digits. It has `add`, `sub`, `mul`, `div`, `neg`, `abs`, `sqrt`, `powi`, `pow`, `exp`, `expm1`, `ln`, `log1p`, `sin`, `cos`, `tan`, `atan`, `rounded`, comparisons and `Pair.pi()`. To use a reference of another kind, pass `x => Pair(other(x.rounded()))`.
