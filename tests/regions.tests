@@ -119,3 +119,9 @@ test "bad regions are kept apart for as long as the limit has room for them" {
 
   expect counts[0] == 20 and counts[1] <= 19
 }
+
+test "a lone unjudged input joins the accurate row around it, and is counted there" {
+  report = search(x => x, x => if x == Pair(2.0) { Pair(F64.nan()) } else { x }, Domain(1.0, 3.0))
+  expect rows(report) == [(1.0, 3.0, :slight)]
+  expect report.regions[0].unjudged == 1 and report.unjudged == 1
+}

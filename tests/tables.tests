@@ -147,17 +147,17 @@ test "an error that's only seen at one table's border is shown in the other" {
 }
 
 // This collapses where x is a multiple of 2π, whatever y is.
-fn search_versine(regions: Int) -> MultiReport<2> {
+fn search_versine(options: Options) -> MultiReport<2> {
   search2(
     (x, y) => (1.0 - x.cos()) * y,
     (x, y) => x.div(Pair(2.0)).sin().powi(2).mul(Pair(2.0)).mul(y),
     [Domain(0.0, 100.0), Domain(1.0, 2.0)],
-    Options { zeros: 60, neighborhoods: 0, regions },
+    options,
   )
 }
 
 test "nor are many collapses, if each is solid" {
-  report = search_versine(40)
+  report = search_versine(Options { zeros: 60, neighborhoods: 0 })
   expect 39 <= report.tables[0].size <= 40 and grades(report, 1) == [:all_lost]
   for turn in 0..=15 {
     row = report.tables[0].first_where(row => row.domain.has(F64(2 * turn + 1) * pi))
@@ -187,4 +187,60 @@ test "the limit is for each table, and cutting down only joins rows, into ones t
       expect row is some(joined) and Int(joined.grade()) >= Int(part.grade())
     }
   }
+}
+
+test "the values between two rows that weren't tried go to the worse row" {
+  report = search2(
+    (x, y) => if y < 1.7 { x } else if y == 1.7 { F64.nan() } else { x * 1.001 },
+    (x, _) => x,
+    [Domain(1.0, 2.0); 2],
+    Options { samples: 3_000, neighborhoods: 0, worst_count: 1_000_000, seed: each(0..5) },
+  )
+
+  expect grades(report, 0) == [:half_lost, :non_finite, :half_lost]
+  expect report.worst_inputs.size == report.tried
+  middle = report.tables[0][1].domain
+  tried = Set.of(report.worst_inputs.map(sample => sample.input[0].bits()))
+  expect tried.count(bits => middle.has(F64.from_bits(bits))) == 1
+  expect tried.has(middle.low().bits() - 1) and tried.has(middle.high().bits() + 1)
+}
+
+const six_nans = [[1.1, 1.5], [1.2, 1.5], [1.3, 1.5], [1.4, 1.5], [1.5, 1.5], [1.6, 1.5]]
+
+fn search_sum_with_nans(known: [[F64; 2]]) -> MultiReport<2> {
+  search2(
+    (x, y) => if six_nans.has([x, y]) { F64.nan() } else { x + y },
+    (x, y) => x.add(y),
+    [Domain(1.0, 2.0); 2],
+    known: known,
+  )
+}
+
+test "five bad known inputs each get a row, but six count as scattered" {
+  (five, six) = (search_sum_with_nans(six_nans[..5]), search_sum_with_nans(six_nans))
+  expect five.tables[0].size == 11
+  for at, row in five.tables[0] {
+    if at % 2 == 0 {
+      expect row.grade() == :slight
+    } else {
+      x = six_nans[at / 2][0]
+      expect (row.domain.low(), row.domain.high(), row.grade()) == (x, x, :non_finite)
+    }
+  }
+
+  expect six.tables[0].map(row => (row.domain.low(), row.domain.high(), row.grade()))
+    == [(1.0, 2.0, :non_finite)]
+
+  for report in [five, six] {
+    expect grades(report, 1) == [:slight, :non_finite, :slight]
+    middle = report.tables[1][1].domain
+    expect middle.low() == 1.5 and middle.high() == 1.5
+  }
+}
+
+test "with several arguments, no limit on rows changes anything in a report but its tables" {
+  found = [11, 200, 1_000].map(regions => search_versine(Options { regions }))
+  findings = found.map(report => copy "{report}".cut_text("By argument 1:").0)
+  expect findings[0] == findings[1] and findings[0] == findings[2]
+  expect 10 <= found[0].tables[0].size <= 11
 }

@@ -82,3 +82,10 @@ test "an input is printed as a float, since as an integer it would lose its sign
   (input, literal) = each((-0.0, "-0.0"), (18014398509481992.0, "18014398509481990.0"))
   expect "{search(x => x, x => x, Domain(input, input))}".contains("  at {literal}, got")
 }
+
+test "a report that lists no worst inputs still has its worst error, and their heading" {
+  report = search(x => 3.0 * x, x => x, Domain(5e-324, 2.5e-323), Options { worst_count: 0 })
+  expect report.lower_bound == :steps(10) and report.worst_found.input == 2.5e-323
+  expect report.worst_inputs.is_empty()
+  expect "{report}".contains("\nWorst inputs found:\n\nfrom ")
+}

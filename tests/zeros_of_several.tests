@@ -115,3 +115,16 @@ test "a report still owns up to zeros that are far too many to follow" {
     search2((x, y) => x.sin() * y, (x, y) => Pair(x.high.sin()).mul(y), [Domain(1.0, 1e6); 2])
   expect report.zeros_skipped > 0
 }
+
+test "zeros are only looked for along an argument that has 32 floats or more" {
+  (above, skipped) = each((15, 0), (16, 1))
+  near_zero = Domain(F64.from_bits(0.7.bits() - 15), F64.from_bits(0.7.bits() + u64(above)))
+  report = search2(
+    (x, y) => (x - 0.7) * y,
+    (x, y) => x.sub(Pair(0.7)).mul(y),
+    [near_zero, Domain(1.0, 2.0)],
+    Options { zeros: 0 },
+  )
+
+  expect report.zeros_skipped == skipped
+}
