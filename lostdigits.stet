@@ -120,7 +120,7 @@ pub fn search2(
   // stays in the domains that it's given.
   claim never uses sample.measure except [several.explore]
   claim several.explore.calls.size == 1
-  claim before several.explore<2>(trail, _, _, _, _, _) { trail.is_for(domains) }
+  claim before several.explore<2>(held, _, _, _, _, _) { held.trail.is_for(domains) }
 
   claim if succeeds {
     result.is_reproduced_by(x => function(x[0], x[1]), x => reference(x[0], x[1]), domains)
@@ -153,7 +153,7 @@ pub fn search3(
 ) -> MultiReport<3> fails NothingJudged {
   claim never uses sample.measure except [several.explore]
   claim several.explore.calls.size == 1
-  claim before several.explore<3>(trail, _, _, _, _, _) { trail.is_for(domains) }
+  claim before several.explore<3>(held, _, _, _, _, _) { held.trail.is_for(domains) }
 
   claim if succeeds {
     result.is_reproduced_by(
@@ -190,7 +190,7 @@ pub fn search4(
 ) -> MultiReport<4> fails NothingJudged {
   claim never uses sample.measure except [several.explore]
   claim several.explore.calls.size == 1
-  claim before several.explore<4>(trail, _, _, _, _, _) { trail.is_for(domains) }
+  claim before several.explore<4>(held, _, _, _, _, _) { held.trail.is_for(domains) }
 
   claim if succeeds {
     result.is_reproduced_by(

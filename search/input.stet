@@ -2,14 +2,26 @@
 
 import type_parts { Array }
 import ../arithmetic/pair { Pair }
-import ./domain { place_of }
+import ./domain { Domain, Place, float_at, place_of }
 
 must only panic explicitly
 
 pub trait Input: Plain {
   type Pairs
   type Places: Key + Ordered + Plain
+
+  // A domain for each argument.
+  type Domains: Plain + Equal
+
+  // Where a search asks to look, which is a place for each argument. It may be outside the domains.
+  type Point: Plain
   const arity: Size
+
+  // Says that each argument is in its own domain.
+  spec is_within(self, domains: Self.Domains) -> Bool
+
+  // Returns the input at a point, with any argument that's outside its domain at the nearer end.
+  nearest_to(point: Self.Point, domains: Self.Domains) -> Self uses nothing
 
   // An axis is an argument's position, from 0.
   argument(self, axis: Size) -> F64 uses nothing
@@ -31,7 +43,13 @@ pub trait Input: Plain {
 pub F64 is Input {
   Pairs = Pair
   Places = Int
+  Domains = Domain
+  Point = i128
   arity = 1
+
+  spec fn is_within(self, domain: Domain) -> Bool { domain.has(self) }
+
+  fn nearest_to(place: i128, domain: Domain) -> F64 { float_at(domain.nearest(place)) }
 
   fn argument(self, _axis: Size) -> F64 { self }
 
@@ -51,10 +69,30 @@ pub F64 is Input {
 }
 
 // Only arrays of F64 are used, but a line can't name the type of an array's items.
-pub Array<T: Number, n> is Input {
+pub Array<T: Number + Float, n> is Input {
   Pairs = [Pair; n]
   Places = [Int; n]
+  Domains = [Domain; n]
+  Point = [Place; n]
   arity = n
+
+  spec fn is_within(self, domains: [Domain; n]) -> Bool {
+    every axis in 0..n { domains[axis].has(F64(self[axis])) }
+  }
+
+  fn nearest_to(point: [Place; n], domains: [Domain; n]) -> [T; n] {
+    claim result.is_within(domains)
+    claim every axis in 0..n {
+      place_of(F64(result[axis])) == domains[axis].nearest(point[axis])
+    }
+
+    var input = [T(0.0); n]
+    for axis in 0..n {
+      input[axis] = T(float_at(domains[axis].nearest(point[axis])))
+    }
+
+    input
+  }
 
   fn argument(self, axis: Size) -> F64 { F64(self[axis]) }
 

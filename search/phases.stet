@@ -39,7 +39,7 @@ pub spec fn hides_nothing(report: Report, worst_count: Size) -> Bool {
 // Says that the reference was NaN for every sample that the search took.
 pub spec fn judged_nothing() -> Bool {
   any explore(trail, _, _, _, _, _) returned _ {
-    every _, sample in trail.by_place { sample.expected.is_nan() }
+    every _, sample in trail.by_places { sample.expected.is_nan() }
   }
 }
 
@@ -59,7 +59,7 @@ pub fn search(
     }
   }
 
-  var trail = Trail(domain)
+  var trail = Trail<F64>(domain)
   (borders, zeros_skipped) = explore(edit trail, function, reference, domain, options, inside)
   listed = trail.samples_at(inside)
   prove every input in known {
@@ -74,7 +74,7 @@ pub fn search(
 
 // Takes all of a search's samples. Returns the borders of the table, and how many zeros it skipped.
 fn explore(
-  edit trail: Trail,
+  edit trail: Trail<F64>,
   function: pure fn(F64) -> F64 uses nothing,
   reference: pure fn(Pair) -> Pair uses nothing,
   domain: Domain,
@@ -121,7 +121,7 @@ fn explore(
   })
 
   // The known inputs come last, so that they can't change where the rest of the search looks.
-  tried_without = trail.by_place.size
+  tried_without = trail.by_places.size
   for at, input in known {
     invariant trail.is_faithful(domain, function, reference) and trail.has_tried(known[..at])
 
@@ -134,7 +134,7 @@ fn explore(
     trail.visit(function, reference, place)
   })
 
-  if trail.by_place.size > tried_without {
+  if trail.by_places.size > tried_without {
     borders = find_borders(trail.in_order(), surveyed, options.regions, place => {
       invariant trail.is_faithful(domain, function, reference) and trail.has_tried(known)
 

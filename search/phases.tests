@@ -9,9 +9,9 @@ fn with_old_bugs(x: F64) -> F64 {
 }
 
 fn places_tried(domain: Domain, options: Options, known: [F64]) -> Set<Int> {
-  var trail = Trail(domain)
+  var trail = Trail<F64>(domain)
   _ = explore(edit trail, with_old_bugs, precise_wave, domain, options, known)
-  Set.of(trail.by_place.keys())
+  Set.of(trail.by_places.keys())
 }
 
 test "a search with a list tries every input that it tries without one" (picks: [u8], seed: Int) {

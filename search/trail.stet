@@ -1,96 +1,104 @@
 // Keeps every sample that a search has taken.
 
 import ../arithmetic/pair { Pair }
-import ./domain { Domain, float_at, place_of }
+import ./input { Input }
 import ./sample { Sample, is_in_order, measure }
 
 must only panic explicitly
 
 // It's unique, so that no sample can be taken on a copy and then forgotten.
-pub unique type Trail {
-  internal readonly domain: Domain,
-  internal readonly by_place: Map<Int, Sample>,
+pub unique type Trail<In: Input> {
+  internal readonly domains: In.Domains,
+  internal readonly by_places: Map<In.Places, Sample<In>>,
 }
-  claim every place, sample in @by_place { sample.place() == place }
+  claim every places, sample in @by_places { sample.input.places() == places }
   claim every method {
-    @domain == old @domain
-      and every key, kept in old @by_place { identical(@by_place.get(key), some(kept)) }
+    @domains == old @domains
+      and every key, kept in old @by_places { identical(@by_places.get(key), some(kept)) }
   }
 
-pub spec fn Trail.is_for(self, domain: Domain) -> Bool { @domain == domain }
+pub spec fn Trail.is_for(self, domains: In.Domains) -> Bool { @domains == domains }
 
-// Says that every sample is a true one, from inside the domain.
+// Says that every sample is a true one, from inside the domains.
 internal spec fn Trail.is_faithful(
   self,
-  domain: Domain,
-  function: pure fn(F64) -> F64 uses nothing,
-  reference: pure fn(Pair) -> Pair uses nothing,
+  domains: In.Domains,
+  function: pure fn(In) -> F64 uses nothing,
+  reference: pure fn(In.Pairs) -> Pair uses nothing,
 ) -> Bool {
-  @is_for(domain) and every _, sample in @by_place {
-    domain.has(sample.input) and sample.is_reproduced_by(function, reference)
+  @is_for(domains) and every _, sample in @by_places {
+    sample.input.is_within(domains) and sample.is_reproduced_by(function, reference)
   }
 }
 
 // It's opaque so that a search's loops can carry it from `visit`'s claim, without looking inside.
-internal spec fn Trail.has_tried(self, inputs: [F64]) -> Bool {
+internal spec fn Trail.has_tried(self, inputs: [In]) -> Bool {
   opaque
-  every input in inputs { @by_place.has(place_of(input)) }
+  every input in inputs { @by_places.has(input.places()) }
 }
 
-internal fn Trail.new(domain: Domain) -> Trail { Trail { domain, by_place: Map() } }
+internal fn Trail.new(domains: In.Domains) -> Trail<In> { Trail { domains, by_places: Map() } }
 
-// Samples the domain's nearest input to a place. A search runs the user's code only through this,
+// Samples the domains' nearest input to a point. A search runs the user's code only through this,
 // and only once for each input.
 internal fn Trail.visit(
   edit self,
-  function: pure fn(F64) -> F64 uses nothing,
-  reference: pure fn(Pair) -> Pair uses nothing,
-  place: i128,
-) -> ignorable Sample {
-  claim before measure<F64>(_, _, input) { (old @domain).has(input) }
-  claim before measure<F64>(_, _, input) { not (old @by_place).has(place_of(input)) }
-  claim @by_place.size == old @by_place.size + measure.calls.size
-  claim every measure<F64>(_, _, _) returned sample { identical(sample, result) }
-  claim any _, kept in @by_place { identical(kept, result) }
-  claim @by_place.has((old @domain).nearest(place))
-  claim every key, kept in old @by_place { identical(@by_place.get(key), some(kept)) }
-  claim every inputs: List<F64> {
+  function: pure fn(In) -> F64 uses nothing,
+  reference: pure fn(In.Pairs) -> Pair uses nothing,
+  point: In.Point,
+) -> ignorable Sample<In> {
+  claim before measure<In>(_, _, input) { input.is_within(old @domains) }
+  claim before measure<In>(_, _, input) { not (old @by_places).has(input.places()) }
+  claim @by_places.size == old @by_places.size + measure.calls.size
+  claim every measure<In>(_, _, _) returned sample { identical(sample, result) }
+  claim any _, kept in @by_places { identical(kept, result) }
+  claim @by_places.has(In.nearest_to(point, old @domains).places())
+  claim every key, kept in old @by_places { identical(@by_places.get(key), some(kept)) }
+  claim every inputs: List<In> {
     if (old self).has_tried(inputs) { @has_tried(inputs) }
   }
 
-  claim if (old self).is_faithful(old @domain, function, reference) {
-    @is_faithful(old @domain, function, reference)
+  claim if (old self).is_faithful(old @domains, function, reference) {
+    @is_faithful(old @domains, function, reference)
   }
 
-  inside = @domain.nearest(place)
-  if @by_place.get(inside) is some(known) { return known }
-  sample = measure(function, reference, float_at(inside))
-  @by_place[inside] = sample
+  nearest = In.nearest_to(point, @domains)
+  places = nearest.places()
+  if @by_places.get(places) is some(earlier) { return earlier }
+  sample = measure(function, reference, nearest)
+  @by_places[places] = sample
   sample
 }
 
-internal fn Trail.samples_at(self, inputs: [F64]) -> List<Sample> {
+internal fn Trail.samples_at(self, inputs: [In]) -> List<Sample<In>> {
   proved require @has_tried(inputs)
 
   claim result.size == inputs.size
   claim every at in 0..inputs.size { identical(result[at].input, inputs[at]) }
   claim every sample in result {
-    any _, kept in @by_place { identical(sample, kept) }
+    any _, kept in @by_places { identical(sample, kept) }
   }
 
-  inputs.map(input => @by_place[place_of(input)])
+  inputs.map(input => @by_places.get(input.places()) else panic("callers prove that it was tried"))
 }
 
 // Returns the samples in order of their inputs.
-internal fn Trail.in_order(self) -> List<Sample> {
-  claim is_permutation(result, @by_place.values())
-  claim result.size == @by_place.size and is_in_order(result)
-  claim every _, kept in @by_place { kept.is_among(result) }
+internal fn Trail.in_order(self) -> List<Sample<In>> {
+  claim is_permutation(result, @by_places.values())
+  claim result.size == @by_places.size and is_in_order(result)
+  claim every _, kept in @by_places { kept.is_among(result) }
   claim every sample in result {
-    any _, kept in @by_place { identical(sample, kept) }
+    any _, kept in @by_places { identical(sample, kept) }
   }
 
-  var samples = @by_place.values()
-  samples.sort_by_int(sample => sample.place())
+  var samples = @by_places.values()
+
+  // Both sorts give the same order, but the first is faster.
+  if In.arity == 1 {
+    samples.sort_by_int(sample => sample.place())
+  } else {
+    samples.sort_by(sample => sample.input.places())
+  }
+
   samples
 }

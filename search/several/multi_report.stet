@@ -2,6 +2,7 @@
 
 import ../../arithmetic/pair { Pair }
 import ../domain { Domain, is_tiled }
+import ../input { Input }
 import ../known { lists_known }
 import ../regions { Region, rows_add_up, tabulate_along }
 import ../report {
@@ -10,7 +11,6 @@ import ../report {
 }
 import ../sample { Sample, is_in_order, is_listed_before }
 import ../steps { Error }
-import ./points { is_within }
 
 must only panic explicitly
 
@@ -55,7 +55,7 @@ pub spec fn MultiReport.is_reproduced_by(
   domains: [Domain; n],
 ) -> Bool {
   @shows_only(
-    sample => is_within(sample.input, domains) and sample.is_reproduced_by(function, reference)
+    sample => sample.input.is_within(domains) and sample.is_reproduced_by(function, reference)
   )
 }
 
@@ -88,7 +88,7 @@ pub spec fn MultiReport.adds_up(self) -> Bool {
 
 // Says that it lists the known inputs, and that none is worse than the bound or its rows.
 pub spec fn MultiReport.answers_for(self, known: [[F64; n]], domains: [Domain; n]) -> Bool {
-  lists_known(@known_inputs, @known_outside, known, input => is_within(input, domains))
+  lists_known(@known_inputs, @known_outside, known, input => input.is_within(domains))
     and every listed in @known_inputs {
       listed.rank() <= @lower_bound.rank() and every axis in 0..n {
         every region in @tables[axis] {
@@ -123,7 +123,7 @@ internal fn MultiReport.new(
 ) -> MultiReport<n> fails NothingJudged {
   proved require is_in_order(samples)
   proved require every axis in 0..n { is_tiled(domains[axis], parts[axis]) }
-  proved require every sample in samples { is_within(sample.input, domains) }
+  proved require every sample in samples { sample.input.is_within(domains) }
   proved require every listed in known_inputs { listed.is_among(samples) }
 
   claim fails == samples.all(sample => sample.error() is none)

@@ -8,26 +8,32 @@ import ../known { sift }
 import ../phases { Options }
 import ../report { NothingJudged }
 import ../sample { measure }
+import ../trail { Trail }
 import ./borders { divide, push_borders }
 import ./closing_in { close_in, close_in_on_known }
 import ./multi_report { MultiReport }
-import ./points { is_inside, is_within, per_axis, point_of }
+import ./points { is_inside, per_axis, point_of }
 import ./profile { Spot, profile }
 import ./survey { survey, suspects }
-import ./trail { Trail }
 import ./zeros { follow_zeros }
 
 must only panic explicitly
 
+// A claim about the calls of `explore` can read an argument of this type, but the compiler refuses
+// one that reads a bare `Trail<[F64; n]>`.
+pub data HeldTrail<n> { trail: Trail<[F64; n]> }
+
 // Says that the report accounts for every sample that the search took.
 pub spec fn hides_nothing<n>(report: MultiReport<n>, worst_count: Size) -> Bool {
-  any explore<n>(trail, _, _, _, _, _) returned _ { report.sums_up(trail.in_order(), worst_count) }
+  any explore<n>(held, _, _, _, _, _) returned _ {
+    report.sums_up(held.trail.in_order(), worst_count)
+  }
 }
 
 // Says that the reference was NaN for every sample that the search took.
 pub spec fn judged_nothing<n>() -> Bool {
-  any explore<n>(trail, _, _, _, _, _) returned _ {
-    every _, sample in trail.by_places { sample.expected.is_nan() }
+  any explore<n>(held, _, _, _, _, _) returned _ {
+    every _, sample in held.trail.by_places { sample.expected.is_nan() }
   }
 }
 
@@ -38,7 +44,7 @@ pub spec fn judges_none<n>(
   domains: [Domain; n],
 ) -> Bool {
   every input in known {
-    if is_within(input, domains) { reference(input.pairs()).high.is_nan() }
+    if input.is_within(domains) { reference(input.pairs()).high.is_nan() }
   }
 }
 
@@ -87,7 +93,7 @@ fn search<n>(
   known: [[F64; n]],
 ) -> MultiReport<n> fails NothingJudged {
   claim explore.calls.size == 1
-  claim before explore<n>(trail, _, _, _, _, _) { trail.is_for(domains) }
+  claim before explore<n>(held, _, _, _, _, _) { held.trail.is_for(domains) }
   claim if succeeds { result.is_reproduced_by(function, reference, domains) }
   claim if succeeds { hides_nothing(result, options.worst_count) } else { judged_nothing<n>() }
   claim if succeeds { result.maps(domains, options.regions) and result.adds_up() }
@@ -99,20 +105,20 @@ fn search<n>(
 
   (inside, known_outside) = sift(known, input => is_inside(input, domains))
   prove every input in known {
-    if is_within(input, domains) {
+    if input.is_within(domains) {
       any kept in inside { identical(kept, input) }
     }
   }
 
-  var trail = Trail(domains)
-  (surveyed, zeros_skipped) = explore(edit trail, function, reference, domains, options, inside)
+  var held = HeldTrail { trail: Trail<[F64; n]>(domains) }
+  (surveyed, zeros_skipped) = explore(edit held, function, reference, domains, options, inside)
 
   // A sample that was taken for one table counts in them all, so the rows are only settled now.
-  samples = trail.in_order()
+  samples = held.trail.in_order()
   parts = divide(domains, samples, surveyed, options.regions)
-  listed = trail.samples_at(inside)
+  listed = held.trail.samples_at(inside)
   prove every input in known {
-    if is_within(input, domains) {
+    if input.is_within(domains) {
       any sample in listed { identical(sample.input, input) }
     }
   }
@@ -131,18 +137,18 @@ fn search<n>(
 // Takes all of a search's samples. Returns the survey's profile in each argument, and how many
 // zeros it skipped.
 fn explore<n>(
-  edit trail: Trail<n>,
+  edit held: HeldTrail<n>,
   function: pure fn([F64; n]) -> F64 uses nothing,
   reference: pure fn([Pair; n]) -> Pair uses nothing,
   domains: [Domain; n],
   options: Options,
   known: [[F64; n]],
 ) -> ([List<Spot>; n], Size) {
-  proved require trail.is_faithful(domains, function, reference)
-  proved require every input in known { is_within(input, domains) }
+  proved require held.trail.is_faithful(domains, function, reference)
+  proved require every input in known { input.is_within(domains) }
 
-  claim trail.is_faithful(domains, function, reference)
-  claim trail.has_tried(known)
+  claim held.trail.is_faithful(domains, function, reference)
+  claim held.trail.has_tried(known)
 
   // It only takes samples by visiting the one trail that it's given, which stays in its domains,
   // drops no sample and repeats no input. A claim about these calls themselves would be too long a
@@ -150,6 +156,7 @@ fn explore<n>(
   claim never uses measure except [Trail.visit]
   claim never uses Trail.new
 
+  edit trail = held.trail
   var rng = random.new(options.seed)
   for point in survey(domains, options.samples, edit rng) {
     invariant trail.is_faithful(domains, function, reference)

@@ -9,9 +9,9 @@ fn with_old_bugs(x: [F64; 2]) -> F64 {
 }
 
 fn places_tried(domains: [Domain; 2], options: Options, known: [[F64; 2]]) -> Set<[Int; 2]> {
-  var trail = Trail(domains)
-  _ = explore(edit trail, with_old_bugs, precise_wave, domains, options, known)
-  Set.of(trail.by_places.keys())
+  var held = HeldTrail { trail: Trail<[F64; 2]>(domains) }
+  _ = explore(edit held, with_old_bugs, precise_wave, domains, options, known)
+  Set.of(held.trail.by_places.keys())
 }
 
 fn sixteenths(pick: u8) -> F64 { (F64(pick % 32) + 1.0) / 16.0 }

@@ -1,6 +1,7 @@
 // A point is an input of several arguments, as the place of each.
 
-import ../domain { Domain, Place, float_at, place_of }
+import ../domain { Domain, Place, place_of }
+import ../input { Input }
 
 must only panic explicitly
 
@@ -13,29 +14,14 @@ internal inline fn per_axis<T: Copy + Owned, n>(make: fn(Int) -> T) -> [T; n] {
   items
 }
 
-// Says that each argument is in its own domain.
-pub spec fn is_within<n>(input: [F64; n], domains: [Domain; n]) -> Bool {
-  every axis in 0..n { domains[axis].has(input[axis]) }
-}
-
 internal fn is_inside<n>(input: [F64; n], domains: [Domain; n]) -> Bool {
-  claim result == is_within(input, domains)
+  claim result == input.is_within(domains)
 
   for axis in 0..n {
     if not domains[axis].has(input[axis]) { return false }
   }
 
   true
-}
-
-// Returns the input at a point, with any argument that's outside its domain at the nearer end.
-internal fn nearest_input<n>(domains: [Domain; n], point: Point<n>) -> [F64; n] {
-  claim is_within(result, domains)
-  claim every axis in 0..n { place_of(result[axis]) == domains[axis].nearest(point[axis]) }
-
-  var input = [0.0; n]
-  for axis in 0..n { input[axis] = float_at(domains[axis].nearest(point[axis])) }
-  input
 }
 
 internal fn point_of<n>(input: [F64; n]) -> Point<n> {

@@ -1,9 +1,10 @@
-import ./points { nearest_input }
+import arrays
+import ../domain { float_at }
 
 fn surveyed<n>(domains: [Domain; n], count: Size = 30_000) -> List<[F64; n]> {
   var rng = random.new(0)
   (survey(domains, count, edit rng) + suspects(domains, count, edit rng)).map(
-    point => nearest_input([Domain.all(); n], point)
+    point => arrays.map(point, float_at)
   )
 }
 
