@@ -1,6 +1,7 @@
 // Closes in on the neighborhoods whose samples look worst.
 
 import random { Rng }
+import ./leads { Leads }
 import ./sample { Sample }
 import ./survey { spread }
 
@@ -18,32 +19,24 @@ internal data Neighborhood<In: Plain = F64, Radius: Plain = u64> {
   prominence: F64,
 }
 
-// Climbs from up to `limit` neighborhoods of the samples, which must be in order of input.
-internal fn close_in(samples: [Sample], limit: Size, edit rng: Rng, visit: fn(i128) -> Sample) {
-  for start in chosen(neighborhoods(samples, worst_in), limit) { climb(start, edit rng, visit) }
-}
-
-// Climbs from up to `limit` of the known inputs.
-internal fn close_in_on_known(
-  known: [Sample],
-  surveyed: [Sample],
+// Climbs from up to `limit` neighborhoods.
+internal fn close_in(
+  take leads: Leads<F64>,
   limit: Size,
   edit rng: Rng,
   visit: fn(i128) -> Sample,
 ) {
-  if known.is_empty() { return }
-  places = Set.of(known.map(sample => sample.place()))
-  var samples = surveyed.filter(sample => not places.has(sample.place())) + known
-  samples.sort_by_int(sample => sample.place())
-  found = neighborhoods(samples, run => run.filter(sample => places.has(sample.place())))
-  for start in chosen(found, limit) { climb(start, edit rng, visit) }
+  for start in chosen(neighborhoods(leads), limit) { climb(start, edit rng, visit) }
 }
 
-fn neighborhoods(samples: [Sample], starts_in: fn([Sample]) -> List<Sample>) -> List<Neighborhood> {
+// With one argument, neighbors are simply the samples that are next in order.
+fn neighborhoods(take leads: Leads<F64>) -> List<Neighborhood> {
+  leads.samples.sort_by_int(sample => sample.place())
+  samples = leads.samples
   var found = List<Neighborhood>()
   for start in 0..samples.size by neighborhood_size {
     run = samples[start..min(start + neighborhood_size, samples.size)]
-    for (worst, prominence) in rated(starts_in(run), run) {
+    for (worst, prominence) in leads.starts_in(run) {
       // The peak may lie just outside the run, so the radius takes in one more sample on each side.
       below = worst.distance_to(samples[max(start - 1, 0)])
       above = worst.distance_to(samples[min(start + run.size, samples.size - 1)])
@@ -52,20 +45,6 @@ fn neighborhoods(samples: [Sample], starts_in: fn([Sample]) -> List<Sample>) -> 
   }
 
   found
-}
-
-internal fn worst_in<In: Plain>(run: [Sample<In>]) -> List<Sample<In>> {
-  [run.max_by(sample => sample.rank()) else panic("a run isn't empty")]
-}
-
-// Returns each of the starts with its prominence in the run, unless it has no error to follow, or
-// one that can't get any worse.
-internal fn rated<In: Plain>(starts: [Sample<In>], run: [Sample<In>]) -> List<(Sample<In>, F64)> {
-  bad = starts.filter(start => start.rank() > 0 and start.error() != :non_finite)
-  if bad.is_empty() { return [] }
-  median =
-    run.map(sample => sample.rank()).sorted().get(run.size / 2) else panic("a run isn't empty")
-  bad.map(start => (start, F64(start.rank()) / (F64(median) + 2.0)))
 }
 
 // Half of the limit goes to the largest errors. The rest goes to those that stand out most from

@@ -15,7 +15,7 @@ test "half of the limit goes to the largest errors, and half to those that stand
 
 test "an error of one step is followed, but not an exact result or a non-finite one" {
   found = [0.0, 5e-324, F64.nan()].map(
-    actual => neighborhoods([measure(_ => actual, _ => Pair(0.0), 1.0)], worst_in).size
+    actual => neighborhoods(Leads.to_worst([measure(_ => actual, _ => Pair(0.0), 1.0)])).size
   )
   expect found == [0, 1, 0]
 }

@@ -3,9 +3,10 @@
 import random
 import ../arithmetic/pair { Pair }
 import ./borders { RegionLimit, find_borders }
-import ./closing_in { close_in, close_in_on_known }
+import ./closing_in { close_in }
 import ./domain { Domain, place_of }
 import ./known { sift }
+import ./leads { Leads }
 import ./report { NothingJudged, Report }
 import ./sample { measure }
 import ./survey { survey }
@@ -108,7 +109,7 @@ fn explore(
     trail.visit(function, reference, place)
   })
 
-  close_in(trail.in_order(), options.neighborhoods, edit rng, place => {
+  close_in(Leads.to_worst(trail.by_places.values()), options.neighborhoods, edit rng, place => {
     invariant trail.is_faithful(domain, function, reference)
 
     trail.visit(function, reference, place)
@@ -128,7 +129,8 @@ fn explore(
     trail.visit(function, reference, place_of(input))
   }
 
-  close_in_on_known(trail.samples_at(known), surveyed, options.neighborhoods, edit rng, place => {
+  to_known = Leads.to_known(trail.samples_at(known), surveyed)
+  close_in(to_known, options.neighborhoods, edit rng, place => {
     invariant trail.is_faithful(domain, function, reference) and trail.has_tried(known)
 
     trail.visit(function, reference, place)

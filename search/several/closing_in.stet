@@ -1,9 +1,9 @@
 // Closes in on the neighborhoods whose samples look worst, in all of the arguments.
 
 import random { Rng }
-import ../closing_in { Neighborhood, chosen, neighborhood_size, rated, worst_in }
+import ../closing_in { Neighborhood, chosen, neighborhood_size }
 import ../domain { Domain }
-import ../input { Input }
+import ../leads { Leads }
 import ../sample { Sample }
 import ../survey { spread }
 import ./points { Point, moved, per_axis, point_of }
@@ -13,46 +13,27 @@ must only panic explicitly
 
 const samples_per_move = 4
 
-// Climbs from up to `limit` neighborhoods of the samples. `surveyed` has each argument's profile.
+// Climbs from up to `limit` neighborhoods. `surveyed` has each argument's profile.
 internal fn close_in<n>(
   domains: [Domain; n],
-  take samples: List<Sample<[F64; n]>>,
+  take leads: Leads<[F64; n]>,
   surveyed: [List<Spot>; n],
   limit: Size,
   edit rng: Rng,
   visit: fn(Point<n>) -> Sample<[F64; n]>,
 ) {
-  found = neighborhoods(samples, surveyed, run => worst_in(run))
-  for start in chosen(found, limit) { climb(domains, start, edit rng, visit) }
-}
-
-// Climbs from up to `limit` of the known inputs. `first` has the survey's samples.
-internal fn close_in_on_known<n>(
-  domains: [Domain; n],
-  known: [Sample<[F64; n]>],
-  first: [Sample<[F64; n]>],
-  surveyed: [List<Spot>; n],
-  limit: Size,
-  edit rng: Rng,
-  visit: fn(Point<n>) -> Sample<[F64; n]>,
-) {
-  if known.is_empty() { return }
-  places = Set.of(known.map(sample => sample.input.places()))
-  samples = first.filter(sample => not places.has(sample.input.places())) + known
-  found =
-    neighborhoods(samples, surveyed, run => run.filter(sample => places.has(sample.input.places())))
+  found = neighborhoods(leads, surveyed)
   for start in chosen(found, limit) { climb(domains, start, edit rng, visit) }
 }
 
 fn neighborhoods<n>(
-  take samples: List<Sample<[F64; n]>>,
+  take leads: Leads<[F64; n]>,
   surveyed: [List<Spot>; n],
-  starts_in: fn([Sample<[F64; n]>]) -> List<Sample<[F64; n]>>,
 ) -> List<Neighborhood<[F64; n], [u64; n]>> {
-  spans = gather_neighbors(edit samples, per_axis<Size, n>(axis => Size(surveyed[axis].size)))
+  spans = gather_neighbors(edit leads.samples, per_axis<Size, n>(axis => Size(surveyed[axis].size)))
   var found = List<Neighborhood<[F64; n], [u64; n]>>()
-  for run in samples.chunks(neighborhood_size) {
-    for (worst, prominence) in rated(starts_in(run), run) {
+  for run in leads.samples.chunks(neighborhood_size) {
+    for (worst, prominence) in leads.starts_in(run) {
       radius: [u64; n] = per_axis(axis => reach(worst.place(axis), surveyed[axis], spans[axis]))
       found.push(Neighborhood { worst, radius, prominence })
     }

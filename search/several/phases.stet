@@ -5,12 +5,13 @@ import ../../arithmetic/pair { Pair }
 import ../domain { Domain }
 import ../input { Input }
 import ../known { sift }
+import ../leads { Leads }
 import ../phases { Options }
 import ../report { NothingJudged }
 import ../sample { measure }
 import ../trail { Trail }
 import ./borders { divide, push_borders }
-import ./closing_in { close_in, close_in_on_known }
+import ./closing_in { close_in }
 import ./multi_report { MultiReport }
 import ./points { is_inside, per_axis, point_of }
 import ./profile { Spot, profile }
@@ -180,7 +181,8 @@ fn explore<n>(
     trail.visit(function, reference, point)
   })
 
-  close_in(domains, trail.by_places.values(), surveyed, options.neighborhoods, edit rng, point => {
+  to_worst = Leads.to_worst(trail.by_places.values())
+  close_in(domains, to_worst, surveyed, options.neighborhoods, edit rng, point => {
     invariant trail.is_faithful(domains, function, reference)
 
     trail.visit(function, reference, point)
@@ -200,8 +202,8 @@ fn explore<n>(
     trail.visit(function, reference, point_of(input))
   }
 
-  listed = trail.samples_at(known)
-  close_in_on_known(domains, listed, first, surveyed, options.neighborhoods, edit rng, point => {
+  to_known = Leads.to_known(trail.samples_at(known), first)
+  close_in(domains, to_known, surveyed, options.neighborhoods, edit rng, point => {
     invariant trail.is_faithful(domains, function, reference) and trail.has_tried(known)
 
     trail.visit(function, reference, point)
