@@ -43,28 +43,25 @@ spec fn is_sorted_along<In: Input>(samples: [Sample<In>], axis: Size) -> Bool {
   }
 }
 
-// There must be a sample in each part.
-internal fn tabulate(samples: [Sample], parts: [Domain]) -> List<Region> {
-  proved require is_in_order(samples)
-
-  parts.map(domain => region_of(samples, 0, domain))
-}
-
-// Makes the table for one of several arguments.
-internal fn tabulate_along<In: Input>(
-  take samples: List<Sample<In>>,
+// Makes the table for one argument. There must be a sample in each part.
+internal fn tabulate<In: Input>(
+  samples: [Sample<In>],
   axis: Size,
   parts: [Domain],
 ) -> List<Region<In>> {
   require axis < In.arity
+  proved require is_in_order(samples)
 
   claim result.map(region => region.domain) == parts
   claim every region in result {
-    region.sums_up(old samples, axis) and region.worst_found.is_among(old samples)
+    region.sums_up(samples, axis) and region.worst_found.is_among(samples)
   }
 
-  samples.sort_by_int(sample => sample.place(axis))
-  parts.map(domain => region_of(samples, axis, domain))
+  // The samples are in order of their first argument already.
+  if axis == 0 { return parts.map(domain => region_of(samples, axis, domain)) }
+  var sorted = copy samples
+  sorted.sort_by_int(sample => sample.place(axis))
+  parts.map(domain => region_of(sorted, axis, domain))
 }
 
 fn region_of<In: Input>(samples: [Sample<In>], axis: Size, domain: Domain) -> Region<In> {

@@ -217,7 +217,7 @@ internal fn Report.new(
     worst_found,
     worst_inputs: worst_of(samples, worst_count),
     known_inputs,
-    regions: tabulate(samples, parts),
+    regions: tabulate(samples, 0, parts),
     tried: samples.size,
     unjudged: samples.count(sample => sample.error() is none),
     same_infinity,

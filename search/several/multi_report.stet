@@ -4,7 +4,7 @@ import ../../arithmetic/pair { Pair }
 import ../domain { Domain, is_tiled }
 import ../input { Input }
 import ../known { lists_known }
-import ../regions { Region, rows_add_up, tabulate_along }
+import ../regions { Region, rows_add_up, tabulate }
 import ../report {
   NothingJudged, findings_text, gave_same_infinity, is_nearest_same_infinity, known_text,
   lists_worst, same_infinities, table_text, worst_of,
@@ -152,7 +152,7 @@ internal fn MultiReport.new(
       }
     }
 
-    tables[axis] = tabulate_along(samples, axis, parts[axis])
+    tables[axis] = tabulate(samples, axis, parts[axis])
   }
 
   prove every axis in 0..n {
