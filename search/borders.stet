@@ -83,7 +83,7 @@ pub proof fn worse_errors_never_grade_better(a: Sample, b: Sample) {
 }
 
 // Returns the place where each region but the first begins. Both lists must be in order of input.
-internal fn find_borders(
+internal fn bisect_borders(
   samples: [Sample],
   surveyed: [Sample],
   limit: RegionLimit,

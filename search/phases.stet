@@ -1,12 +1,13 @@
-// Runs the phases of a search, each of which builds on the samples of those before it.
+// Runs the phases of a search of one argument. Each builds on the samples of those before it.
 
 import random
 import ../arithmetic/pair { Pair }
-import ./borders { RegionLimit, find_borders }
+import ./borders { bisect_borders }
 import ./closing_in { close_in }
 import ./domain { Domain, place_of }
 import ./known { sift }
 import ./leads { Leads }
+import ./options { Options }
 import ./report { NothingJudged, Report }
 import ./sample { measure }
 import ./survey { survey }
@@ -14,23 +15,6 @@ import ./trail { Trail }
 import ./zeros { follow_zeros }
 
 must only panic explicitly
-
-pub data Options {
-  // How many inputs to spread over the domain at first. A domain with no more is tried in full.
-  samples: Size = 30_000,
-  // The most zeros of the reference to find and look around. Each takes about 300 more inputs.
-  zeros: Size = 200,
-  // The most bad neighborhoods to close in on. Each takes up to 900 more inputs, or a few
-  // thousand with several arguments. As many again may be around known inputs.
-  neighborhoods: Size = 100,
-  // How many of the worst inputs to list.
-  worst_count: Size = 5,
-  // The most rows in each table. The narrowest rows join worse neighbors to make it fit. Up to 200,
-  // it doesn't change which inputs are tried.
-  regions: RegionLimit = 40,
-  // The same seed always gives the same report.
-  seed: Int = 0,
-}
 
 // Says that the report accounts for every sample that the search took.
 pub spec fn hides_nothing(report: Report, worst_count: Size) -> Bool {
@@ -115,7 +99,7 @@ fn explore(
     trail.visit(function, reference, place)
   })
 
-  var borders = find_borders(trail.in_order(), surveyed, options.regions, place => {
+  var borders = bisect_borders(trail.in_order(), surveyed, options.regions, place => {
     invariant trail.is_faithful(domain, function, reference)
 
     trail.visit(function, reference, place)
@@ -137,7 +121,7 @@ fn explore(
   })
 
   if trail.by_places.size > tried_without {
-    borders = find_borders(trail.in_order(), surveyed, options.regions, place => {
+    borders = bisect_borders(trail.in_order(), surveyed, options.regions, place => {
       invariant trail.is_faithful(domain, function, reference) and trail.has_tried(known)
 
       trail.visit(function, reference, place)

@@ -108,7 +108,7 @@ internal fn table_text<In: Input>(regions: [Region<In>]) -> Text {
       region.domain.low().literal(),
       region.domain.high().literal(),
       region.grade().label,
-      if error is some(known) { "{known}" } else { "-" },
+      if error is some(found) { "{found}" } else { "-" },
       if error is none { "-" } else { region.worst_found.input.literal() },
       region.tried.with_commas(),
       region.unjudged.with_commas(),

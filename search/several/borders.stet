@@ -5,7 +5,7 @@ import ../domain { Domain, bisect, is_tiled }
 import ../sample { Sample }
 import ./points { Point, moved, point_of }
 import ./profile { Spot, profile }
-import ./valleys { filled, narrow_width }
+import ./valleys { smoothed, narrow_width }
 
 must only panic explicitly
 
@@ -18,11 +18,11 @@ data Push { witness: Size, better: Grade, stops: List<Int> }
 internal fn push_borders<n>(
   domains: [Domain; n],
   take samples: List<Sample<[F64; n]>>,
-  surveyed: [List<Spot>; n],
+  survey_profiles: [List<Spot>; n],
   visit: fn(Point<n>) -> Sample<[F64; n]>,
 ) {
   for axis in 0..n {
-    for Push { witness, better, stops } in pushes(profile(samples, axis), surveyed[axis]) {
+    for Push { witness, better, stops } in pushes(profile(samples, axis), survey_profiles[axis]) {
       through = point_of(samples.get(witness)?.input else panic("a witness is one of the samples"))
       walk(through[axis], stops, place => {
         sample = visit(moved(through, axis, domains[axis].nearest(place)))
@@ -35,8 +35,8 @@ internal fn push_borders<n>(
   }
 }
 
-fn pushes(spots: [Spot], surveyed: [Spot]) -> List<Push> {
-  marks = marks_of(spots, surveyed)
+fn pushes(spots: [Spot], survey_profile: [Spot]) -> List<Push> {
+  marks = marks_of(spots, survey_profile)
   starts = row_starts(marks, searched_rows)
   var found = List<Push>()
   for index, at in starts {
@@ -49,7 +49,8 @@ fn pushes(spots: [Spot], surveyed: [Spot]) -> List<Push> {
     found.push(Push {
       witness: spots[rim].witness,
       better: marks[near].grade,
-      stops: stops_between(marks[rim].position, marks[far].position, surveyed) + [spots[far].place],
+      stops: stops_between(marks[rim].position, marks[far].position, survey_profile)
+        + [spots[far].place],
     })
   }
 
@@ -57,12 +58,12 @@ fn pushes(spots: [Spot], surveyed: [Spot]) -> List<Push> {
 }
 
 // Returns places on the way from one position to another, with gaps that are narrow enough to fill.
-fn stops_between(from: Size, to: Size, surveyed: [Spot]) -> List<Int> {
-  stride = narrow_width(surveyed.size) / 2
+fn stops_between(from: Size, to: Size, survey_profile: [Spot]) -> List<Int> {
+  stride = narrow_width(survey_profile.size) / 2
   var stops = List<Int>()
   for distance in stride..(to - from).abs() by stride {
     position = if from < to { from + distance } else { from - distance }
-    stops.push(surveyed.get(position)?.place else panic("no mark is past the survey's last"))
+    stops.push(survey_profile.get(position)?.place else panic("no mark is past the survey's last"))
   }
 
   stops
@@ -82,11 +83,11 @@ fn walk(start: Int, stops: [Int], is_worse: fn(Int) -> Bool) {
   }
 }
 
-// Returns the domain of each row of each table.
+// Returns the domain of each row of each table. It tries no more inputs.
 internal fn divide<n>(
   domains: [Domain; n],
   samples: [Sample<[F64; n]>],
-  surveyed: [List<Spot>; n],
+  survey_profiles: [List<Spot>; n],
   limit: RegionLimit,
 ) -> [List<Domain>; n] {
   claim every axis in 0..n {
@@ -95,7 +96,8 @@ internal fn divide<n>(
 
   var parts = [List<Domain>(); n]
   for axis in 0..n {
-    parts[axis] = domains[axis].split(find_borders(profile(samples, axis), surveyed[axis], limit))
+    borders = borders_between(profile(samples, axis), survey_profiles[axis], limit)
+    parts[axis] = domains[axis].split(borders)
   }
 
   parts
@@ -103,10 +105,10 @@ internal fn divide<n>(
 
 // Returns the place where each row but the first begins, given the profiles of all the samples and
 // of the survey's. The values between two spots go to the worse side.
-fn find_borders(spots: [Spot], surveyed: [Spot], limit: RegionLimit) -> List<Int> {
+fn borders_between(spots: [Spot], survey_profile: [Spot], limit: RegionLimit) -> List<Int> {
   claim result.size < limit
 
-  marks = marks_of(spots, surveyed)
+  marks = marks_of(spots, survey_profile)
   row_starts(marks, limit).map(at => {
     if is_rising(marks, at) { spots[at - 1].place + 1 } else { spots[at].place }
   })
@@ -118,14 +120,17 @@ fn is_rising(marks: [Mark], at: Size) -> Bool {
   Int(marks[at].grade) > Int(marks[at - 1].grade)
 }
 
-fn marks_of(spots: [Spot], surveyed: [Spot]) -> List<Mark> {
+fn marks_of(spots: [Spot], survey_profile: [Spot]) -> List<Mark> {
   claim result.size == spots.size
 
   var marks = List<Mark>(), position: Size = 0
   for spot in spots {
-    while position < surveyed.size and surveyed[position].place < spot.place { position += 1 }
+    while position < survey_profile.size and survey_profile[position].place < spot.place {
+      position += 1
+    }
+
     marks.push(Mark { grade: spot.grade, position })
   }
 
-  filled(marks, surveyed.map(spot => spot.grade))
+  smoothed(marks, survey_profile.map(spot => spot.grade))
 }

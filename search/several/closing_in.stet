@@ -13,28 +13,33 @@ must only panic explicitly
 
 const samples_per_move = 4
 
-// Climbs from up to `limit` neighborhoods. `surveyed` has each argument's profile.
+// Climbs from up to `limit` neighborhoods.
 internal fn close_in<n>(
   domains: [Domain; n],
   take leads: Leads<[F64; n]>,
-  surveyed: [List<Spot>; n],
+  survey_profiles: [List<Spot>; n],
   limit: Size,
   edit rng: Rng,
   visit: fn(Point<n>) -> Sample<[F64; n]>,
 ) {
-  found = neighborhoods(leads, surveyed)
+  found = neighborhoods(leads, survey_profiles)
   for start in chosen(found, limit) { climb(domains, start, edit rng, visit) }
 }
 
+// With several arguments, no one order keeps neighbors together, so they're gathered into cells.
 fn neighborhoods<n>(
   take leads: Leads<[F64; n]>,
-  surveyed: [List<Spot>; n],
+  survey_profiles: [List<Spot>; n],
 ) -> List<Neighborhood<[F64; n], [u64; n]>> {
-  spans = gather_neighbors(edit leads.samples, per_axis<Size, n>(axis => Size(surveyed[axis].size)))
+  spans = gather_neighbors(
+    edit leads.samples,
+    per_axis<Size, n>(axis => Size(survey_profiles[axis].size)),
+  )
   var found = List<Neighborhood<[F64; n], [u64; n]>>()
   for run in leads.samples.chunks(neighborhood_size) {
     for (worst, prominence) in leads.starts_in(run) {
-      radius: [u64; n] = per_axis(axis => reach(worst.place(axis), surveyed[axis], spans[axis]))
+      radius: [u64; n] =
+        per_axis(axis => reach(worst.place(axis), survey_profiles[axis], spans[axis]))
       found.push(Neighborhood { worst, radius, prominence })
     }
   }
@@ -62,11 +67,11 @@ fn gather_neighbors<n>(edit samples: [Sample<[F64; n]>], take spans: [Size; n]) 
 
 // How many places an average cell would reach on either side of a sample. Its own cell may be as
 // flat as the line or the side that its samples came from.
-fn reach(center: Int, surveyed: [Spot], span: Size) -> u64 {
-  if surveyed.is_empty() { panic("a survey has a sample") }
-  position = surveyed.partition_point(spot => spot.place < center)
-  below = surveyed[(position - span).clamp(0, surveyed.size - 1)].place
-  above = surveyed[min(position + span, surveyed.size - 1)].place
+fn reach(center: Int, survey_profile: [Spot], span: Size) -> u64 {
+  if survey_profile.is_empty() { panic("a survey has a sample") }
+  position = survey_profile.partition_point(spot => spot.place < center)
+  below = survey_profile[(position - span).clamp(0, survey_profile.size - 1)].place
+  above = survey_profile[min(position + span, survey_profile.size - 1)].place
   u64(max((i128(center) - below).abs(), (i128(above) - center).abs()))
 }
 

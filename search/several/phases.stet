@@ -1,4 +1,8 @@
 // Runs the phases of a search of several arguments.
+//
+// They're those of ../phases.stet, with two differences. The crowded part of the survey is a phase
+// of its own. And a sample that's taken for one table counts in them all, so borders are only
+// pushed while exploring, and the rows are settled afterward.
 
 import random
 import ../../arithmetic/pair { Pair }
@@ -6,7 +10,7 @@ import ../domain { Domain }
 import ../input { Input }
 import ../known { sift }
 import ../leads { Leads }
-import ../phases { Options }
+import ../options { Options }
 import ../report { NothingJudged }
 import ../sample { measure }
 import ../trail { Trail }
@@ -112,11 +116,10 @@ fn search<n>(
   }
 
   var held = HeldTrail { trail: Trail<[F64; n]>(domains) }
-  (surveyed, zeros_skipped) = explore(edit held, function, reference, domains, options, inside)
-
-  // A sample that was taken for one table counts in them all, so the rows are only settled now.
+  (survey_profiles, zeros_skipped) =
+    explore(edit held, function, reference, domains, options, inside)
   samples = held.trail.in_order()
-  parts = divide(domains, samples, surveyed, options.regions)
+  parts = divide(domains, samples, survey_profiles, options.regions)
   listed = held.trail.samples_at(inside)
   prove every input in known {
     if input.is_within(domains) {
@@ -160,6 +163,7 @@ fn explore<n>(
   edit trail = held.trail
   var rng = random.new(options.seed)
   for point in survey(domains, options.samples, edit rng) {
+    // Each phase keeps every sample true and inside the domains, wherever it asks to look.
     invariant trail.is_faithful(domains, function, reference)
 
     trail.visit(function, reference, point)
@@ -167,28 +171,28 @@ fn explore<n>(
 
   // Widths are measured before the suspects, whose crowds would look like wide, accurate
   // stretches.
-  first = trail.by_places.values()
-  surveyed: [List<Spot>; n] = per_axis(axis => profile(first, axis))
+  surveyed = trail.by_places.values()
+  survey_profiles: [List<Spot>; n] = per_axis(axis => profile(surveyed, axis))
   for point in suspects(domains, options.samples, edit rng) {
     invariant trail.is_faithful(domains, function, reference)
 
     trail.visit(function, reference, point)
   }
 
-  zeros_skipped = follow_zeros(domains, first, options.zeros, edit rng, point => {
+  zeros_skipped = follow_zeros(domains, surveyed, options.zeros, edit rng, point => {
     invariant trail.is_faithful(domains, function, reference)
 
     trail.visit(function, reference, point)
   })
 
   to_worst = Leads.to_worst(trail.by_places.values())
-  close_in(domains, to_worst, surveyed, options.neighborhoods, edit rng, point => {
+  close_in(domains, to_worst, survey_profiles, options.neighborhoods, edit rng, point => {
     invariant trail.is_faithful(domains, function, reference)
 
     trail.visit(function, reference, point)
   })
 
-  push_borders(domains, trail.by_places.values(), surveyed, point => {
+  push_borders(domains, trail.by_places.values(), survey_profiles, point => {
     invariant trail.is_faithful(domains, function, reference)
 
     trail.visit(function, reference, point)
@@ -202,20 +206,20 @@ fn explore<n>(
     trail.visit(function, reference, point_of(input))
   }
 
-  to_known = Leads.to_known(trail.samples_at(known), first)
-  close_in(domains, to_known, surveyed, options.neighborhoods, edit rng, point => {
+  to_known = Leads.to_known(trail.samples_at(known), surveyed)
+  close_in(domains, to_known, survey_profiles, options.neighborhoods, edit rng, point => {
     invariant trail.is_faithful(domains, function, reference) and trail.has_tried(known)
 
     trail.visit(function, reference, point)
   })
 
   if trail.by_places.size > tried_without {
-    push_borders(domains, trail.by_places.values(), surveyed, point => {
+    push_borders(domains, trail.by_places.values(), survey_profiles, point => {
       invariant trail.is_faithful(domains, function, reference) and trail.has_tried(known)
 
       trail.visit(function, reference, point)
     })
   }
 
-  (surveyed, zeros_skipped)
+  (survey_profiles, zeros_skipped)
 }

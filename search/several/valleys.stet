@@ -2,7 +2,7 @@
 // unlucky.
 //
 // A fault that needs two arguments at once may show in one sample in a thousand, so no fixed number
-// of better samples in a row is enough to rule it out.
+// of better samples in a row is enough to rule it out, as it is with one argument.
 
 import ../borders { Grade, Mark, lucky_streak }
 
@@ -31,13 +31,13 @@ data Valley {
 }
 
 // The width of the widest valley that's narrow.
-internal fn narrow_width(surveyed_count: Size) -> Size {
-  max(surveyed_count / narrow_share, lucky_streak)
+internal fn narrow_width(table_width: Size) -> Size {
+  max(table_width / narrow_share, lucky_streak)
 }
 
 // Fills the valleys that may be luck, given the survey's grade at each position. No grade is ever
 // lowered.
-internal fn filled(take marks: List<Mark>, surveyed: [Grade]) -> List<Mark> {
+internal fn smoothed(take marks: List<Mark>, survey_grades: [Grade]) -> List<Mark> {
   claim result.size == old marks.size
 
   for level in Grade.all {
@@ -45,7 +45,7 @@ internal fn filled(take marks: List<Mark>, surveyed: [Grade]) -> List<Mark> {
     var start = 0
     for end in 0..=marks.size {
       if end < marks.size and Int(marks[end].grade) >= Int(level) - 1 { continue }
-      if start < end { fill_stretch(edit marks[start..end], level, surveyed) }
+      if start < end { fill_stretch(edit marks[start..end], level, survey_grades) }
       start = end + 1
     }
   }
@@ -53,12 +53,12 @@ internal fn filled(take marks: List<Mark>, surveyed: [Grade]) -> List<Mark> {
   marks
 }
 
-fn fill_stretch(edit marks: [Mark], level: Grade, surveyed: [Grade]) {
-  found = valleys(marks, level, surveyed)
+fn fill_stretch(edit marks: [Mark], level: Grade, survey_grades: [Grade]) {
+  found = valleys(marks, level, survey_grades)
   gaps = found.filter(valley => valley.is_inner and not valley.is_sure).map(valley => valley.width)
   usual = gaps.sorted().reversed().get(fewest_alike - 1)
   for valley in found {
-    is_narrow = valley.is_inner and valley.width <= narrow_width(surveyed.size)
+    is_narrow = valley.is_inner and valley.width <= narrow_width(survey_grades.size)
     is_usual = usual is some(width) and width > 1 and valley.width / alike_factor < width
     if not valley.is_sure and (is_narrow or is_usual) {
       for edit mark in marks[valley.start..valley.end] { mark.grade = level }
@@ -66,7 +66,7 @@ fn fill_stretch(edit marks: [Mark], level: Grade, surveyed: [Grade]) {
   }
 }
 
-fn valleys(marks: [Mark], level: Grade, surveyed: [Grade]) -> List<Valley> {
+fn valleys(marks: [Mark], level: Grade, survey_grades: [Grade]) -> List<Valley> {
   claim every valley in result { valley.start <= valley.end <= marks.size }
 
   var found = List<Valley>(), start: Size = 0
@@ -84,8 +84,9 @@ fn valleys(marks: [Mark], level: Grade, surveyed: [Grade]) -> List<Valley> {
         is_inner: has_low_rim and has_high_rim,
         is_sure: width > lucky_streak
           and (not has_low_rim
-            or rules_out_luck(width, level, away => surveyed.get(low - 1 - away)))
-          and (not has_high_rim or rules_out_luck(width, level, away => surveyed.get(high + away))),
+            or rules_out_luck(width, level, away => survey_grades.get(low - 1 - away)))
+          and (not has_high_rim
+            or rules_out_luck(width, level, away => survey_grades.get(high + away))),
       })
     }
 
