@@ -1,14 +1,10 @@
 import lostdigits { Domain, Options, Pair, search }
+import ./helpers { precise_slope }
 
 // The slope of ln from 7.3 to x. It loses every digit near 7.3, which is neither a zero nor a power
 // of two, and where the true slope is perfectly smooth.
 fn slope(x: F64) -> F64 {
   if x == 7.3 { 1.0 / x } else { (x.ln() - 7.3.ln()) / (x - 7.3) }
-}
-
-fn precise_slope(x: Pair) -> Pair {
-  start = Pair(7.3)
-  if x == start { Pair(1.0).div(x) } else { x.div(start).ln().div(x.sub(start)) }
 }
 
 test "a collapse that's far too narrow to hit by chance is tracked down" {

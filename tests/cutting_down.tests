@@ -3,22 +3,23 @@
 import lostdigits { Domain, Grade, Options, Pair, Report, search }
 import math { pi }
 import random
-
-fn versine_in_pairs(x: Pair) -> Pair { x.div(Pair(2.0)).sin().powi(2).mul(Pair(2.0)) }
+import ./helpers { first_floats, grade_at, versine_in_pairs }
 
 // This collapses at every multiple of 2π, and is accurate halfway between them.
 fn search_versine(options: Options) -> Report {
   search(x => 1.0 - x.cos(), versine_in_pairs, Domain(0.0, 100.0), options)
 }
 
-fn grade_at(report: Report, input: F64) -> Grade? {
-  report.regions.first_where(region => region.domain.has(input))?.grade()
-}
-
 test "a table that's cut down still shows the accurate stretches between its collapses" {
   report = search_versine(Options {})
-  for turn in 0..=15 { expect grade_at(report, F64(2 * turn + 1) * pi) == :slight }
-  for turn in 1..=15 { expect grade_at(report, F64(2 * turn) * pi) == :all_lost }
+  for turn in 0..=15 {
+    expect grade_at(report.regions, F64(2 * turn + 1) * pi) == :slight
+  }
+
+  for turn in 1..=15 {
+    expect grade_at(report.regions, F64(2 * turn) * pi) == :all_lost
+  }
+
   collapses = report.regions.filter(region => region.grade() == :all_lost)
   expect collapses.sum(region => region.domain.high() - region.domain.low()) < 10.0
   expect 39 <= report.regions.size <= 40
@@ -50,7 +51,7 @@ test "rows are only joined, and none gets a better grade, whatever the limit" (s
 
   for row in whole {
     for input in [row.domain.low(), row.worst_found.input, row.domain.high()] {
-      expect grade_at(cut, input) is some(grade) and Int(grade) >= Int(row.grade())
+      expect grade_at(cut.regions, input) is some(grade) and Int(grade) >= Int(row.grade())
     }
   }
 }
@@ -61,12 +62,12 @@ data Stretch { grade: Grade, size: Size }
 // Returns the table of a function whose errors come in these stretches. Every input is tried, so a
 // row's width is its size.
 fn table_of(stretches: [Stretch], limit: Int) -> List<Stretch> {
-  grades = stretches.flat_map(stretch => List.filled(stretch.size, stretch.grade))
+  by_input = stretches.flat_map(stretch => List.filled(stretch.size, stretch.grade))
   report = search(
-    x => [0.0, 0.0, 1e-320, 1e-310, 1.0, F64.nan()][Int(grades[Int(x.bits())])],
-    x => Pair(if grades[Int(x.rounded().bits())] == :unjudged { F64.nan() } else { 0.0 }),
-    Domain(0.0, F64.from_bits(u64(grades.size - 1))),
-    Options { samples: grades.size, zeros: 0, neighborhoods: 0, regions: limit },
+    x => [0.0, 0.0, 1e-320, 1e-310, 1.0, F64.nan()][Int(by_input[Int(x.bits())])],
+    x => Pair(if by_input[Int(x.rounded().bits())] == :unjudged { F64.nan() } else { 0.0 }),
+    first_floats(by_input.size),
+    Options { samples: by_input.size, zeros: 0, neighborhoods: 0, regions: limit },
   )
 
   report.regions.map(region => Stretch { grade: region.grade(), size: region.tried })
@@ -129,7 +130,7 @@ test "a shorter table doesn't hide a NaN at a border that it drops" {
   expect 10 <= found[0].regions.size <= 11
   for report in found {
     expect report.lower_bound == :non_finite and report.worst_found.input == 94.25
-    expect grade_at(report, 94.25) == :non_finite
+    expect grade_at(report.regions, 94.25) == :non_finite
     expect report.tried == found[0].tried
     expect "{report.worst_inputs}" == "{found[0].worst_inputs}"
   }

@@ -2,13 +2,9 @@
 
 import lostdigits { Domain, Grade, MultiRegion, Options, Pair, measure4, search2, search3, search4 }
 import math { pi }
+import ./helpers { determinant, determinant_in_pairs, grades, only_within, search_scaled_versine }
 
 const two = Pair(2.0)
-
-// The grades of the rows that have any value from low to high.
-fn grades<n>(table: [MultiRegion<n>], low: F64, high: F64) -> List<Grade> {
-  table.filter(row => row.domain.low() <= high and low <= row.domain.high()).map(row => row.grade())
-}
 
 fn hypotenuse_in_pairs(x: Pair, y: Pair) -> Pair {
   larger = max(x, y)
@@ -25,10 +21,6 @@ test "a hypotenuse underflows when both sides are tiny" {
   }
 }
 
-fn determinant(a: F64, b: F64, c: F64, d: F64) -> F64 { a * d - b * c }
-
-fn determinant_in_pairs(a: Pair, b: Pair, c: Pair, d: Pair) -> Pair { a.mul(d).sub(b.mul(c)) }
-
 test "a determinant cancels where its two products meet" {
   domains = [Domain(1.0, 2.0), Domain(3.0, 4.0), Domain(5.0, 6.0), Domain(10.0, 20.0)]
   report = search4(determinant, determinant_in_pairs, domains)
@@ -40,7 +32,7 @@ test "a determinant cancels where its two products meet" {
   expect "{search4(determinant, determinant_in_pairs, domains)}" == "{report}"
 
   // For any value of one argument, the others can make it cancel.
-  for table in report.tables { expect table.map(row => row.grade()) == [:all_lost] }
+  for table in report.tables { expect grades(table) == [:all_lost] }
 }
 
 test "a mean overflows when one is huge and the other is at its end" {
@@ -90,22 +82,18 @@ test "the quadratic formula's tables show that only b matters" {
 
   expect report.lower_bound is :steps(count) and count > 4_000_000_000_000_000_000
   [by_a, by_b, by_c] = report.tables
-  for table in [by_a, by_c] { expect table.map(row => row.grade()) == [:all_lost] }
+  for table in [by_a, by_c] { expect grades(table) == [:all_lost] }
   expect grades(by_b, -1e9, 0.0) == [:slight] and grades(by_b, 1e9, 1e9) == [:all_lost]
-}
-
-fn only_allowed(x: F64, y: F64) {
-  if x != 1.0 or y.bits() > 1e20.bits() { panic("({x}, {y}) is outside") }
 }
 
 test "a domain of one float holds its argument fixed" {
   report = search2(
     (x, y) => {
-      only_allowed(x, y)
+      _ = (only_within(x, 1.0, 1.0), only_within(y, 0.0, 1e20))
       (x + y).sqrt() - y.sqrt()
     },
     (x, y) => {
-      only_allowed(x.rounded(), y.rounded())
+      _ = (only_within(x.rounded(), 1.0, 1.0), only_within(y.rounded(), 0.0, 1e20))
       x.div(x.add(y).sqrt().add(y.sqrt()))
     },
     [Domain(1.0, 1.0), Domain(0.0, 1e20)],
@@ -136,13 +124,7 @@ test "a sine of πx is accurate between the whole numbers at which it collapses"
 
 test "more samples don't hide a versine's collapses, or the accurate stretches between them" {
   set_time_limit(120s)
-  report = search2(
-    (x, a) => a * (1.0 - x.cos()),
-    (x, a) => a.mul(two).mul(x.div(two).sin().powi(2)),
-    [Domain(0.0, 100.0), Domain(1.0, 2.0)],
-    Options { samples: each(Size(30_000), 300_000, 1_000_000) },
-  )
-
+  report = search_scaled_versine(Options { samples: each(Size(30_000), 300_000, 1_000_000) })
   by_x = report.tables[0]
   for half_turns in 1..=31 {
     x = F64(half_turns) * pi

@@ -1,14 +1,11 @@
 // Searches of one argument that are given known inputs.
 
-import lostdigits { Domain, Grade, NothingJudged, Options, Pair, Report, measure, search }
+import lostdigits { Domain, NothingJudged, Options, Pair, Report, measure, search }
+import ./helpers { grade_at, grades, only_within, planted_reference, planted_result, precise_slope }
 
 const no_effort = Options { samples: 0, zeros: 0, neighborhoods: 0, worst_count: 0 }
 
 fn listed(report: Report) -> List<Text> { report.known_inputs.map(sample => "{sample}") }
-
-fn grade_at(report: Report, x: F64) -> Grade? {
-  report.regions.first_where(row => row.domain.has(x))?.grade()
-}
 
 fn nan_at_one_input(x: F64) -> F64 {
   if x == 0.7 { F64.nan() } else { x }
@@ -19,8 +16,8 @@ test "a known input counts in the worst error, the worst inputs and the table" {
   line = "at 0.7, got NaN for 0.7 (non-finite)"
   expect report.lower_bound == :non_finite and "{report.worst_inputs[0]}" == line
   expect "{report}".contains(" (0 steps)\n\nKnown inputs:\n  {line}\n\nfrom ")
-  expect grade_at(report, 0.7) == :non_finite
-  expect grade_at(report, 0.5) == :slight and grade_at(report, 0.9) == :slight
+  expect grade_at(report.regions, 0.7) == :non_finite
+  expect grade_at(report.regions, 0.5) == :slight and grade_at(report.regions, 0.9) == :slight
 }
 
 test "an empty list changes nothing" {
@@ -113,19 +110,12 @@ test "a crowd of accurate known inputs doesn't split a bad row" {
     crowd,
   )
 
-  expect report.regions.map(row => row.grade()) == [:all_lost]
+  expect grades(report.regions) == [:all_lost]
 }
 
-// Each of these is an input's error in steps, unless it makes the input unjudged.
-fn planted(x: F64) -> u64? {
-  if x.bits() % 5 == 1 { none } else { (x.bits() % 251).pow(7) }
-}
+fn erratic(x: F64) -> F64 { planted_result(x.bits() % 251) }
 
-fn planted_result(x: F64) -> F64 { F64.from_bits(planted(x) else 0) }
-
-fn planted_reference(x: Pair) -> Pair {
-  Pair(if planted(x.high) is none { F64.nan() } else { 0.0 })
-}
+fn erratic_reference(x: Pair) -> Pair { planted_reference(x.high.bits() % 251) }
 
 test "no listed input is worse than the report or than its row, in a table that's cut down" (
   picks: [i8],
@@ -133,28 +123,24 @@ test "no listed input is worse than the report or than its row, in a table that'
 ) {
   known = picks.map(pick => F64(pick) / 7.0)
   options = Options { ..no_effort, regions: 11, seed }
-  report = search(planted_result, planted_reference, Domain(-20.0, 20.0), options, known)
+  report = search(erratic, erratic_reference, Domain(-20.0, 20.0), options, known)
 
   var firsts = List<u64>()
   for input in known { firsts.push_unique(input.bits()) }
   expect report.known_inputs.map(sample => sample.input.bits()) == firsts
   for sample in report.known_inputs {
-    expect "{sample}" == "{measure(planted_result, planted_reference, sample.input)}"
+    expect "{sample}" == "{measure(erratic, erratic_reference, sample.input)}"
     expect sample.rank() <= report.lower_bound.rank()
     rows = report.regions.filter(row => row.domain.has(sample.input))
     expect rows.size == 1 and sample.rank() <= rows[0].worst_found.rank()
   }
 }
 
-fn only_from_0_to_1(x: F64) -> F64 {
-  if x.bits() <= 1.0.bits() { x } else { panic("{x} is outside") }
-}
-
 test "a known input outside the domain is neither tried nor listed" {
   outside = each(-0.0, -1.0, 1.0000000000000002, F64.infinity(), -F64.infinity(), F64.nan())
   report = search(
-    only_from_0_to_1,
-    x => Pair(only_from_0_to_1(x.high)),
+    x => only_within(x, 0.0, 1.0),
+    x => Pair(only_within(x.high, 0.0, 1.0)),
     Domain(0.0, 1.0),
     no_effort,
     [0.7, outside, 0.3],
@@ -175,23 +161,18 @@ test "if every known input is outside, the report only says how many different o
 }
 
 // The slope of ln from 7.3 to x, which is NaN at 7.3. It has an old bug at each large whole number.
-fn slope(x: F64) -> F64 {
+fn buggy_slope(x: F64) -> F64 {
   if x >= 100.0 and x == x.floor() { 0.0 } else { (x.ln() - 7.3.ln()) / (x - 7.3) }
-}
-
-fn precise_slope(x: Pair) -> Pair {
-  start = Pair(7.3)
-  if x == start { Pair(1.0).div(x) } else { x.div(start).ln().div(x.sub(start)) }
 }
 
 test "a list of old bugs doesn't hide a worse new one" {
   (domain, options) = (Domain(1.0, 1e6), Options { seed: each(0..10) })
   old_bugs = List.filled_by(100, at => F64(at + 1) * 5_000.0)
-  report = search(slope, precise_slope, domain, options, old_bugs)
+  report = search(buggy_slope, precise_slope, domain, options, old_bugs)
   expect report.lower_bound == :non_finite and report.worst_found.input == 7.3
-  expect grade_at(report, 7.3) == :non_finite
+  expect grade_at(report.regions, 7.3) == :non_finite
   expect report.known_inputs.map(sample => sample.input) == old_bugs
-  expect report.tried >= search(slope, precise_slope, domain, options).tried
+  expect report.tried >= search(buggy_slope, precise_slope, domain, options).tried
 }
 
 // The peak at each whole number is 1,000 steps high, and a step lower for each billion floats.
@@ -227,9 +208,10 @@ test "a bad known input's row has exact borders, and the other rows keep theirs"
 
 test "an accurate input that's tried anyway only adds its list" {
   (domain, options) = (Domain(1.0, 100.0), Options { samples: 3_000 })
-  without = search(slope, precise_slope, domain, options)
-  accurate = [1.0, 2.0, 16.0, 32.0, 64.0].filter(x => measure(slope, precise_slope, x).rank() == 0)
-  report = search(slope, precise_slope, domain, options, accurate[..1])
+  without = search(buggy_slope, precise_slope, domain, options)
+  accurate =
+    [1.0, 2.0, 16.0, 32.0, 64.0].filter(x => measure(buggy_slope, precise_slope, x).rank() == 0)
+  report = search(buggy_slope, precise_slope, domain, options, accurate[..1])
   list = "\nKnown inputs:\n  {report.known_inputs[0]}\n"
   expect "{report}" == "{without}".replace("\nfrom ", "{list}\nfrom ")
 }

@@ -3,6 +3,7 @@
 import lostdigits {
   Domain, MultiReport, NothingJudged, Options, Pair, measure2, search2, search3, search4,
 }
+import ./helpers { only_within, planted_reference, planted_result }
 
 const no_effort = Options { samples: 0, zeros: 0, neighborhoods: 0 }
 
@@ -76,15 +77,11 @@ test "the search closes in around a known input that's bad" {
   expect report.known_inputs[0].error() == :steps(100) and report.lower_bound == :steps(1_000)
 }
 
-fn only_from_0_to_1(x: F64) -> F64 {
-  if x.bits() <= 1.0.bits() { x } else { panic("{x} is outside") }
-}
-
 test "a known input with any argument outside its domain is counted, and not tried or listed" {
   x = each(-0.0, 1.0000000000000002, F64.infinity(), F64.nan())
   report = search2(
-    (a, b) => only_from_0_to_1(a) + only_from_0_to_1(b),
-    (a, b) => Pair(only_from_0_to_1(a.high) + only_from_0_to_1(b.high)),
+    (a, b) => only_within(a, 0.0, 1.0) + only_within(b, 0.0, 1.0),
+    (a, b) => Pair(only_within(a.high, 0.0, 1.0) + only_within(b.high, 0.0, 1.0)),
     [Domain(0.0, 1.0); 2],
     no_effort,
     [[x, 0.7], [0.7, 0.3], [0.7, x], [x, 0.7]],
@@ -95,16 +92,10 @@ test "a known input with any argument outside its domain is counted, and not tri
   expect "{report}".contains("\nThe search skipped 2 known inputs outside the domain.\n")
 }
 
-// An input's error in steps. It's unjudged if that's none.
-fn planted(x: F64, y: F64) -> u64? {
-  mixed = x.bits() % 251 + y.bits() % 241
-  if mixed % 5 == 1 { none } else { mixed.pow(7) }
-}
+fn erratic2(x: F64, y: F64) -> F64 { planted_result(x.bits() % 251 + y.bits() % 241) }
 
-fn planted_result(x: F64, y: F64) -> F64 { F64.from_bits(planted(x, y) else 0) }
-
-fn planted_reference(x: Pair, y: Pair) -> Pair {
-  Pair(if planted(x.high, y.high) is none { F64.nan() } else { 0.0 })
+fn erratic_reference2(x: Pair, y: Pair) -> Pair {
+  planted_reference(x.high.bits() % 251 + y.high.bits() % 241)
 }
 
 const choices = [-0.0, 0.0, 0.3, 0.7, -1e-300, 2.0]
@@ -116,7 +107,7 @@ test "each known input inside is listed once, and is no worse than the report or
   known = picks.map(((x, y)) => [choices[x % 6], choices[y % 6]])
   domains = [Domain(-1e-300, 1.0), Domain(-0.0, 2.0)]
   options = Options { ..no_effort, worst_count: 0, regions: 11, seed }
-  report = search2(planted_result, planted_reference, domains, options, known)
+  report = search2(erratic2, erratic_reference2, domains, options, known)
 
   var inside = List<List<u64>>(), outside = List<List<u64>>()
   for input in known {
@@ -127,7 +118,7 @@ test "each known input inside is listed once, and is no worse than the report or
   expect report.known_inputs.map(sample => sample.input.map(x => x.bits())) == inside
   expect report.known_outside == outside.size
   for sample in report.known_inputs {
-    expect "{sample}" == "{measure2(planted_result, planted_reference, sample.input)}"
+    expect "{sample}" == "{measure2(erratic2, erratic_reference2, sample.input)}"
     expect sample.rank() <= report.lower_bound.rank()
     for axis, table in report.tables {
       rows = table.filter(row => row.domain.has(sample.input[axis]))

@@ -1,23 +1,21 @@
-import lostdigits { Domain, Grade, Options, Pair, Report, search }
+import lostdigits { Domain, Options, Pair, search }
 import math { pi }
-
-fn rows(report: Report) -> List<(F64, F64, Grade)> {
-  report.regions.map(region => (region.domain.low(), region.domain.high(), region.grade()))
-}
+import ./helpers { first_floats, grades, spans }
 
 test "an accurate function has one region" {
-  expect rows(search(x => x.exp(), x => x.exp(), Domain(-5.0, 5.0))) == [(-5.0, 5.0, :slight)]
+  report = search(x => x.exp(), x => x.exp(), Domain(-5.0, 5.0))
+  expect spans(report.regions) == [(-5.0, 5.0, :slight)]
 }
 
 test "a sharp border is found to the exact float" {
   report = search(x => x * x / x, x => x.sqrt().mul(x.sqrt()), Domain(1.0, 1e300))
-  expect rows(report)
+  expect spans(report.regions)
     == [(1.0, 1.3407807929942596e154, :slight), (1.3407807929942597e154, 1e300, :non_finite)]
 }
 
 test "one bad input gets a region of its own" {
   report = search(x => if x == 2.0 { 2.001 } else { x }, x => x, Domain(1.0, 3.0))
-  expect rows(report) == [
+  expect spans(report.regions) == [
     (1.0, 1.9999999999999998, :slight),
     (2.0, 2.0, :half_lost),
     (2.0000000000000004, 3.0, :slight),
@@ -26,13 +24,13 @@ test "one bad input gets a region of its own" {
 
 test "a stretch with no reference isn't shown as accurate" {
   report = search(x => (x - 3.0).sqrt(), x => x.sub(Pair(3.0)).sqrt(), Domain(1.0, 5.0))
-  expect rows(report) == [(1.0, 2.9999999999999996, :unjudged), (3.0, 5.0, :slight)]
+  expect spans(report.regions) == [(1.0, 2.9999999999999996, :unjudged), (3.0, 5.0, :slight)]
   expect report.regions[0].unjudged == report.regions[0].tried
 }
 
 test "a collapse is mapped at finer and finer scales" {
   report = search(x => 1.0 - x.cos(), x => Pair(1.0).sub(x.cos()), Domain(5.0, 7.0))
-  expect report.regions.map(region => region.grade())
+  expect grades(report.regions)
     == [:slight, :some_lost, :half_lost, :all_lost, :half_lost, :some_lost, :slight]
 
   core = report.regions[3].domain
@@ -59,7 +57,7 @@ test "in a domain that's tried in full, each row has its true worst" (errors: [u
   // The input is a count of steps from zero, and the reference is 0, so the result is its own
   // error.
   spaced = errors.flat_map(error => List.filled(gap / 4, u64(0)) + [u64(error).pow(7)]) + [0]
-  domain = Domain(0.0, F64.from_bits(u64(spaced.size - 1)))
+  domain = first_floats(spaced.size)
   report = search(x => F64.from_bits(spaced[Int(x.bits())]), _ => Pair(0.0), domain, Options {
     samples: spaced.size,
   })
@@ -92,7 +90,7 @@ fn spoiled_at_border(x: F64) -> F64 {
 test "an error that's only seen while finding a border is reported" {
   report = search(spoiled_at_border, x => x, Domain(1.0, 2.0), Options { neighborhoods: 0 })
   expect report.lower_bound == :non_finite and report.worst_inputs[0].input == 1.7
-  expect rows(report) == [(1.0, 1.6999999999999997, :slight), (1.7, 2.0, :non_finite)]
+  expect spans(report.regions) == [(1.0, 1.6999999999999997, :slight), (1.7, 2.0, :non_finite)]
 }
 
 test "middling errors at a border go to the worse row, and not to the accurate one" {
@@ -102,7 +100,7 @@ test "middling errors at a border go to the worse row, and not to the accurate o
     Domain(1.0, 2.0),
   )
 
-  expect rows(report) == [(1.0, 1.6999999999999997, :slight), (1.7, 2.0, :non_finite)]
+  expect spans(report.regions) == [(1.0, 1.6999999999999997, :slight), (1.7, 2.0, :non_finite)]
 }
 
 test "bad regions are kept apart for as long as the limit has room for them" {
@@ -122,6 +120,6 @@ test "bad regions are kept apart for as long as the limit has room for them" {
 
 test "a lone unjudged input joins the accurate row around it, and is counted there" {
   report = search(x => x, x => if x == Pair(2.0) { Pair(F64.nan()) } else { x }, Domain(1.0, 3.0))
-  expect rows(report) == [(1.0, 3.0, :slight)]
+  expect spans(report.regions) == [(1.0, 3.0, :slight)]
   expect report.regions[0].unjudged == 1 and report.unjudged == 1
 }

@@ -1,4 +1,5 @@
 import lostdigits { Domain, NothingJudged, Options, Pair, measure, search }
+import ./helpers { only_within }
 
 const one = Pair(1.0)
 
@@ -73,11 +74,6 @@ test "a reported -0.0 is run again as -0.0" {
   again = measure(x => 1.0 / x, x => one.div(x.abs()), report.worst_found.input)
   expect again.input.bits() == (-0.0).bits() and again.actual == -F64.infinity()
   expect again.error() == report.lower_bound
-}
-
-// Compares by bits, so that -0.0 is outside a domain that starts at 0.0.
-fn only_within(x: F64, low: F64, high: F64) -> F64 {
-  if low.ordered_bits() <= x.ordered_bits() <= high.ordered_bits() { x } else { panic("outside") }
 }
 
 test "neither function is called past an end, even where the zeros and the errors lead there" {

@@ -4,9 +4,10 @@ import lostdigits {
   Domain, Error, MultiReport, NothingJudged, Options, Pair, measure2, measure3, measure4, search2,
   search3, search4,
 }
-
-// The floats from 0.0 up, in steps.
-fn first_floats(count: Int) -> Domain { Domain(0.0, F64.from_bits(u64(count - 1))) }
+import ./helpers {
+  determinant, determinant_in_pairs, first_floats, only_within, planted_error, planted_reference,
+  planted_result,
+}
 
 test "a report shows whole inputs, and has a table for each argument" {
   report =
@@ -77,18 +78,15 @@ test "the infinity that's named has the smallest largest argument, and then the 
   expect report.nearest_same_infinity?.input == [-1e-323, 1e-323]
 }
 
-// The error at an input, in steps. It's unjudged if that's none.
-fn planted(errors: [u8], x: F64, y: F64, z: F64) -> u64? {
-  error = errors.get(Int(x.bits() * 6 + y.bits() * 2 + z.bits())) else 0
-  if error % 5 == 1 { none } else { u64(error).pow(7) }
+// Each input of the test below has its own code, for as long as there are any.
+fn code_at(codes: [u8], x: F64, y: F64, z: F64) -> u64 {
+  u64(codes.get(Int(x.bits() * 6 + y.bits() * 2 + z.bits())) else 0)
 }
 
-test "in domains that are tried in full, each row has its true worst and counts" (errors: [u8]) {
+test "in domains that are tried in full, each row has its true worst and counts" (codes: [u8]) {
   report = search3(
-    (x, y, z) => F64.from_bits(planted(errors, x, y, z) else 0),
-    (x, y, z) => Pair(
-      if planted(errors, x.high, y.high, z.high) is none { F64.nan() } else { 0.0 }
-    ),
+    (x, y, z) => planted_result(code_at(codes, x, y, z)),
+    (x, y, z) => planted_reference(code_at(codes, x.high, y.high, z.high)),
     [first_floats(40), first_floats(3), first_floats(2)],
   )
 
@@ -96,17 +94,11 @@ test "in domains that are tried in full, each row has its true worst and counts"
   for axis, table in report.tables {
     for row in table {
       inside = inputs.filter(input => row.domain.has(input[axis]))
-      found = inside.filter_map(input => planted(errors, input[0], input[1], input[2]))
+      found = inside.filter_map(x => planted_error(code_at(codes, x[0], x[1], x[2])))
       expect row.tried == inside.size and row.unjudged == inside.size - found.size
       expect row.worst_found.error() == found.max().map(steps => Error.steps(steps))
     }
   }
-}
-
-// Compares by bits, so that -0.0 is outside a domain that starts at 0.0.
-fn only_within(x: F64, domain: Domain) -> F64 {
-  is_inside = domain.low().ordered_bits() <= x.ordered_bits() <= domain.high().ordered_bits()
-  if is_inside { x } else { panic("{x} is outside") }
 }
 
 fn expect_full_account<n>(report: MultiReport<n>, domains: [Domain; n], limit: Int) {
@@ -131,13 +123,14 @@ test "each argument stays in its domain, and each table accounts for every input
 ) {
   found = ends.map(((a, b)) => Domain(min(a, b), max(a, b))) catch _ { return }
   domains = [found[0], found[1], found[2]]
+  (lows, highs) = (domains.map(domain => domain.low()), domains.map(domain => domain.high()))
   report = search3(
     (x, y, z) => {
-      only_within(x, domains[0]) * only_within(y, domains[1]) - only_within(z, domains[2])
+      for axis, value in [x, y, z] { _ = only_within(value, lows[axis], highs[axis]) }
+      x * y - z
     },
     (x, y, z) => {
-      [a, b, c] = [x, y, z].map(pair => pair.rounded()) else panic("there are three")
-      _ = (only_within(a, domains[0]), only_within(b, domains[1]), only_within(c, domains[2]))
+      for axis, pair in [x, y, z] { _ = only_within(pair.rounded(), lows[axis], highs[axis]) }
       x.mul(y).sub(z)
     },
     domains,
@@ -158,10 +151,6 @@ test "an input is run with its arguments in order, and -0.0 keeps its sign" {
   four = measure4((a, b, c, d) => a / b - c / d, (a, b, c, d) => a.sub(b).div(c.sub(d)), input)
   expect four.input == input and four.actual == -3.5 and four.expected == 2.0
 }
-
-fn determinant(a: F64, b: F64, c: F64, d: F64) -> F64 { a * d - b * c }
-
-fn determinant_in_pairs(a: Pair, b: Pair, c: Pair, d: Pair) -> Pair { a.mul(d).sub(b.mul(c)) }
 
 test "each sample in a report can be run again, and only another seed gives another report" {
   domains = [Domain(1.0, 2.0), Domain(3.0, 4.0), Domain(5.0, 6.0), Domain(10.0, 20.0)]

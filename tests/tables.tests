@@ -1,8 +1,9 @@
 // How the tables of a search of several arguments are divided into rows.
 
-import lostdigits { Domain, Grade, MultiReport, Options, Pair, search2 }
+import lostdigits { Domain, MultiReport, Options, search2 }
 import math { pi }
 import random
+import ./helpers { grade_at, grades, search_bad_where, search_scaled_versine, spans }
 
 // A number from 0 to 1 that looks random, and that any change in the input changes.
 fn noise(x: F64, y: F64) -> F64 {
@@ -15,43 +16,31 @@ fn noise(x: F64, y: F64) -> F64 {
   F64(hash >> 11).ldexp(-53)
 }
 
-// Searches a function that loses all its digits at the bad inputs, and is exact at the rest.
-fn planted(
-  is_bad: pure fn(F64, F64) -> Bool uses nothing,
-  domains: [Domain; 2],
-  options: Options = Options { neighborhoods: 20 },
-) -> MultiReport<2> {
-  search2((x, y) => if is_bad(x, y) { 2.0 } else { 1.0 }, (_, _) => Pair(1.0), domains, options)
-}
-
-fn grades(report: MultiReport<2>, axis: Int) -> List<Grade> {
-  report.tables[axis].map(row => row.grade())
-}
-
 test "bad inputs that are scattered all along make one row, however rare they are" {
   rate = each(0.001, 0.01, 0.1, 0.5)
-  report = planted((x, y) => noise(x, y) < rate, [Domain(1.0, 2.0), Domain(0.0, 1e5)])
-  expect grades(report, 0) == [:all_lost] and grades(report, 1) == [:all_lost]
+  report = search_bad_where((x, y) => noise(x, y) < rate, [Domain(1.0, 2.0), Domain(0.0, 1e5)])
+  expect grades(report.tables[0]) == [:all_lost] and grades(report.tables[1]) == [:all_lost]
 }
 
 test "so do those in domains that are tried in full" {
   domains = [Domain(0.0, F64.from_bits(9_999)), Domain(5e-324, 1e-323)]
-  expect grades(planted((x, y) => noise(x, y) < 0.004, domains), 0) == [:all_lost]
+  expect grades(search_bad_where((x, y) => noise(x, y) < 0.004, domains).tables[0]) == [:all_lost]
 }
 
 test "so do those in a thin band, which the search crowds with samples" {
-  report = planted((x, y) => (x * y - 2.0).abs() < 1e-3, [Domain(1.0, 2.0); 2], Options {})
-  expect grades(report, 0) == [:all_lost] and grades(report, 1) == [:all_lost]
+  report = search_bad_where((x, y) => (x * y - 2.0).abs() < 1e-3, [Domain(1.0, 2.0); 2], Options {})
+  expect grades(report.tables[0]) == [:all_lost] and grades(report.tables[1]) == [:all_lost]
 }
 
 test "a good stretch between two scattered ones keeps its row" {
   rate = each(0.01, 0.1)
-  report = planted((x, y) => noise(x, y) < rate and not (1.3 < x < 1.6), [
+  report = search_bad_where((x, y) => noise(x, y) < rate and not (1.3 < x < 1.6), [
     Domain(1.0, 2.0),
     Domain(0.0, 1e5),
   ])
 
-  expect grades(report, 0) == [:all_lost, :slight, :all_lost] and grades(report, 1) == [:all_lost]
+  expect grades(report.tables[0]) == [:all_lost, :slight, :all_lost]
+    and grades(report.tables[1]) == [:all_lost]
   good = report.tables[0][1].domain
   expect 1.28 < good.low() <= 1.3000000000000003 and 1.5999999999999999 <= good.high() < 1.62
 }
@@ -76,11 +65,12 @@ test "each good stretch between thickly bad ones keeps its row, whatever their e
   }
 
   options = Options { samples: stripes.count * 700, neighborhoods: 0, seed }
-  report = planted((x, y) => noise(x, y) < stripes.rate_at(x), [Domain(1.0, 2.0); 2], options)
+  report =
+    search_bad_where((x, y) => noise(x, y) < stripes.rate_at(x), [Domain(1.0, 2.0); 2], options)
   for stripe in 0..stripes.count {
     found = [0.25, 0.75].map(phase => {
       x = 1.0 + (F64(stripe) + phase) / F64(stripes.count)
-      report.tables[0].first_where(row => row.domain.has(x))?.grade()
+      grade_at(report.tables[0], x)
     })
 
     expect found == [:all_lost, :slight]
@@ -90,8 +80,9 @@ test "each good stretch between thickly bad ones keeps its row, whatever their e
 test "so does each of a hundred, and with more samples too" {
   stripes = Stripes { count: 100, peak: 1.0, thinning: 2 }
   options = Options { samples: each(Size(30_000), 100_000), neighborhoods: 0, regions: 1_000 }
-  report = planted((x, y) => noise(x, y) < stripes.rate_at(x), [Domain(1.0, 2.0); 2], options)
-  expect grades(report, 0).count(grade => grade == :all_lost) == 100
+  report =
+    search_bad_where((x, y) => noise(x, y) < stripes.rate_at(x), [Domain(1.0, 2.0); 2], options)
+  expect grades(report.tables[0]).count(grade => grade == :all_lost) == 100
 }
 
 test "bad inputs that are scattered all along make one row, at any rate that's well sampled" (
@@ -100,23 +91,26 @@ test "bad inputs that are scattered all along make one row, at any rate that's w
   var rng = random.new(seed)
   rate = 0.03 * 30.0.pow(rng.float())
   options = Options { samples: 3_000, neighborhoods: 0, seed }
-  report = planted((x, y) => noise(x, y) < rate, [Domain(1.0, 2.0); 2], options)
-  expect grades(report, 0) == [:all_lost] and grades(report, 1) == [:all_lost]
+  report = search_bad_where((x, y) => noise(x, y) < rate, [Domain(1.0, 2.0); 2], options)
+  expect grades(report.tables[0]) == [:all_lost] and grades(report.tables[1]) == [:all_lost]
 }
 
 test "a few lone faults aren't taken for a scatter" {
-  report =
-    planted((x, _) => x == 2.0 or x == 4.0 or x == 16.0, [Domain(1.0, 20.0), Domain(1.0, 2.0)])
+  report = search_bad_where((x, _) => x == 2.0 or x == 4.0 or x == 16.0, [
+    Domain(1.0, 20.0),
+    Domain(1.0, 2.0),
+  ])
   bad = report.tables[0].filter(row => row.grade() == :all_lost)
   expect bad.map(row => (row.domain.low(), row.domain.high()))
     == [(2.0, 2.0), (4.0, 4.0), (16.0, 16.0)]
 
   // Those three were only tried with one y each, but they're bad with any.
-  expect grades(report, 1) == [:all_lost]
+  expect grades(report.tables[1]) == [:all_lost]
 }
 
 test "a sharp border is found to the exact float, even if it only shows with the other at an end" {
-  report = planted((x, y) => 1.3 <= x <= 1.7 and y == 9.0, [Domain(1.0, 2.0), Domain(0.0, 9.0)])
+  report =
+    search_bad_where((x, y) => 1.3 <= x <= 1.7 and y == 9.0, [Domain(1.0, 2.0), Domain(0.0, 9.0)])
   bad = report.tables.flat_map(table => table.filter(row => row.grade() == :all_lost))
   expect bad.map(row => (row.domain.low(), row.domain.high())) == [(1.3, 1.7), (9.0, 9.0)]
 }
@@ -142,26 +136,15 @@ test "an error that's only seen at one table's border is shown in the other" {
   )
 
   expect report.lower_bound == :non_finite
-  expect grades(report, 0) == [:slight, :non_finite, :half_lost]
-  expect grades(report, 1).has(:non_finite)
-}
-
-// This collapses where x is a multiple of 2π, whatever y is.
-fn search_versine(options: Options) -> MultiReport<2> {
-  search2(
-    (x, y) => (1.0 - x.cos()) * y,
-    (x, y) => x.div(Pair(2.0)).sin().powi(2).mul(Pair(2.0)).mul(y),
-    [Domain(0.0, 100.0), Domain(1.0, 2.0)],
-    options,
-  )
+  expect grades(report.tables[0]) == [:slight, :non_finite, :half_lost]
+  expect grades(report.tables[1]).has(:non_finite)
 }
 
 test "nor are many collapses, if each is solid" {
-  report = search_versine(Options { zeros: 60, neighborhoods: 0 })
-  expect 39 <= report.tables[0].size <= 40 and grades(report, 1) == [:all_lost]
+  report = search_scaled_versine(Options { zeros: 60, neighborhoods: 0 })
+  expect 39 <= report.tables[0].size <= 40 and grades(report.tables[1]) == [:all_lost]
   for turn in 0..=15 {
-    row = report.tables[0].first_where(row => row.domain.has(F64(2 * turn + 1) * pi))
-    expect row?.grade() == :slight
+    expect grade_at(report.tables[0], F64(2 * turn + 1) * pi) == :slight
   }
 }
 
@@ -169,7 +152,7 @@ test "the limit is for each table, and cutting down only joins rows, into ones t
   // The bad stripes in each argument are only bad if the other is in one too.
   limit = each(11, 12, 17)
   found = [1_000, limit].map(regions => {
-    planted((x, y) => x % 2.0 < 1.0 and y % 2.0 < 1.0, [Domain(1.5, 21.5); 2], Options {
+    search_bad_where((x, y) => x % 2.0 < 1.0 and y % 2.0 < 1.0, [Domain(1.5, 21.5); 2], Options {
       neighborhoods: 0,
       regions,
     })
@@ -197,7 +180,7 @@ test "the values between two rows that weren't tried go to the worse row" {
     Options { samples: 3_000, neighborhoods: 0, worst_count: 1_000_000, seed: each(0..5) },
   )
 
-  expect grades(report, 0) == [:half_lost, :non_finite, :half_lost]
+  expect grades(report.tables[0]) == [:half_lost, :non_finite, :half_lost]
   expect report.worst_inputs.size == report.tried
   middle = report.tables[0][1].domain
   tried = Set.of(report.worst_inputs.map(sample => sample.input[0].bits()))
@@ -228,18 +211,17 @@ test "five bad known inputs each get a row, but six count as scattered" {
     }
   }
 
-  expect six.tables[0].map(row => (row.domain.low(), row.domain.high(), row.grade()))
-    == [(1.0, 2.0, :non_finite)]
+  expect spans(six.tables[0]) == [(1.0, 2.0, :non_finite)]
 
   for report in [five, six] {
-    expect grades(report, 1) == [:slight, :non_finite, :slight]
+    expect grades(report.tables[1]) == [:slight, :non_finite, :slight]
     middle = report.tables[1][1].domain
     expect middle.low() == 1.5 and middle.high() == 1.5
   }
 }
 
 test "with several arguments, no limit on rows changes anything in a report but its tables" {
-  found = [11, 200, 1_000].map(regions => search_versine(Options { regions }))
+  found = [11, 200, 1_000].map(regions => search_scaled_versine(Options { regions }))
   findings = found.map(report => copy "{report}".cut_text("By argument 1:").0)
   expect findings[0] == findings[1] and findings[0] == findings[2]
   expect 10 <= found[0].tables[0].size <= 11
