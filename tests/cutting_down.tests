@@ -3,7 +3,9 @@
 import lostdigits { Domain, Grade, Options, Pair, Report, search }
 import math { pi }
 import random
-import ./helpers { first_floats, grade_at, versine_in_pairs }
+import ./helpers {
+  first_floats, grade_at, search_bad_where, search_scaled_versine, versine_in_pairs,
+}
 
 // This collapses at every multiple of 2π, and is accurate halfway between them.
 fn search_versine(options: Options) -> Report {
@@ -164,4 +166,52 @@ test "if even 200 rows are too few, only a higher limit tries more" {
   })
 
   expect tried[0] == tried[2] and tried[1] == tried[2] and tried[2] < tried[3]
+}
+
+test "bad regions are kept apart for as long as the limit has room for them" {
+  // Each of the ten odd numbers begins a stretch of NaNs.
+  counts = [20, 19].map(regions => {
+    options = Options { samples: 3_000, regions }
+    search(
+      x => if x % 2.0 < 1.0 { x } else { F64.nan() },
+      x => x,
+      Domain(0.5, 19.5),
+      options,
+    ).regions.size
+  })
+
+  expect counts[0] == 20 and counts[1] <= 19
+}
+
+// The rest have several arguments.
+
+test "the limit is for each table, and cutting down only joins rows, into ones that are no better" {
+  // The bad stripes in each argument are only bad if the other is in one too.
+  limit = each(11, 12, 17)
+  found = [1_000, limit].map(regions => {
+    search_bad_where((x, y) => x % 2.0 < 1.0 and y % 2.0 < 1.0, [Domain(1.5, 21.5); 2], Options {
+      neighborhoods: 0,
+      regions,
+    })
+  })
+
+  for axis in 0..2 {
+    (whole, cut) = (found[0].tables[axis], found[1].tables[axis])
+    expect whole.size == 21 and limit - 1 <= cut.size <= limit
+    for row in cut {
+      expect whole.any(part => part.domain.low() == row.domain.low())
+    }
+
+    for part in whole {
+      row = cut.first_where(row => row.domain.has(part.domain.low()))
+      expect row is some(joined) and Int(joined.grade()) >= Int(part.grade())
+    }
+  }
+}
+
+test "the limit changes nothing in a report but its tables, even above 200 rows" {
+  found = [11, 200, 1_000].map(regions => search_scaled_versine(Options { regions }))
+  findings = found.map(report => copy "{report}".cut_text("By argument 1:").0)
+  expect findings[0] == findings[1] and findings[0] == findings[2]
+  expect 10 <= found[0].tables[0].size <= 11
 }

@@ -1,13 +1,9 @@
 // Searches of functions that have two, three or four arguments.
 
 import lostdigits {
-  Domain, Error, MultiReport, NothingJudged, Options, Pair, measure2, measure3, measure4, search2,
-  search3, search4,
+  Domain, NothingJudged, Options, Pair, measure2, measure3, measure4, search2, search4,
 }
-import ./helpers {
-  determinant, determinant_in_pairs, first_floats, only_within, planted_error, planted_reference,
-  planted_result,
-}
+import ./helpers { determinant, determinant_in_pairs, first_floats }
 
 test "a report shows whole inputs, and has a table for each argument" {
   report =
@@ -76,68 +72,6 @@ test "the infinity that's named has the smallest largest argument, and then the 
 
   expect report.same_infinity == 6  // Each 0.0 above stands for both zeros.
   expect report.nearest_same_infinity?.input == [-1e-323, 1e-323]
-}
-
-// Each input of the test below has its own code, for as long as there are any.
-fn code_at(codes: [u8], x: F64, y: F64, z: F64) -> u64 {
-  u64(codes.get(Int(x.bits() * 6 + y.bits() * 2 + z.bits())) else 0)
-}
-
-test "in domains that are tried in full, each row has its true worst and counts" (codes: [u8]) {
-  report = search3(
-    (x, y, z) => planted_result(code_at(codes, x, y, z)),
-    (x, y, z) => planted_reference(code_at(codes, x.high, y.high, z.high)),
-    [first_floats(40), first_floats(3), first_floats(2)],
-  )
-
-  inputs = List.filled_by(240, at => [at / 6, at / 2 % 3, at % 2].map(n => F64.from_bits(u64(n))))
-  for axis, table in report.tables {
-    for row in table {
-      inside = inputs.filter(input => row.domain.has(input[axis]))
-      found = inside.filter_map(x => planted_error(code_at(codes, x[0], x[1], x[2])))
-      expect row.tried == inside.size and row.unjudged == inside.size - found.size
-      expect row.worst_found.error() == found.max().map(steps => Error.steps(steps))
-    }
-  }
-}
-
-fn expect_full_account<n>(report: MultiReport<n>, domains: [Domain; n], limit: Int) {
-  for axis, table in report.tables {
-    expect 1 <= table.size <= limit
-    expect table[0].domain.low().bits() == domains[axis].low().bits()
-    expect table.last()?.domain.high().bits() == domains[axis].high().bits()
-    for at in 1..table.size {
-      expect table[at].domain.low().ordered_bits() == table[at - 1].domain.high().ordered_bits() + 1
-    }
-
-    expect table.sum(row => Int(row.tried)) == report.tried
-    expect table.sum(row => Int(row.unjudged)) == report.unjudged
-    expect table.all(row => row.domain.has(row.worst_found.input[axis]))
-    expect table.map(row => row.worst_found.rank()).max() == report.lower_bound.rank()
-  }
-}
-
-test "each argument stays in its domain, and each table accounts for every input" (
-  ends: [(F64, F64); 3],
-  seed: Int,
-) {
-  found = ends.map(((a, b)) => Domain(min(a, b), max(a, b))) catch _ { return }
-  domains = [found[0], found[1], found[2]]
-  (lows, highs) = (domains.map(domain => domain.low()), domains.map(domain => domain.high()))
-  report = search3(
-    (x, y, z) => {
-      for axis, value in [x, y, z] { _ = only_within(value, lows[axis], highs[axis]) }
-      x * y - z
-    },
-    (x, y, z) => {
-      for axis, pair in [x, y, z] { _ = only_within(pair.rounded(), lows[axis], highs[axis]) }
-      x.mul(y).sub(z)
-    },
-    domains,
-    Options { samples: 300, zeros: 5, neighborhoods: 2, regions: 11, seed },
-  )
-
-  expect_full_account(report, domains, 11)
 }
 
 test "an input is run with its arguments in order, and -0.0 keeps its sign" {

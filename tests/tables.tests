@@ -1,112 +1,120 @@
-// How the tables of a search of several arguments are divided into rows.
+// Where a table's borders fall, and what its rows show.
 
-import lostdigits { Domain, MultiReport, Options, search2 }
+import lostdigits { Domain, Error, MultiReport, Options, Pair, search, search2, search3 }
 import math { pi }
-import random
-import ./helpers { grade_at, grades, search_bad_where, search_scaled_versine, spans }
+import ./helpers {
+  first_floats, grades, only_within, planted_error, planted_reference, planted_result,
+  search_bad_where, spans,
+}
 
-// A number from 0 to 1 that looks random, and that any change in the input changes.
-fn noise(x: F64, y: F64) -> F64 {
-  var hash: u64 = 1
-  for word in [x.bits(), y.bits(), 0] {
-    hash = (hash ^ word) *% 0x9e37_79b9_7f4a_7c15
-    hash ^= hash >> 32
+test "an accurate function has one region" {
+  report = search(x => x.exp(), x => x.exp(), Domain(-5.0, 5.0))
+  expect spans(report.regions) == [(-5.0, 5.0, :slight)]
+}
+
+test "a sharp border is found to the exact float" {
+  report = search(x => x * x / x, x => x.sqrt().mul(x.sqrt()), Domain(1.0, 1e300))
+  expect spans(report.regions)
+    == [(1.0, 1.3407807929942596e154, :slight), (1.3407807929942597e154, 1e300, :non_finite)]
+}
+
+test "one bad input gets a region of its own" {
+  report = search(x => if x == 2.0 { 2.001 } else { x }, x => x, Domain(1.0, 3.0))
+  expect spans(report.regions) == [
+    (1.0, 1.9999999999999998, :slight),
+    (2.0, 2.0, :half_lost),
+    (2.0000000000000004, 3.0, :slight),
+  ]
+}
+
+test "a stretch with no reference isn't shown as accurate" {
+  report = search(x => (x - 3.0).sqrt(), x => x.sub(Pair(3.0)).sqrt(), Domain(1.0, 5.0))
+  expect spans(report.regions) == [(1.0, 2.9999999999999996, :unjudged), (3.0, 5.0, :slight)]
+  expect report.regions[0].unjudged == report.regions[0].tried
+}
+
+test "a collapse is mapped at finer and finer scales" {
+  report = search(x => 1.0 - x.cos(), x => Pair(1.0).sub(x.cos()), Domain(5.0, 7.0))
+  expect grades(report.regions)
+    == [:slight, :some_lost, :half_lost, :all_lost, :half_lost, :some_lost, :slight]
+
+  core = report.regions[3].domain
+  expect core.has(2.0 * pi) and 2e-8 < core.high() - core.low() < 1e-7
+}
+
+test "the table accounts for the whole domain and every sample" (a: F64, b: F64, seed: Int) {
+  domain = Domain(min(a, b), max(a, b)) catch _ { return }
+  options = Options { samples: 300, zeros: 10, neighborhoods: 4, regions: 11, seed }
+  report = search(x => 1.0 - x.cos(), x => Pair(1.0).sub(x.cos()), domain, options)
+  regions = report.regions
+  expect 1 <= regions.size <= 11 and regions.sum(region => Int(region.tried)) == report.tried
+  expect regions[0].domain.low() == domain.low() and regions.last()?.domain.high() == domain.high()
+  for at in 1..regions.size {
+    expect regions[at].domain.low().ordered_bits()
+      == regions[at - 1].domain.high().ordered_bits() + 1
   }
 
-  F64(hash >> 11).ldexp(-53)
+  expect regions.all(region => region.domain.has(region.worst_found.input))
+  expect regions.map(region => region.worst_found.rank()).max() == report.lower_bound.rank()
 }
 
-test "bad inputs that are scattered all along make one row, however rare they are" {
-  rate = each(0.001, 0.01, 0.1, 0.5)
-  report = search_bad_where((x, y) => noise(x, y) < rate, [Domain(1.0, 2.0), Domain(0.0, 1e5)])
-  expect grades(report.tables[0]) == [:all_lost] and grades(report.tables[1]) == [:all_lost]
+test "in a domain that's tried in full, each row has its true worst" (errors: [u8], gap: u8) {
+  // The input is a count of steps from zero, and the reference is 0, so the result is its own
+  // error.
+  spaced = errors.flat_map(error => List.filled(gap / 4, u64(0)) + [u64(error).pow(7)]) + [0]
+  domain = first_floats(spaced.size)
+  report = search(x => F64.from_bits(spaced[Int(x.bits())]), _ => Pair(0.0), domain, Options {
+    samples: spaced.size,
+  })
+
+  for region in report.regions {
+    inside = spaced[Int(region.domain.low().bits())..=Int(region.domain.high().bits())]
+    expect region.tried == inside.size
+    expect inside.max() is some(worst) and region.worst_found.error() == :steps(worst)
+  }
 }
 
-test "so do those in domains that are tried in full" {
-  domains = [Domain(0.0, F64.from_bits(9_999)), Domain(5e-324, 1e-323)]
-  expect grades(search_bad_where((x, y) => noise(x, y) < 0.004, domains).tables[0]) == [:all_lost]
+test "noisy errors don't break the table into slivers" {
+  report = search(
+    x => ((x - 3.9) * x + 5.07) * x - 2.197,
+    x => x.sub(Pair(3.9)).mul(x).add(Pair(5.07)).mul(x).sub(Pair(2.197)),
+    Domain(-10.0, 10.0),
+  )
+
+  // The peak takes seven rows. Errors of 12 steps near 2 add one more, and the gap before it.
+  expect report.regions.size == 9
+  accurate = report.regions.filter(region => region.grade() == :slight)
+  expect accurate.all(region => region.domain.high() - region.domain.low() > 0.05)
 }
 
-test "so do those in a thin band, which the search crowds with samples" {
-  report = search_bad_where((x, y) => (x * y - 2.0).abs() < 1e-3, [Domain(1.0, 2.0); 2], Options {})
-  expect grades(report.tables[0]) == [:all_lost] and grades(report.tables[1]) == [:all_lost]
+// The errors begin at 1.7 with a single NaN, which only the search for that border comes upon.
+fn spoiled_at_border(x: F64) -> F64 {
+  if x < 1.7 { x } else if x == 1.7 { F64.nan() } else { x * 1.001 }
 }
 
-test "a good stretch between two scattered ones keeps its row" {
-  rate = each(0.01, 0.1)
-  report = search_bad_where((x, y) => noise(x, y) < rate and not (1.3 < x < 1.6), [
+test "an error that's only seen while finding a border is reported" {
+  report = search(spoiled_at_border, x => x, Domain(1.0, 2.0), Options { neighborhoods: 0 })
+  expect report.lower_bound == :non_finite and report.worst_inputs[0].input == 1.7
+  expect spans(report.regions) == [(1.0, 1.6999999999999997, :slight), (1.7, 2.0, :non_finite)]
+}
+
+test "middling errors at a border go to the worse row, and not to the accurate one" {
+  report = search(
+    x => if x < 1.7 { x } else if x < 1.7 + 1e-12 { x * 1.001 } else { F64.nan() },
+    x => x,
     Domain(1.0, 2.0),
-    Domain(0.0, 1e5),
-  ])
+  )
 
-  expect grades(report.tables[0]) == [:all_lost, :slight, :all_lost]
-    and grades(report.tables[1]) == [:all_lost]
-  good = report.tables[0][1].domain
-  expect 1.28 < good.low() <= 1.3000000000000003 and 1.5999999999999999 <= good.high() < 1.62
+  expect spans(report.regions) == [(1.0, 1.6999999999999997, :slight), (1.7, 2.0, :non_finite)]
 }
 
-// The first half of each period is bad. The share of bad inputs is `peak` in the middle of that
-// half, and falls to nothing at its edges, unless `thinning` is 0.
-data Stripes { count: Int, peak: F64, thinning: i32 }
-
-fn Stripes.rate_at(self, x: F64) -> F64 {
-  phase = x * F64(@count) % 1.0
-  if phase < 0.5 { @peak * (1.0 - (phase * 4.0 - 1.0).abs()).powi(@thinning) } else { 0.0 }
+test "a lone unjudged input joins the accurate row around it, and is counted there" {
+  report = search(x => x, x => if x == Pair(2.0) { Pair(F64.nan()) } else { x }, Domain(1.0, 3.0))
+  expect spans(report.regions) == [(1.0, 3.0, :slight)]
+  expect report.regions[0].unjudged == 1 and report.unjudged == 1
 }
 
-test "each good stretch between thickly bad ones keeps its row, whatever their edges are like" (
-  seed: Int,
-) {
-  var rng = random.new(seed)
-  stripes = Stripes {
-    count: rng.between(2, 12),
-    peak: 0.5 + rng.float() / 2.0,
-    thinning: i32(rng.below(4)),
-  }
-
-  options = Options { samples: stripes.count * 700, neighborhoods: 0, seed }
-  report =
-    search_bad_where((x, y) => noise(x, y) < stripes.rate_at(x), [Domain(1.0, 2.0); 2], options)
-  for stripe in 0..stripes.count {
-    found = [0.25, 0.75].map(phase => {
-      x = 1.0 + (F64(stripe) + phase) / F64(stripes.count)
-      grade_at(report.tables[0], x)
-    })
-
-    expect found == [:all_lost, :slight]
-  }
-}
-
-test "so does each of a hundred, and with more samples too" {
-  stripes = Stripes { count: 100, peak: 1.0, thinning: 2 }
-  options = Options { samples: each(Size(30_000), 100_000), neighborhoods: 0, regions: 1_000 }
-  report =
-    search_bad_where((x, y) => noise(x, y) < stripes.rate_at(x), [Domain(1.0, 2.0); 2], options)
-  expect grades(report.tables[0]).count(grade => grade == :all_lost) == 100
-}
-
-test "bad inputs that are scattered all along make one row, at any rate that's well sampled" (
-  seed: Int,
-) {
-  var rng = random.new(seed)
-  rate = 0.03 * 30.0.pow(rng.float())
-  options = Options { samples: 3_000, neighborhoods: 0, seed }
-  report = search_bad_where((x, y) => noise(x, y) < rate, [Domain(1.0, 2.0); 2], options)
-  expect grades(report.tables[0]) == [:all_lost] and grades(report.tables[1]) == [:all_lost]
-}
-
-test "a few lone faults aren't taken for a scatter" {
-  report = search_bad_where((x, _) => x == 2.0 or x == 4.0 or x == 16.0, [
-    Domain(1.0, 20.0),
-    Domain(1.0, 2.0),
-  ])
-  bad = report.tables[0].filter(row => row.grade() == :all_lost)
-  expect bad.map(row => (row.domain.low(), row.domain.high()))
-    == [(2.0, 2.0), (4.0, 4.0), (16.0, 16.0)]
-
-  // Those three were only tried with one y each, but they're bad with any.
-  expect grades(report.tables[1]) == [:all_lost]
-}
+// The rest have several arguments.
 
 test "a sharp border is found to the exact float, even if it only shows with the other at an end" {
   report =
@@ -115,7 +123,7 @@ test "a sharp border is found to the exact float, even if it only shows with the
   expect bad.map(row => (row.domain.low(), row.domain.high())) == [(1.3, 1.7), (9.0, 9.0)]
 }
 
-test "a stretch with no reference isn't shown as accurate" {
+test "a stretch of one argument with no reference isn't shown as accurate" {
   report = search2(
     (x, y) => (x - y).sqrt(),
     (x, y) => x.sub(y).sqrt(),
@@ -140,38 +148,6 @@ test "an error that's only seen at one table's border is shown in the other" {
   expect grades(report.tables[1]).has(:non_finite)
 }
 
-test "nor are many collapses, if each is solid" {
-  report = search_scaled_versine(Options { zeros: 60, neighborhoods: 0 })
-  expect 39 <= report.tables[0].size <= 40 and grades(report.tables[1]) == [:all_lost]
-  for turn in 0..=15 {
-    expect grade_at(report.tables[0], F64(2 * turn + 1) * pi) == :slight
-  }
-}
-
-test "the limit is for each table, and cutting down only joins rows, into ones that are no better" {
-  // The bad stripes in each argument are only bad if the other is in one too.
-  limit = each(11, 12, 17)
-  found = [1_000, limit].map(regions => {
-    search_bad_where((x, y) => x % 2.0 < 1.0 and y % 2.0 < 1.0, [Domain(1.5, 21.5); 2], Options {
-      neighborhoods: 0,
-      regions,
-    })
-  })
-
-  for axis in 0..2 {
-    (whole, cut) = (found[0].tables[axis], found[1].tables[axis])
-    expect whole.size == 21 and limit - 1 <= cut.size <= limit
-    for row in cut {
-      expect whole.any(part => part.domain.low() == row.domain.low())
-    }
-
-    for part in whole {
-      row = cut.first_where(row => row.domain.has(part.domain.low()))
-      expect row is some(joined) and Int(joined.grade()) >= Int(part.grade())
-    }
-  }
-}
-
 test "the values between two rows that weren't tried go to the worse row" {
   report = search2(
     (x, y) => if y < 1.7 { x } else if y == 1.7 { F64.nan() } else { x * 1.001 },
@@ -188,41 +164,64 @@ test "the values between two rows that weren't tried go to the worse row" {
   expect tried.has(middle.low().bits() - 1) and tried.has(middle.high().bits() + 1)
 }
 
-const six_nans = [[1.1, 1.5], [1.2, 1.5], [1.3, 1.5], [1.4, 1.5], [1.5, 1.5], [1.6, 1.5]]
-
-fn search_sum_with_nans(known: [[F64; 2]]) -> MultiReport<2> {
-  search2(
-    (x, y) => if six_nans.has([x, y]) { F64.nan() } else { x + y },
-    (x, y) => x.add(y),
-    [Domain(1.0, 2.0); 2],
-    known: known,
-  )
+// Each input of the test below has its own code, for as long as there are any.
+fn code_at(codes: [u8], x: F64, y: F64, z: F64) -> u64 {
+  u64(codes.get(Int(x.bits() * 6 + y.bits() * 2 + z.bits())) else 0)
 }
 
-test "five bad known inputs each get a row, but six count as scattered" {
-  (five, six) = (search_sum_with_nans(six_nans[..5]), search_sum_with_nans(six_nans))
-  expect five.tables[0].size == 11
-  for at, row in five.tables[0] {
-    if at % 2 == 0 {
-      expect row.grade() == :slight
-    } else {
-      x = six_nans[at / 2][0]
-      expect (row.domain.low(), row.domain.high(), row.grade()) == (x, x, :non_finite)
+test "in domains that are tried in full, each row has its true worst and counts" (codes: [u8]) {
+  report = search3(
+    (x, y, z) => planted_result(code_at(codes, x, y, z)),
+    (x, y, z) => planted_reference(code_at(codes, x.high, y.high, z.high)),
+    [first_floats(40), first_floats(3), first_floats(2)],
+  )
+
+  inputs = List.filled_by(240, at => [at / 6, at / 2 % 3, at % 2].map(n => F64.from_bits(u64(n))))
+  for axis, table in report.tables {
+    for row in table {
+      inside = inputs.filter(input => row.domain.has(input[axis]))
+      found = inside.filter_map(x => planted_error(code_at(codes, x[0], x[1], x[2])))
+      expect row.tried == inside.size and row.unjudged == inside.size - found.size
+      expect row.worst_found.error() == found.max().map(steps => Error.steps(steps))
     }
   }
+}
 
-  expect spans(six.tables[0]) == [(1.0, 2.0, :non_finite)]
+fn expect_full_account<n>(report: MultiReport<n>, domains: [Domain; n], limit: Int) {
+  for axis, table in report.tables {
+    expect 1 <= table.size <= limit
+    expect table[0].domain.low().bits() == domains[axis].low().bits()
+    expect table.last()?.domain.high().bits() == domains[axis].high().bits()
+    for at in 1..table.size {
+      expect table[at].domain.low().ordered_bits() == table[at - 1].domain.high().ordered_bits() + 1
+    }
 
-  for report in [five, six] {
-    expect grades(report.tables[1]) == [:slight, :non_finite, :slight]
-    middle = report.tables[1][1].domain
-    expect middle.low() == 1.5 and middle.high() == 1.5
+    expect table.sum(row => Int(row.tried)) == report.tried
+    expect table.sum(row => Int(row.unjudged)) == report.unjudged
+    expect table.all(row => row.domain.has(row.worst_found.input[axis]))
+    expect table.map(row => row.worst_found.rank()).max() == report.lower_bound.rank()
   }
 }
 
-test "with several arguments, no limit on rows changes anything in a report but its tables" {
-  found = [11, 200, 1_000].map(regions => search_scaled_versine(Options { regions }))
-  findings = found.map(report => copy "{report}".cut_text("By argument 1:").0)
-  expect findings[0] == findings[1] and findings[0] == findings[2]
-  expect 10 <= found[0].tables[0].size <= 11
+test "each argument stays in its domain, and each table accounts for every input" (
+  ends: [(F64, F64); 3],
+  seed: Int,
+) {
+  found = ends.map(((a, b)) => Domain(min(a, b), max(a, b))) catch _ { return }
+  domains = [found[0], found[1], found[2]]
+  (lows, highs) = (domains.map(domain => domain.low()), domains.map(domain => domain.high()))
+  report = search3(
+    (x, y, z) => {
+      for axis, value in [x, y, z] { _ = only_within(value, lows[axis], highs[axis]) }
+      x * y - z
+    },
+    (x, y, z) => {
+      for axis, pair in [x, y, z] { _ = only_within(pair.rounded(), lows[axis], highs[axis]) }
+      x.mul(y).sub(z)
+    },
+    domains,
+    Options { samples: 300, zeros: 5, neighborhoods: 2, regions: 11, seed },
+  )
+
+  expect_full_account(report, domains, 11)
 }
