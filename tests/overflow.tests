@@ -1,6 +1,6 @@
 // Inputs at which both functions give the same infinity.
 
-import lostdigits { Domain, Options, Pair, Report, search }
+import lostdigits { Domain, Options, Pair, Report, search, search2 }
 
 const one = Pair(1.0)
 
@@ -23,7 +23,7 @@ test "a report owns up to relying on an infinite reference, and still judges tho
       + "1.3407807929942597e+154, so the reference may have overflowed too."
 }
 
-test "over all floats, the overflow that's nearest to zero is named, and the table is as it was" {
+test "over all floats, the overflow that's nearest to zero is named, and gets no row" {
   report = search(hypotenuse, hypotenuse_in_pairs, Domain.all())
   expect report.lower_bound == :steps(1) and report.regions.size == 1
   expect report.same_infinity > 0
@@ -106,4 +106,16 @@ test "an overflow in both functions isn't counted if the infinity doesn't reach 
 
   expect "{report.worst_found}" == "at 1e+200, got 0.0 for 0.0 (0 steps)"
   expect report.same_infinity == 0
+}
+
+test "of two arguments, the infinity named has the smallest largest one, then the lowest input" {
+  infinite = [[-1.5e-323, 0.0], [-1e-323, 1e-323], [5e-324, -1e-323], [1e-323, 0.0]]
+  report = search2(
+    (x, y) => if infinite.has([x, y]) { F64.infinity() } else { 0.0 },
+    (x, y) => Pair(if infinite.has([x.rounded(), y.rounded()]) { F64.infinity() } else { 0.0 }),
+    [Domain(-2e-323, 2e-323), Domain(-2e-323, 2e-323)],
+  )
+
+  expect report.same_infinity == 6  // Each 0.0 above stands for both zeros.
+  expect report.nearest_same_infinity?.input == [-1e-323, 1e-323]
 }

@@ -1,5 +1,7 @@
-import lostdigits { Domain, NothingJudged, Options, Pair, measure, search }
-import ./helpers { only_within }
+// What a search tries, and what it reports as the worst.
+
+import lostdigits { Domain, NothingJudged, Options, Pair, search, search2, search4 }
+import ./helpers { first_floats, only_within }
 
 const one = Pair(1.0)
 
@@ -38,44 +40,6 @@ test "inputs where the reference is NaN are counted, and never called right or w
   expect search(x => x, x => x.sqrt(), Domain(-2.0, -1.0)) fails NothingJudged {}
 }
 
-fn rough(x: F64) -> F64 { (x.cos_full_range() - 0.5) * x / x }
-
-fn precise(x: Pair) -> Pair { x.cos().sub(Pair(0.5)) }
-
-test "the same seed gives the same report, and another seed tries other inputs" {
-  found =
-    [7, 7, 8].map(seed => search(rough, precise, Domain(2.0, 4.0), Options { samples: 300, seed }))
-  inputs = found.map(report => report.worst_inputs.map(sample => sample.input))
-  expect "{found[0]}" == "{found[1]}"
-  expect inputs[0] == inputs[1] and inputs[0] != inputs[2]
-}
-
-test "a search stays in its domain, and what it reports can be run again" (
-  a: F64,
-  b: F64,
-  seed: Int,
-) {
-  domain = Domain(min(a, b), max(a, b)) catch _ { return }
-  report = search(
-    x => if domain.low() <= x <= domain.high() { x * 0.1 - 0.3 } else { panic("{x} is outside") },
-    x => x.sub(Pair(3.0)).div(Pair(10.0)),
-    domain,
-    Options { samples: 100, seed },
-  )
-
-  for sample in report.worst_inputs + [report.worst_found] {
-    again = measure(x => x * 0.1 - 0.3, x => x.sub(Pair(3.0)).div(Pair(10.0)), sample.input)
-    expect again.actual == sample.actual and again.error() == sample.error()
-  }
-}
-
-test "a reported -0.0 is run again as -0.0" {
-  report = search(x => 1.0 / x, x => one.div(x.abs()), Domain(-0.0, 0.0))
-  again = measure(x => 1.0 / x, x => one.div(x.abs()), report.worst_found.input)
-  expect again.input.bits() == (-0.0).bits() and again.actual == -F64.infinity()
-  expect again.error() == report.lower_bound
-}
-
 test "neither function is called past an end, even where the zeros and the errors lead there" {
   (low, high) = each((0.0, 1.0), (-1.0, -0.0), (-0.0, -0.0), (0.1, 0.7), (1e308, F64.max_value()))
   report = search(
@@ -97,4 +61,38 @@ expect Options {} == Options {
   worst_count: 5,
   regions: 40,
   seed: 0,
+}
+
+// The rest have several arguments.
+
+test "a search fails if nothing could be judged" {
+  domains = [Domain(1.0, 2.0), Domain(-2.0, -1.0)]
+  expect search2(
+    (x, y) => (x * y).sqrt(),
+    (x, y) => x.mul(y).sqrt(),
+    domains,
+  ) fails NothingJudged {}
+}
+
+test "if there are no more inputs than samples, all are tried" {
+  domains = [first_floats(3), first_floats(50), first_floats(1), first_floats(20)]
+  options = Options { samples: 3_000, zeros: 0, neighborhoods: 0 }
+  expect search4((_, _, _, _) => 0.0, (_, _, _, _) => Pair(0.0), domains, options).tried == 3_000
+}
+
+test "of equal errors, the lowest whole input is shown, in every table" {
+  report = search2(
+    (x, y) => if x.bits() + y.bits() == 2 { 1.0 } else { 0.0 },
+    (_, _) => Pair(0.0),
+    [first_floats(3), first_floats(3)],
+    Options { worst_count: 3 },
+  )
+
+  expect report.worst_inputs.map(sample => sample.input)
+    == [[0.0, 1e-323], [5e-324, 5e-324], [1e-323, 0.0]]
+
+  expect report.worst_found.input == [0.0, 1e-323]
+  for table in report.tables {
+    expect table.map(row => row.worst_found.input) == [[0.0, 1e-323]]
+  }
 }

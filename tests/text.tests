@@ -1,4 +1,6 @@
-import lostdigits { Domain, NothingJudged, Options, Pair, search }
+// How a report prints.
+
+import lostdigits { Domain, NothingJudged, Options, Pair, search, search2 }
 
 test "a printed report calls its errors lower bounds, and owns up to what it couldn't judge" {
   report = search(x => x * 1_000.0, x => x.sqrt().mul(x.sqrt()), Domain(-5e-324, 1e-323))
@@ -88,4 +90,29 @@ test "a report that lists no worst inputs still has its worst error, and their h
   expect report.lower_bound == :steps(10) and report.worst_found.input == 2.5e-323
   expect report.worst_inputs.is_empty()
   expect "{report}".contains("\nWorst inputs found:\n\nfrom ")
+}
+
+test "with several arguments, a report shows whole inputs, and has a table for each argument" {
+  report =
+    search2((x, y) => x / y, (x, y) => x.div(y), [Domain(-5e-324, 5e-324), Domain(-0.0, 0.0)])
+  expect "{report}" == """
+    Worst error: at least 0 steps
+    That's only a lower bound, from 8 of the inputs.
+    The reference was NaN for 4 of those, which are unjudged.
+    Both gave the same infinity for 4 of those, such as (-5e-324, -0.0), so the reference may have overflowed too.
+
+    Worst inputs found:
+      at (-5e-324, -0.0), got Infinity for Infinity (0 steps)
+      at (-5e-324, 0.0), got -Infinity for -Infinity (0 steps)
+      at (5e-324, -0.0), got -Infinity for -Infinity (0 steps)
+      at (5e-324, 0.0), got Infinity for Infinity (0 steps)
+
+    By argument 1:
+    from     to      worst found     error at least  at               tried  unjudged
+    -5e-324  5e-324  under 10 steps         0 steps  (-5e-324, -0.0)      8         4
+
+    By argument 2:
+    from  to   worst found     error at least  at               tried  unjudged
+    -0.0  0.0  under 10 steps         0 steps  (-5e-324, -0.0)      8         4
+    """
 }

@@ -28,12 +28,12 @@ test "the inputs beside a zero crossing are tried, at any magnitude" {
   expect not finds(spot, Domain.all(), x => x.sub(Pair(spot)), zeros: 0)
 }
 
-test "so are those beside a zero that's only touched" {
+test "the inputs beside a zero that's only touched are tried" {
   expect finds(2.0 * pi, Domain(1.0, 10.0), x => Pair(1.0).sub(x.cos()))
   expect finds(-1.3, Domain.all(), x => x.add(Pair(1.3)).abs().neg())
 }
 
-test "and those beside a pole where the sign changes" {
+test "the inputs beside a pole where the sign changes are tried" {
   expect finds(pi / 2.0, Domain(1.0, 2.0), x => x.tan())
 }
 
