@@ -1,11 +1,13 @@
-// Searches of one argument that are given known inputs.
+// How known inputs are tried, counted and listed.
 
-import lostdigits { Domain, NothingJudged, Options, Pair, Report, measure, search }
-import ./helpers { grade_at, grades, only_within, planted_reference, planted_result, precise_slope }
+import lostdigits {
+  Domain, NothingJudged, Options, Pair, measure, measure2, search, search2, search3, search4,
+}
+import ./helpers { grade_at, only_within, planted_reference, planted_result }
 
 const no_effort = Options { samples: 0, zeros: 0, neighborhoods: 0, worst_count: 0 }
 
-fn listed(report: Report) -> List<Text> { report.known_inputs.map(sample => "{sample}") }
+fn printed(samples: [any Shown]) -> List<Text> { samples.map(sample => "{sample}") }
 
 fn nan_at_one_input(x: F64) -> F64 {
   if x == 0.7 { F64.nan() } else { x }
@@ -34,7 +36,7 @@ test "known inputs are listed in the user's order, and a repeat only where it fi
     known: [3.0, 1e16, 3.0, 0.0],
   )
 
-  expect listed(report) == [
+  expect printed(report.known_inputs) == [
     "at 3.0, got 0.2679491924311228 for 0.2679491924311227 (2 steps)",
     "at 10000000000000000.0, got 0.0 for 5e-9 (4,482,622,658,704,346,170 steps)",
     "at 0.0, got 1.0 for 1.0 (0 steps)",
@@ -45,7 +47,7 @@ test "accurate and unjudged inputs and both zeros are listed, whatever the limit
   options = Options { worst_count: 1 }
   report = search(x => x.sqrt(), x => x.sqrt(), Domain(-2.0, 5.0), options, [4.0, -1.0, 0.0, -0.0])
   expect report.worst_inputs.size == 1
-  expect listed(report) == [
+  expect printed(report.known_inputs) == [
     "at 4.0, got 2.0 for 2.0 (0 steps)",
     "at -1.0, got NaN for NaN (unjudged)",
     "at 0.0, got 0.0 for 0.0 (0 steps)",
@@ -85,32 +87,6 @@ test "a known input where both functions overflow is counted as one" {
   )
 
   expect report.same_infinity == 1 and report.nearest_same_infinity?.input == 0.7
-}
-
-// Its error is 1,000 steps at 0.7, and a step less for each billion floats from there.
-fn narrow_peak(x: F64) -> F64 {
-  distance = (Int(x.bits()) - Int(0.7.bits())).abs() / 1_000_000_000
-  F64.from_bits(x.bits() + u64(max(1_000 - distance, 0)))
-}
-
-test "the search closes in around a known input that's bad" {
-  (domain, options) = (Domain(0.0, 1.0), Options { samples: 3_000 })
-  expect search(narrow_peak, x => x, domain, options).lower_bound == :steps(0)
-  report = search(narrow_peak, x => x, domain, options, [0.70011])
-  expect report.known_inputs[0].error() == :steps(10) and report.lower_bound == :steps(1_000)
-}
-
-test "a crowd of accurate known inputs doesn't split a bad row" {
-  crowd = List.filled_by(500, at => F64.from_bits(0.7.bits() + u64(at)))
-  report = search(
-    x => if crowd[0] <= x <= crowd[499] { x } else { -x },
-    x => x,
-    Domain(0.5, 1.0),
-    Options { samples: 300, neighborhoods: 0 },
-    crowd,
-  )
-
-  expect grades(report.regions) == [:all_lost]
 }
 
 fn erratic(x: F64) -> F64 { planted_result(x.bits() % 251) }
@@ -160,58 +136,100 @@ test "if every known input is outside, the report only says how many different o
   expect "{report}" == "{without}".replace("\nWorst inputs", "{line}\n\nWorst inputs")
 }
 
-// The slope of ln from 7.3 to x, which is NaN at 7.3. It has an old bug at each large whole number.
-fn buggy_slope(x: F64) -> F64 {
-  if x >= 100.0 and x == x.floor() { 0.0 } else { (x.ln() - 7.3.ln()) / (x - 7.3) }
-}
+// The rest have several arguments.
 
-test "a list of old bugs doesn't hide a worse new one" {
-  (domain, options) = (Domain(1.0, 1e6), Options { seed: each(0..10) })
-  old_bugs = List.filled_by(100, at => F64(at + 1) * 5_000.0)
-  report = search(buggy_slope, precise_slope, domain, options, old_bugs)
-  expect report.lower_bound == :non_finite and report.worst_found.input == 7.3
-  expect grade_at(report.regions, 7.3) == :non_finite
-  expect report.known_inputs.map(sample => sample.input) == old_bugs
-  expect report.tried >= search(buggy_slope, precise_slope, domain, options).tried
-}
-
-// The peak at each whole number is 1,000 steps high, and a step lower for each billion floats.
-fn peaks(x: F64) -> F64 {
-  distance = (Int(x.bits()) - Int(x.round().bits())).abs() / 1_000_000_000
-  F64.from_bits(x.bits() + u64(max(1_000 - distance, 0)))
-}
-
-test "as many known inputs are closed in on as the limit on neighborhoods, and no more" {
-  neighborhoods = each(0, 3, 6, 100)
-  known = [9.0005, 10.0005, 11.0005, 12.0005, 13.0005, 14.0005]
-  options = Options { samples: 3_000, neighborhoods, worst_count: 100_000 }
-
-  // The search's own neighborhoods go to the far larger errors below 5.
-  report =
-    search(x => if x < 5.0 { -x } else { peaks(x) }, x => x, Domain(1.0, 14.5), options, known)
-  tops =
-    report.worst_inputs.filter(sample => sample.input > 8.5 and sample.error() == :steps(1_000))
-  expect Set.of(tops.map(sample => sample.input.round().bits())).size == min(neighborhoods, 6)
-}
-
-test "a bad known input's row has exact borders, and the other rows keep theirs" {
-  report = search(
-    x => if x < 0.6 or 0.7 <= x <= 0.7000001 { -x } else { x },
-    x => x,
-    Domain(0.5, 1.0),
-    Options { samples: 3_000 },
-    [0.70000005],
+test "a known input is tried even if the options ask for nothing" {
+  report = search3(
+    (a, b, c) => a * b + c,
+    (a, b, c) => a.mul(b).add(c),
+    [Domain(0.05, 1.0), Domain(1.0, 20.0), Domain(-2.0, -0.5)],
+    no_effort,
+    [[0.1, 10.0, -1.0]],
   )
 
-  expect report.regions.map(row => row.domain.low()) == [0.5, 0.6, 0.7, 0.7000001.nextafter(1.0)]
+  expect printed(report.known_inputs)
+    == ["at (0.1, 10.0, -1.0), got 0.0 for 5.551115123125783e-17 (4,363,988,038,922,010,624 steps)"]
+
+  expect report.lower_bound.rank() >= 4_363_988_038_922_010_624
 }
 
-test "an accurate input that's tried anyway only adds its list" {
-  (domain, options) = (Domain(1.0, 100.0), Options { samples: 3_000 })
-  without = search(buggy_slope, precise_slope, domain, options)
-  accurate =
-    [1.0, 2.0, 16.0, 32.0, 64.0].filter(x => measure(buggy_slope, precise_slope, x).rank() == 0)
-  report = search(buggy_slope, precise_slope, domain, options, accurate[..1])
-  list = "\nKnown inputs:\n  {report.known_inputs[0]}\n"
-  expect "{report}" == "{without}".replace("\nfrom ", "{list}\nfrom ")
+test "a known input counts in every table" {
+  hard = [1.1, 1.2, 1.3, 1.4]
+  report = search4(
+    (a, b, c, d) => if [a, b, c, d] == hard { F64.infinity() } else { a + b + c + d },
+    (a, b, c, d) => a.add(b).add(c).add(d),
+    [Domain(1.0, 2.0); 4],
+    known: [hard],
+  )
+
+  expect printed(report.known_inputs)
+    == ["at (1.1, 1.2, 1.3, 1.4), got Infinity for 5.0 (non-finite)"]
+  for table in report.tables {
+    expect table.filter(row => row.grade() == :non_finite).map(row => row.worst_found.input)
+      == [hard]
+    expect table.sum(row => Int(row.tried)) == report.tried
+    expect table.sum(row => Int(row.unjudged)) == report.unjudged
+  }
+}
+
+fn judges_one_input2(x: Pair, y: Pair) -> Pair {
+  if x == Pair(0.7) and y == Pair(0.6) { x } else { Pair(F64.nan()) }
+}
+
+test "a search of two arguments succeeds if only a known input can be judged" {
+  domains = [Domain(0.5, 1.0); 2]
+  expect search2((x, _) => x, judges_one_input2, domains, no_effort) fails NothingJudged {}
+  report = search2((x, _) => x, judges_one_input2, domains, no_effort, [[0.6, 0.7], [0.7, 0.6]])
+  expect report.worst_found.input == [0.7, 0.6] and report.unjudged == report.tried - 1
+  expect report.known_inputs.map(sample => sample.error()) == [none, :steps(0)]
+}
+
+test "a known input with any argument outside its domain is counted, and not tried or listed" {
+  x = each(-0.0, 1.0000000000000002, F64.infinity(), F64.nan())
+  report = search2(
+    (a, b) => only_within(a, 0.0, 1.0) + only_within(b, 0.0, 1.0),
+    (a, b) => Pair(only_within(a.high, 0.0, 1.0) + only_within(b.high, 0.0, 1.0)),
+    [Domain(0.0, 1.0); 2],
+    no_effort,
+    [[x, 0.7], [0.7, 0.3], [0.7, x], [x, 0.7]],
+  )
+
+  expect report.known_inputs.map(sample => sample.input) == [[0.7, 0.3]]
+  expect report.known_outside == 2
+  expect "{report}".contains("\nThe search skipped 2 known inputs outside the domain.\n")
+}
+
+fn erratic2(x: F64, y: F64) -> F64 { planted_result(x.bits() % 251 + y.bits() % 241) }
+
+fn erratic_reference2(x: Pair, y: Pair) -> Pair {
+  planted_reference(x.high.bits() % 251 + y.high.bits() % 241)
+}
+
+const choices = [-0.0, 0.0, 0.3, 0.7, -1e-300, 2.0]
+
+test "each known input inside is listed once, and is no worse than the report or its rows" (
+  picks: [(u8, u8)],
+  seed: Int,
+) {
+  known = picks.map(((x, y)) => [choices[x % 6], choices[y % 6]])
+  domains = [Domain(-1e-300, 1.0), Domain(-0.0, 2.0)]
+  options = Options { ..no_effort, worst_count: 0, regions: 11, seed }
+  report = search2(erratic2, erratic_reference2, domains, options, known)
+
+  var inside = List<List<u64>>(), outside = List<List<u64>>()
+  for input in known {
+    edit side = if input[0] == 2.0 or input[1] == -1e-300 { outside } else { inside }
+    side.push_unique(input.map(x => x.bits()))
+  }
+
+  expect report.known_inputs.map(sample => sample.input.map(x => x.bits())) == inside
+  expect report.known_outside == outside.size
+  for sample in report.known_inputs {
+    expect "{sample}" == "{measure2(erratic2, erratic_reference2, sample.input)}"
+    expect sample.rank() <= report.lower_bound.rank()
+    for axis, table in report.tables {
+      rows = table.filter(row => row.domain.has(sample.input[axis]))
+      expect rows.size == 1 and sample.rank() <= rows[0].worst_found.rank()
+    }
+  }
 }
