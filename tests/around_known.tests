@@ -5,19 +5,19 @@ import ./helpers { grade_at, grades, precise_slope }
 
 // Returns the first argument with an error of 1,000 steps at the top, and a step less for each
 // billion floats from there.
-fn peak(input: [F64], top: [F64]) -> F64 {
+fn narrow_peak(input: [F64], top: [F64]) -> F64 {
   var distance = 0
   for axis, x in input { distance += (Int(x.bits()) - Int(top[axis].bits())).abs() }
   F64.from_bits(input[0].bits() + u64(max(1_000 - distance / 1_000_000_000, 0)))
 }
 
 // There's a peak like that wherever all of the arguments are whole.
-fn peaks(input: [F64]) -> F64 { peak(input, input.map(x => x.round())) }
+fn peaks(input: [F64]) -> F64 { narrow_peak(input, input.map(x => x.round())) }
 
 test "the search closes in around a known input that's bad" {
   (domain, options) = (Domain(0.0, 1.0), Options { samples: 3_000 })
-  expect search(x => peak([x], [0.7]), x => x, domain, options).lower_bound == :steps(0)
-  report = search(x => peak([x], [0.7]), x => x, domain, options, [0.70011])
+  expect search(x => narrow_peak([x], [0.7]), x => x, domain, options).lower_bound == :steps(0)
+  report = search(x => narrow_peak([x], [0.7]), x => x, domain, options, [0.70011])
   expect report.known_inputs[0].error() == :steps(10) and report.lower_bound == :steps(1_000)
 }
 
@@ -86,7 +86,7 @@ test "an accurate input that's tried anyway only adds its list" {
 
 // The rest have several arguments.
 
-fn peak_in_two(x: F64, y: F64) -> F64 { peak([x, y], [0.7, 0.6]) }
+fn peak_in_two(x: F64, y: F64) -> F64 { narrow_peak([x, y], [0.7, 0.6]) }
 
 test "the search closes in around a bad known input in both arguments" {
   (domains, options) = ([Domain(0.5, 1.0); 2], Options { samples: 3_000 })

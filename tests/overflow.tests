@@ -4,9 +4,9 @@ import lostdigits { Domain, Options, Pair, Report, search, search2 }
 
 const one = Pair(1.0)
 
-fn hypotenuse(x: F64) -> F64 { (x * x + 1.0).sqrt() }
+fn unit_hypotenuse(x: F64) -> F64 { (x * x + 1.0).sqrt() }
 
-fn hypotenuse_in_pairs(x: Pair) -> Pair { x.mul(x).add(one).sqrt() }
+fn unit_hypotenuse_in_pairs(x: Pair) -> Pair { x.mul(x).add(one).sqrt() }
 
 fn expect_no_warning(report: Report) {
   expect report.same_infinity == 0 and report.nearest_same_infinity is none
@@ -15,7 +15,7 @@ fn expect_no_warning(report: Report) {
 
 test "a report owns up to relying on an infinite reference, and still judges those inputs" {
   domain = Domain(1.3407807929942594e154, 1.3407807929942603e154)
-  report = search(hypotenuse, hypotenuse_in_pairs, domain)
+  report = search(unit_hypotenuse, unit_hypotenuse_in_pairs, domain)
   expect report.tried == 5 and report.unjudged == 0 and report.worst_inputs.size == 5
   expect report.lower_bound == :steps(0) and report.same_infinity == 3
   expect "{report}".lines()[2]
@@ -24,7 +24,7 @@ test "a report owns up to relying on an infinite reference, and still judges tho
 }
 
 test "over all floats, the overflow that's nearest to zero is named, and gets no row" {
-  report = search(hypotenuse, hypotenuse_in_pairs, Domain.all())
+  report = search(unit_hypotenuse, unit_hypotenuse_in_pairs, Domain.all())
   expect report.lower_bound == :steps(1) and report.regions.size == 1
   expect report.same_infinity > 0
   expect report.nearest_same_infinity?.input == -1.3407807929942597e154
@@ -40,7 +40,7 @@ test "infinities that differ aren't counted" {
 }
 
 test "an overflow in the formula alone is an error, and isn't counted" {
-  report = search(hypotenuse, x => x, Domain(1e200, 1e201))
+  report = search(unit_hypotenuse, x => x, Domain(1e200, 1e201))
   expect report.lower_bound == :non_finite
   expect_no_warning(report)
 }
