@@ -6,6 +6,7 @@ pub module
 import ./arithmetic/pair
 import ./search/borders
 import ./search/domain { is_tiled }
+import ./search/findings
 import ./search/known { lists_known }
 import ./search/options
 import ./search/phases { hides_nothing, judged_nothing }
@@ -25,7 +26,7 @@ pub type Grade = borders.Grade
 pub type MultiRegion<n> = regions.Region<[F64; n]>
 pub type MultiReport<n> = multi_report.MultiReport<n>
 pub type MultiSample<n> = sample.Sample<[F64; n]>
-pub type NothingJudged = report.NothingJudged
+pub type NothingJudged = findings.NothingJudged
 pub type Options = options.Options
 pub type Pair = pair.Pair
 pub type Region = regions.Region<F64>

@@ -5,10 +5,11 @@ import ../arithmetic/pair { Pair }
 import ./borders { bisect_borders }
 import ./closing_in { close_in }
 import ./domain { Domain, place_of }
+import ./findings { NothingJudged }
 import ./known { sift }
 import ./leads { Leads }
 import ./options { Options }
-import ./report { NothingJudged, Report }
+import ./report { Report }
 import ./sample { measure }
 import ./survey { survey }
 import ./trail { Trail }

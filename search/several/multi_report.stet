@@ -2,14 +2,12 @@
 
 import ../../arithmetic/pair { Pair }
 import ../domain { Domain, is_tiled }
+import ../findings { Findings, NothingJudged }
 import ../input { Input }
 import ../known { lists_known }
+import ../printing { findings_text, table_text }
 import ../regions { Region, rows_add_up, tabulate }
-import ../report {
-  NothingJudged, findings_text, gave_same_infinity, is_nearest_same_infinity, known_text,
-  lists_worst, same_infinities, table_text, worst_of,
-}
-import ../sample { Sample, is_in_order, is_listed_before }
+import ../sample { Sample, is_in_order }
 import ../steps { Error }
 
 must only panic explicitly
@@ -36,14 +34,24 @@ pub type MultiReport<n> {
 
 pub MultiReport<n> is Shown {
   fn text(self) -> Text {
-    var text = findings_text(
-      @lower_bound, @worst_inputs, @tried, @unjudged, @same_infinity, @nearest_same_infinity,
-      @zeros_skipped, @known_outside,
-    )
-
-    text.add(known_text(@known_inputs))
+    var text = findings_text(@findings())
     for axis, table in @tables { text.add("\nBy argument {axis + 1}:\n{table_text(table)}\n") }
     text.trim_end()
+  }
+}
+
+fn MultiReport.findings(self) -> Findings<[F64; n]> {
+  Findings {
+    lower_bound: @lower_bound,
+    worst_found: @worst_found,
+    worst_inputs: @worst_inputs,
+    known_inputs: @known_inputs,
+    tried: @tried,
+    unjudged: @unjudged,
+    same_infinity: @same_infinity,
+    nearest_same_infinity: @nearest_same_infinity,
+    zeros_skipped: @zeros_skipped,
+    known_outside: @known_outside,
   }
 }
 
@@ -89,27 +97,24 @@ pub spec fn MultiReport.adds_up(self) -> Bool {
 // Says that it lists the known inputs, and that none is worse than the bound or its rows.
 pub spec fn MultiReport.answers_for(self, known: [[F64; n]], domains: [Domain; n]) -> Bool {
   lists_known(@known_inputs, @known_outside, known, input => input.is_within(domains))
-    and every listed in @known_inputs {
-      listed.rank() <= @lower_bound.rank() and every axis in 0..n {
-        every region in @tables[axis] {
-          if region.domain.has(listed.input[axis]) { listed.rank() <= region.worst_found.rank() }
-        }
-      }
-    }
+    and @bounds_known()
 }
 
-// Says that the bound, the lists, the counts and each table's rows are right for these samples.
+spec fn MultiReport.bounds_known(self) -> Bool {
+  every listed in @known_inputs {
+    listed.rank() <= @lower_bound.rank() and every axis in 0..n {
+      every region in @tables[axis] {
+        if region.domain.has(listed.input[axis]) { listed.rank() <= region.worst_found.rank() }
+      }
+    }
+  }
+}
+
+// Says that the findings and each table's rows are right for these samples.
 internal spec fn MultiReport.sums_up(self, samples: [Sample<[F64; n]>], worst_count: Size) -> Bool {
-  (every sample in samples { not is_listed_before(sample, @worst_found) })
-    and lists_worst(@worst_inputs, samples, worst_count)
-    and (every listed in @known_inputs { listed.is_among(samples) })
-    and (every axis in 0..n {
-      every region in @tables[axis] { region.sums_up(samples, axis) }
-    })
-    and @tried == samples.size
-    and @unjudged == samples.count(sample => sample.expected.is_nan())
-    and @same_infinity == samples.count(sample => gave_same_infinity(sample))
-    and if @nearest_same_infinity is some(nearest) { is_nearest_same_infinity(nearest, samples) }
+  @findings().sums_up(samples, worst_count) and every axis in 0..n {
+    every region in @tables[axis] { region.sums_up(samples, axis) }
+  }
 }
 
 internal fn MultiReport.new(
@@ -140,10 +145,9 @@ internal fn MultiReport.new(
 
   claim if succeeds { result.sums_up(samples, worst_count) }
   claim if succeeds { result.adds_up() }
+  claim if succeeds { result.bounds_known() }
 
-  worst_found = samples.max_by(sample => sample.rank()) else fail NothingJudged {}
-  lower_bound = worst_found.error() else fail NothingJudged {}
-  (same_infinity, nearest_same_infinity) = same_infinities(samples)
+  found = Findings(samples, worst_count, zeros_skipped, known_inputs, known_outside)
   var tables = [List<Region<[F64; n]>>(); n]
   for axis in 0..n {
     invariant every done in 0..axis {
@@ -159,22 +163,22 @@ internal fn MultiReport.new(
     tables[axis].sum(region => region.tried) == samples.size
       and tables[axis].sum(region => region.unjudged)
         == samples.count(sample => sample.expected.is_nan())
-      and any region in tables[axis] { region.worst_found.rank() == worst_found.rank() }
+      and any region in tables[axis] { region.worst_found.rank() == found.worst_found.rank() }
   } by {
     rows_add_up(tables[axis], samples, axis, domains[axis])
   }
 
   MultiReport {
-    lower_bound,
-    worst_found,
-    worst_inputs: worst_of(samples, worst_count),
-    known_inputs,
+    lower_bound: found.lower_bound,
+    worst_found: found.worst_found,
+    worst_inputs: found.worst_inputs,
+    known_inputs: found.known_inputs,
     tables,
-    tried: samples.size,
-    unjudged: samples.count(sample => sample.error() is none),
-    same_infinity,
-    nearest_same_infinity,
-    zeros_skipped,
-    known_outside,
+    tried: found.tried,
+    unjudged: found.unjudged,
+    same_infinity: found.same_infinity,
+    nearest_same_infinity: found.nearest_same_infinity,
+    zeros_skipped: found.zeros_skipped,
+    known_outside: found.known_outside,
   }
 }

@@ -7,11 +7,11 @@
 import random
 import ../../arithmetic/pair { Pair }
 import ../domain { Domain }
+import ../findings { NothingJudged }
 import ../input { Input }
 import ../known { sift }
 import ../leads { Leads }
 import ../options { Options }
-import ../report { NothingJudged }
 import ../sample { measure }
 import ../trail { Trail }
 import ./borders { divide, push_borders }
