@@ -4,14 +4,15 @@
 pub module
 
 import ./arithmetic/pair
-import ./search/borders
 import ./search/domain { is_tiled }
 import ./search/findings
+import ./search/grade
 import ./search/known { lists_known }
 import ./search/options
 import ./search/phases { hides_nothing, judged_nothing }
 import ./search/regions
 import ./search/report
+import ./search/rows
 import ./search/sample
 import ./search/several/multi_report
 import ./search/several/phases as several
@@ -22,7 +23,7 @@ must only panic explicitly
 pub type BadDomain = domain.BadDomain
 pub type Domain = domain.Domain
 pub type Error = steps.Error
-pub type Grade = borders.Grade
+pub type Grade = grade.Grade
 pub type MultiRegion<n> = regions.Region<[F64; n]>
 pub type MultiReport<n> = multi_report.MultiReport<n>
 pub type MultiSample<n> = sample.Sample<[F64; n]>
@@ -30,7 +31,7 @@ pub type NothingJudged = findings.NothingJudged
 pub type Options = options.Options
 pub type Pair = pair.Pair
 pub type Region = regions.Region<F64>
-pub type RegionLimit = borders.RegionLimit
+pub type RegionLimit = rows.RegionLimit
 pub type Report = report.Report
 pub type Sample = sample.Sample<F64>
 

@@ -1,6 +1,6 @@
 // How much effort a search makes, with any number of arguments.
 
-import ./borders { RegionLimit }
+import ./rows { RegionLimit }
 
 must only panic explicitly
 

@@ -1,7 +1,7 @@
 // Sums up the samples in each region of the domain.
 
-import ./borders { Grade, grade_of }
 import ./domain { Domain, is_tiled }
+import ./grade { Grade, grade_of }
 import ./input { Input }
 import ./sample { Sample, is_in_order, is_listed_before }
 

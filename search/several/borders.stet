@@ -1,7 +1,8 @@
 // Divides each argument's domain into the rows of its table.
 
-import ../borders { Grade, Mark, RegionLimit, grade_of, row_starts, searched_rows }
 import ../domain { Domain, bisect, is_tiled }
+import ../grade { Grade, grade_of }
+import ../rows { Mark, RegionLimit, row_starts, searched_rows }
 import ../sample { Sample }
 import ./points { Point, moved, point_of }
 import ./profile { Spot, profile }

@@ -1,7 +1,7 @@
 // Looks at samples of several arguments from the side, so that only one argument shows.
 
-import ../borders { Grade, grade_of }
 import ../domain { Place }
+import ../grade { Grade, grade_of }
 import ../sample { Sample }
 import ./points { place_of_finite }
 

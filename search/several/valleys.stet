@@ -4,7 +4,9 @@
 // A fault that needs two arguments at once may show in one sample in a thousand, so no fixed number
 // of better samples in a row is enough to rule it out, as it is with one argument.
 
-import ../borders { Grade, Mark, lucky_streak }
+import ../grade { Grade }
+import ../rows { Mark }
+import ../valleys { lucky_streak }
 
 must only panic explicitly
 

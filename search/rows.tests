@@ -1,32 +1,5 @@
-import ../arithmetic/pair { Pair }
-import ./sample { measure }
-
-fn grade_for(steps: u64) -> Grade {
-  grade_of(measure(x => x, _ => Pair(0.0), F64.from_bits(steps)))
-}
-
-expect [0, 9, 10].map(steps => grade_for(u64(steps))) == [:slight, :slight, :some_lost]
-expect grade_for(99_999_999) == :some_lost and grade_for(100_000_000) == :half_lost
-
-expect grade_for(999_999_999_999_999) == :half_lost
-  and grade_for(1_000_000_000_000_000) == :all_lost
-
-fn from_runs(runs: [(Grade, u8)]) -> List<Mark> {
-  grades = runs.flat_map(((grade, size)) => List.filled(size, grade))
-  List.filled_by(grades.size, position => Mark { grade: grades[position], position })
-}
-
-test "a short valley is filled to its lower rim, and a long one is kept" {
-  short = from_runs([(:all_lost, 1), (:slight, 31), (:some_lost, 1), (:slight, 5)])
-  expect smoothed(short) == from_runs([(:all_lost, 1), (:some_lost, 32), (:slight, 5)])
-  long = from_runs([(:all_lost, 1), (:slight, 32), (:some_lost, 1)])
-  expect smoothed(long) == long
-}
-
-test "a crowd of samples in a sliver doesn't make a valley" {
-  crowd = from_runs([(:all_lost, 1), (:slight, 200), (:all_lost, 1)])
-  expect rows_of(smoothed(crowd.map(mark => Mark { ..mark, position: 7 }))).size == 1
-}
+import ./helpers { from_runs }
+import ./valleys { smoothed }
 
 // Returns the grade of each mark's row, once the marks are smoothed and cut down.
 fn shown(marks: [Mark], limit: RegionLimit) -> List<Grade> {
