@@ -15,7 +15,12 @@ const shortest_line = 32
 // A list of brackets for each argument.
 type Brackets<n> = [List<Bracket<[F64; n]>>; n]
 
-// Follows up to `limit` of the zeros that the samples hint at. Returns how many it had to skip.
+// For each argument, the brackets that haven't been followed, and the places of the zeros that the
+// rest led to.
+type Progress<n> { unfollowed: Brackets<n>, found: [List<Int>; n] }
+
+// Follows up to `limit` of the zeros that the samples hint at. Returns how many different ones it
+// had to skip.
 internal fn follow_zeros<n>(
   domains: [Domain; n],
   samples: [Sample<[F64; n]>],
@@ -23,56 +28,70 @@ internal fn follow_zeros<n>(
   edit rng: Rng,
   visit: fn(Point<n>) -> Sample<[F64; n]>,
 ) -> Size {
-  var waiting: Brackets<n> = per_axis(axis => brackets_along(samples, axis))
-  var reached = [List<Int>(); n], left = limit
+  unfollowed: Brackets<n> = per_axis(axis => brackets_along(samples, axis))
+  var progress = Progress { unfollowed, found: [List<Int>(); n] }, left = limit
 
-  // Brackets that overlap may yet hold different zeros, so those left out of a round get another.
+  // Every different zero comes first. Brackets that overlap may yet hold different zeros, so those
+  // left out of a round get another.
   loop {
     decreases left
 
-    fresh: Brackets<n> = per_axis(axis => new_zeros(waiting[axis], reached[axis], axis))
-    count = fresh.sum(found => found.size)
-
-    // What's left goes to other lines, where the same zero may do more harm, or may have moved.
-    next = if count > 0 { fresh } else { waiting }
-    shares = fair_shares(per_axis<Size, n>(axis => Size(next[axis].size)), left)
-    for axis in 0..n {
-      var followed = Set<[Int; n]>()
-      for bracket in chosen(next[axis], axis, shares[axis], edit rng) {
-        through = point_of(bracket.low.input)
-        zero = follow(bracket, axis, edit rng, place => {
-          visit(moved(through, axis, domains[axis].nearest(place)))
-        })
-
-        reached[axis].push(zero)
-        followed.add(bracket.low.input.places())
-      }
-
-      waiting[axis].retain(bracket => not followed.has(bracket.low.input.places()))
-    }
-
-    if count == 0 { return 0 }
+    different: Brackets<n> =
+      per_axis(axis => different_zeros(progress.unfollowed[axis], progress.found[axis], axis))
+    count = different.sum(along_axis => along_axis.size)
+    if count == 0 { break }
+    progress.follow_some(domains, different, left, edit rng, visit)
     if count > left { return count - left }
     left -= count
   }
+
+  // What's left goes to repeats on other lines, where a zero may do more harm, or may have moved.
+  progress.follow_some(domains, progress.unfollowed, left, edit rng, visit)
+  0
 }
 
-// Returns one bracket for each zero but those at the places that were reached. Brackets have the
+// Follows up to `limit` of the candidates, with a fair share for each argument.
+fn Progress.follow_some(
+  edit self,
+  domains: [Domain; n],
+  candidates: Brackets<n>,
+  limit: Size,
+  edit rng: Rng,
+  visit: fn(Point<n>) -> Sample<[F64; n]>,
+) {
+  shares = fair_shares(per_axis<Size, n>(axis => Size(candidates[axis].size)), limit)
+  for axis in 0..n {
+    var followed = Set<[Int; n]>()
+    for bracket in chosen(candidates[axis], axis, shares[axis], edit rng) {
+      through = point_of(bracket.low.input)
+      zero = follow(bracket, axis, edit rng, place => {
+        visit(moved(through, axis, domains[axis].nearest(place)))
+      })
+
+      @found[axis].push(zero)
+      followed.add(bracket.low.input.places())
+    }
+
+    @unfollowed[axis].retain(bracket => not followed.has(bracket.low.input.places()))
+  }
+}
+
+// Returns one bracket for each zero that has yet to be found. Brackets have the
 // same zero if they overlap in this argument, whatever the others are.
-fn new_zeros<n>(
-  waiting: [Bracket<[F64; n]>],
-  reached: [Int],
+fn different_zeros<n>(
+  unfollowed: [Bracket<[F64; n]>],
+  found: [Int],
   axis: Size,
 ) -> List<Bracket<[F64; n]>> {
   require axis < n
 
   // A dip may be a mere ripple, and a wide bracket is likelier to overlap those of other zeros.
-  best_first = waiting.sorted_by(bracket => {
+  best_first = unfollowed.sorted_by(bracket => {
     (bracket.clearance > 0.0, bracket.low.distance_to(bracket.high, axis))
   })
 
   // `taken` has the first and last place of each zero so far, in order.
-  var taken = reached.sorted().map(place => (place, place)), kept = List<Bracket<[F64; n]>>()
+  var taken = found.sorted().map(place => (place, place)), kept = List<Bracket<[F64; n]>>()
   for bracket in best_first {
     (low, high) = (bracket.low.place(axis), bracket.high.place(axis))
     at = taken.partition_point(((_, last)) => last < low)
