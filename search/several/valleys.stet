@@ -18,7 +18,7 @@ const narrow_share = 64
 const fewest_alike = 5
 const alike_factor = 5
 
-// A valley isn't luck if it would have this many bad samples, at the rate that's seen beside it.
+// A side of a valley is thickly bad if its rate of bad samples would put this many in the valley.
 const telling_count = 20
 
 // The marks in `start..end`, whose grades are below a level.
@@ -28,8 +28,8 @@ data Valley {
   width: Int,
   // Whether there's a worse mark on both sides, and not just one.
   is_inner: Bool,
-  // Whether the worse samples beside it are too dense for it to be luck.
-  is_sure: Bool,
+  // Whether it's wider than a lucky streak, and thickly bad on each side that has a worse mark.
+  has_thickly_bad_sides: Bool,
 }
 
 // The width of the widest valley that's narrow.
@@ -57,15 +57,25 @@ internal fn smoothed(take marks: List<Mark>, survey_grades: [Grade]) -> List<Mar
 
 fn fill_stretch(edit marks: [Mark], level: Grade, survey_grades: [Grade]) {
   found = valleys(marks, level, survey_grades)
-  gaps = found.filter(valley => valley.is_inner and not valley.is_sure).map(valley => valley.width)
-  usual = gaps.sorted().reversed().get(fewest_alike - 1)
+  gap = scatter_gap(found)
   for valley in found {
+    if valley.has_thickly_bad_sides { continue }
     is_narrow = valley.is_inner and valley.width <= narrow_width(survey_grades.size)
-    is_usual = usual is some(width) and width > 1 and valley.width / alike_factor < width
-    if not valley.is_sure and (is_narrow or is_usual) {
+    is_in_scatter = gap is some(width) and valley.width / alike_factor < width
+    if is_narrow or is_in_scatter {
       for edit mark in marks[valley.start..valley.end] { mark.grade = level }
     }
   }
+}
+
+// If the bad inputs are scattered, returns the largest width that enough of their gaps reach.
+fn scatter_gap(found: [Valley]) -> Int? {
+  gaps = found.filter(valley => valley.is_inner and not valley.has_thickly_bad_sides)
+  width = try gaps.map(valley => valley.width).sorted().reversed().get(fewest_alike - 1)
+
+  // Neighbors in the survey are 1 apart. A later phase can leave better marks between those even
+  // where every sample of the survey is bad, so a gap that narrow is no sign of a scatter.
+  if width > 1 { width } else { none }
 }
 
 fn valleys(marks: [Mark], level: Grade, survey_grades: [Grade]) -> List<Valley> {
@@ -84,11 +94,11 @@ fn valleys(marks: [Mark], level: Grade, survey_grades: [Grade]) -> List<Valley> 
         end,
         width,
         is_inner: has_low_rim and has_high_rim,
-        is_sure: width > lucky_streak
+        has_thickly_bad_sides: width > lucky_streak
           and (not has_low_rim
-            or rules_out_luck(width, level, away => survey_grades.get(low - 1 - away)))
+            or is_thickly_bad(width, level, away => survey_grades.get(low - 1 - away)))
           and (not has_high_rim
-            or rules_out_luck(width, level, away => survey_grades.get(high + away))),
+            or is_thickly_bad(width, level, away => survey_grades.get(high + away))),
       })
     }
 
@@ -101,7 +111,7 @@ fn valleys(marks: [Mark], level: Grade, survey_grades: [Grade]) -> List<Valley> 
 // Says that the samples on one side of a valley reach the level at a telling rate. The first three
 // don't count, since that many can come together by chance. Bad inputs often thin out toward the
 // edge of their stretch, so the rate is taken out to each distance, up to the valley's own width.
-fn rules_out_luck(width: Int, level: Grade, beside: fn(Size) -> Grade?) -> Bool {
+fn is_thickly_bad(width: Int, level: Grade, beside: fn(Size) -> Grade?) -> Bool {
   var hits: Size = 0
   for away in 0..width {
     grade = beside(away) else break
