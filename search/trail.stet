@@ -93,11 +93,13 @@ internal fn Trail.in_order(self) -> List<Sample<In>> {
 
   var samples = @by_places.values()
 
-  // Both sorts give the same order, but the first is faster.
+  // Sorting by one Int is faster, where that's enough.
   if In.arity == 1 {
     samples.sort_by_int(sample => sample.place())
-  } else {
-    samples.sort_by(sample => sample.input.places())
+  } else if In.arity > 1 {
+    // The key's first part adds nothing to the order. Without it, the key is taken for a cheap one
+    // and made again for each comparison, which doubles the sort's work.
+    samples.sort_by(sample => (sample.place(), sample.input.places()))
   }
 
   samples

@@ -6,7 +6,7 @@ import ../rows { Mark, RegionLimit, row_starts, searched_rows }
 import ../sample { Sample }
 import ./points { Point, moved, point_of }
 import ./profile { Spot, profile }
-import ./valleys { smoothed, narrow_width }
+import ./valleys { narrow_width, smoothed }
 
 must only panic explicitly
 
