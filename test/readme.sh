@@ -1,5 +1,5 @@
 #!/bin/sh
-# Checks that each program in README.md prints the lines that are shown after it.
+# Checks that each program in README.md prints just what is shown after it.
 set -eu
 
 mkdir -p tmp
@@ -17,8 +17,5 @@ for program in "$dir"/example*.stet; do
   example=${program%.stet}
   stet build "$program" --dev -o "$example"
   "$example" > "$example.printed"
-
-  # README.md may leave lines out, but can't add or change any.
-  test -s "$example.shown"
-  if diff "$example.printed" "$example.shown" | grep '^>'; then exit 1; fi
+  diff "$example.shown" "$example.printed"
 done
