@@ -1,10 +1,9 @@
-import arrays
 import ../domain { float_at }
 
 fn surveyed<n>(domains: [Domain; n], count: Size = 30_000) -> List<[F64; n]> {
   var rng = random.new(0)
   (survey(domains, count, edit rng) + suspects(domains, count, edit rng)).map(
-    point => arrays.map(point, float_at)
+    point => per_axis<F64, n>(axis => float_at(point[axis]))
   )
 }
 
